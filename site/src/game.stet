@@ -1,0 +1,115 @@
+// A cake and the pours that have been made on it.
+import ./dictionary
+import ./flow { Wave, is_flow, reaches }
+import ./tiles { Tile }
+
+// What a word does to a cake. The same record is the preview, and then the history.
+pub type Pour {
+  pub readonly word: Text,
+  // The tiles that were glazed before this pour.
+  pub readonly source: List<Tile>,
+  pub readonly waves: List<Wave>,
+  // The bare tiles that it covers. It may run over glazed ones too.
+  pub readonly fresh: List<Tile>,
+}
+
+pub type Refusal = stalled | not_a_word | nothing_new
+
+// How many of the word's letters the longest stream spells.
+pub fn Pour.letters_spelled(self) -> Int { @waves.count(wave => not wave.is_empty()) }
+
+// Says why this pour wouldn't count, or none if it would.
+pub fn Pour.refusal(self) -> Refusal? {
+  last_wave = @waves.last() else return :not_a_word
+  if last_wave.is_empty() { return :stalled }
+  if not dictionary.has(@word) { return :not_a_word }
+  if @fresh.is_empty() { :nothing_new } else { none }
+}
+
+pub type Game {
+  pub readonly cake: List<Tile>,
+  pub readonly pours: List<Pour>,
+  pub readonly glazed: List<Tile>,
+}
+  // All the glaze came from the pours, and each of those kept the rules when it was made.
+  claim @glazed == @pours.flat_map(pour => pour.fresh)
+  claim every i, pour in @pours {
+    pour.source == @pours[..i].flat_map(earlier => earlier.fresh)
+  }
+  claim every pour in @pours {
+    is_faithful(@cake, pour) and counts(@cake, pour.source, pour.word)
+  }
+
+pub fn Game.new(take cake: List<Tile>) -> Game { Game { cake, pours: [], glazed: [] } }
+
+// Pours each of the words in turn, and skips any that don't count.
+pub fn replay(take cake: List<Tile>, words: [Text]) -> Game {
+  var game = Game(cake)
+  for word in words { _ = game.pour(word) }
+  game
+}
+
+pub fn Game.words(self) -> List<Text> { @pours.map(pour => pour.word) }
+
+pub fn Game.is_finished(self) -> Bool { @cake.all(tile => @glazed.has(tile)) }
+
+pub fn Game.preview(self, word: Str) -> Pour {
+  claim result.word == word and result.source == @glazed and is_faithful(@cake, result)
+  claim (result.refusal() is none) == counts(@cake, @glazed, word)
+
+  waves = flow.spread(@cake, @glazed, word)
+  fresh = @cake.filter(tile => waves.any(wave => wave.has(tile)) and not @glazed.has(tile))
+  pour = Pour { word, source: @glazed, waves, fresh }
+  proof refusal_is_right(@cake, pour)
+  pour
+}
+
+// Returns false, and changes nothing, if the pour doesn't count.
+pub fn Game.pour(edit self, word: Str) -> Bool {
+  claim result == counts(@cake, old @glazed, word)
+  claim @cake == old @cake
+  claim if not result { identical(self, old self) }
+
+  // The pour covers exactly what its preview marked.
+  claim if result { @pours == old @pours + [old @preview(word)] }
+  claim if result { @glazed == old @glazed + old @preview(word).fresh }
+
+  pour = @preview(word)
+  if pour.refusal() is not none { return false }
+  @glazed.extend(pour.fresh)
+  @pours.push(pour)
+  true
+}
+
+// A pour counts if it's a built-in word, some stream spells all of it, and it covers a bare tile.
+pub spec fn counts(cake: [Tile], glazed: [Tile], word: Str) -> Bool {
+  dictionary.has(word)
+    and any tile in cake { reaches(cake, glazed, word, word.size - 1, tile) }
+    and any tile in cake { covers(cake, glazed, word, tile) }
+}
+
+pub spec fn covers(cake: [Tile], glazed: [Tile], word: Str, tile: Tile) -> Bool {
+  not glazed.has(tile) and any step in 0..word.size { reaches(cake, glazed, word, step, tile) }
+}
+
+// Whether the record says just what its word does.
+pub spec fn is_faithful(cake: [Tile], pour: Pour) -> Bool {
+  is_flow(cake, pour.source, pour.word, pour.waves) and every tile: Tile {
+    pour.fresh.has(tile) == covers(cake, pour.source, pour.word, tile)
+  }
+}
+
+proof fn refusal_is_right(cake: [Tile], pour: Pour) {
+  require is_faithful(cake, pour)
+  claim (pour.refusal() is none) == counts(cake, pour.source, pour.word)
+
+  if pour.waves.last() is some(wave) and wave.first() is some(tile) {
+    prove wave.has(tile)
+      and reaches(cake, pour.source, pour.word, pour.word.size - 1, tile)
+      and cake.has(tile)
+  }
+
+  if pour.fresh.first() is some(tile) {
+    prove pour.fresh.has(tile) and covers(cake, pour.source, pour.word, tile) and cake.has(tile)
+  }
+}
