@@ -115,3 +115,21 @@ proof fn follows_wave(
     prove previous.has(wet) and reaches(cake, glazed, word, step - 1, wet) and cake.has(wet)
   }
 }
+
+// More glaze on the cake never stops a stream.
+pub proof fn more_glaze_only_helps(
+  cake: [Tile],
+  less: [Tile],
+  more: [Tile],
+  word: [u8],
+  step: Int,
+  tile: Tile,
+) {
+  require every wet in less { more.has(wet) }
+  require reaches(cake, less, word, step, tile)
+  claim reaches(cake, more, word, step, tile)
+
+  if step > 0 and feeder(cake, less, word, step, tile) is some(wet) {
+    more_glaze_only_helps(cake, less, more, word, step - 1, wet)
+  }
+}
