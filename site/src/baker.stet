@@ -14,8 +14,8 @@ const batch_size = 5
 
 pub table Tin | label: Str | top_row: Size | rows: Size | words: Size {
   petite      | "Petite"   | 3             | 4          | 3
-  classic     | "Classic"  | 3             | 6          | 5
-  grand       | "Grand"    | 4             | 7          | 7
+  classic     | "Classic"  | 4             | 5          | 5
+  grand       | "Grand"    | 5             | 6          | 7
 }
 
 pub type CakeNumber = Int where 1 <= it <= 999_999

@@ -1,0 +1,35 @@
+import browser
+import ./picture/dome
+import ./picture/scene { Scene }
+
+// Keeps a canvas painted with a scene, at the screen's own resolution.
+pub view CakeCanvas(shown: Scene, ...canvas) {
+  var surface: HTMLCanvasElement? = none
+  var pixels_wide = 0.0
+
+  fn measure(element: HTMLCanvasElement) {
+    @surface = element
+    @pixels_wide = (F64(element.client_width) * window.device_pixel_ratio).round()
+  }
+
+  task repaint {
+    restart on shown, @pixels_wide
+
+    if @surface is some(element) and @pixels_wide > 0.0 { paint(element, shown, @pixels_wide) }
+  }
+
+  <canvas role="img" on.mount={ResizeObserver(_ => measure(element)).observe(element)} ...></canvas>
+}
+
+fn paint(canvas: HTMLCanvasElement, shown: Scene, pixels_wide: F64) {
+  scale = pixels_wide / dome.width
+  if F64(canvas.width) != pixels_wide {
+    canvas.width = pixels_wide
+    canvas.height = (dome.height * scale).round()
+  }
+
+  pen = canvas.get_context("2d") else return
+  pen.set_transform(scale, 0, 0, scale, 0, 0)
+  pen.clear_rect(0, 0, dome.width, dome.height + 1.0)
+  scene.paint(pen, shown)
+}
