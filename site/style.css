@@ -2,6 +2,111 @@
 
 @palette { color: #e0457b }
 
-:root { color-scheme: dark }
-body { background: radial-gradient(ellipse 70% 75% at 36% 45%, #5d2c52, #331730 60%, #22101f) fixed }
-canvas { display: block; width: min(100%, 760px); aspect-ratio: 800 / 760 }
+:root {
+  color-scheme: dark;
+  --radius: 14px;
+  --font-heading: "Iowan Old Style", "Palatino Linotype", Palatino, Georgia, serif;
+  --cream: #fff4e4;
+  --soft: #d9bccd;
+  --gold: #f3cd7f;
+  --pane: rgb(255 235 245 / 0.07);
+  --line: rgb(255 235 245 / 0.16);
+  background: #24101f;
+}
+
+body {
+  min-height: 100dvh;
+  color: var(--cream);
+  background: radial-gradient(ellipse 62% 78% at 36% 48%, #683159, #3a1a35 58%, #24101f);
+}
+
+h1, h2 { font-family: var(--font-heading); font-weight: 600; letter-spacing: 0 }
+
+/* The frame */
+
+.page { max-width: 1280px; margin: 0 auto; padding: 0 24px }
+.page > header { display: flex; align-items: center; gap: 4px; height: 68px }
+h1 { margin-right: auto; font-size: 1.6rem; white-space: nowrap }
+h1 em { color: #ff86ad }
+
+main {
+  display: grid;
+  grid-template-columns: minmax(0, 1fr) 370px;
+  grid-template-rows: 1fr repeat(4, auto) 2fr;
+  gap: 18px 36px;
+  min-height: calc(100dvh - 84px);
+}
+
+main > * { grid-column: 2 }
+.stage { grid-area: 1 / 1 / -1 / 2; place-self: center; width: min(100%, max(105dvh - 92px, 420px)) }
+canvas { display: block; width: 100%; aspect-ratio: 800 / 760 }
+
+.clue { align-self: end }
+.clue p, .score dt {
+  color: var(--soft);
+  font-size: 0.75rem;
+  letter-spacing: 0.09em;
+  text-transform: uppercase;
+}
+.clue h2 { font-size: 2.3rem; font-style: italic; line-height: 1.15 }
+
+/* The controls */
+
+.score { display: flex; padding: 10px 0; border-block: 1px solid var(--line); text-align: center }
+.score div { flex: 1 }
+.score dd { margin: 0; font: 600 1.9rem / 1.2 var(--font-heading); font-variant-numeric: lining-nums }
+
+.word-form { display: grid; grid-template-columns: minmax(0, 1fr) auto; gap: 8px }
+.word-form input {
+  height: 54px;
+  padding: 0 16px;
+  border: 3px solid var(--glaze);
+  background: var(--cream);
+  color: #4a231d;
+  font-size: 1.4rem;
+  font-weight: 700;
+  letter-spacing: 0.1em;
+  text-transform: uppercase;
+}
+.word-form input::placeholder {
+  color: #86645c;
+  font-size: 1rem;
+  font-weight: 400;
+  letter-spacing: 0;
+  text-transform: none;
+}
+.word-form .pour { height: 54px; padding: 0 20px; font-size: 1.1rem; font-weight: 700 }
+.word-form p { grid-column: 1 / -1; min-height: 3em; color: var(--soft) }
+.word-form.ready p { color: #b9f0bd }
+.word-form.problem p { color: #ffb9a3 }
+
+main button { border: 1px solid var(--line); background: var(--pane); color: var(--cream) }
+main button:enabled:hover { background: var(--line) }
+
+.word-form.ready .pour, .pours li {
+  border-color: transparent;
+  background: linear-gradient(rgb(255 255 255 / 0.2), rgb(0 0 0 / 0.14) 50%), var(--glaze);
+  color: white;
+  text-shadow: 0 1px 2px rgb(0 0 0 / 0.55);
+}
+
+.tools { display: flex; gap: 8px }
+.tools button { flex: 1; height: 42px }
+
+.pours { display: flex; flex-wrap: wrap; align-content: start; gap: 8px; padding: 0; list-style: none }
+.pours li { margin: 0; padding: 5px 14px; border-radius: 99px }
+.pours b { letter-spacing: 0.06em; text-transform: uppercase }
+.pours small { color: inherit }
+
+@media (max-width: 820px) {
+  body { background: radial-gradient(ellipse 110% 46% at 50% 34%, #683159, #3a1a35 58%, #24101f) }
+  .page { padding: 0 12px 24px }
+  .page > header { height: 52px }
+  h1 { font-size: 1.2rem }
+  main { display: flex; flex-direction: column; gap: 10px; max-width: 540px; margin: 0 auto }
+  .stage { width: 100% }
+  .clue { align-self: center; text-align: center }
+  .clue h2 { font-size: 1.6rem }
+  .score { order: 1 }
+  .pours { order: 2 }
+}

@@ -1,13 +1,23 @@
-import ./baker { Order }
 import ./cake_canvas { CakeCanvas }
-import ./game { Game }
+import ./controls { PourList, Score, Tools, WordForm }
 import ./picture/scene { Scene }
-
-live recipe = baker.bake(Order { tin: :classic, number: 1 })
+import ./session
 
 view Page() {
-  <main>
-    <h1>"Pour a Word of Glaze"</h1>
-    <CakeCanvas shown={Scene { game: Game(@recipe.solution.cake) }} aria-label="The cake"/>
-  </main>
+  <div class="page">
+    <header><h1>"Pour a Word of " <em>"Glaze"</em></h1></header>
+    <main>
+      <hgroup class="clue">
+        <p>"The baker's theme"</p>
+        <h2>{session.order.theme().clue}</h2>
+      </hgroup>
+      <div class="stage">
+        <CakeCanvas shown={Scene { game: session.played }} aria-label="The cake"/>
+      </div>
+      <Score/>
+      <WordForm/>
+      <Tools/>
+      <PourList/>
+    </main>
+  </div>
 }

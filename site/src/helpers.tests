@@ -30,3 +30,17 @@ pub fn tile_color(tab: BrowserTab, tile: Tile) -> TestColor {
 pub fn is_sugar(color: TestColor) -> Bool {
   color.b > 150 and max(color.r, color.g) - color.b < 32 and color.r >= color.b
 }
+
+pub fn pour_words(tab: BrowserTab, words: Str) {
+  for word in words.words() {
+    tab.type("Word", word)
+    tab.press("enter")
+  }
+}
+
+// The pours, the par and the bare tiles.
+pub fn score(tab: BrowserTab) -> Text { tab.texts(css(".score dd")).join(" ") }
+
+pub fn pours(tab: BrowserTab) -> Text { tab.texts(css("main .pours li")).join(", ").lower_ascii() }
+
+pub fn remark(tab: BrowserTab) -> Text { tab.texts(css("#remark")).join("") }

@@ -1,0 +1,59 @@
+import test_tabs { open_tab }
+import ./helpers { pour_words, pours, remark, score }
+
+with test_tabs
+
+test "a word is previewed, poured and counted" {
+  tab = open_tab("/")
+  expect score(tab) == "0 5 30" and pours(tab) == ""
+  tab.type("Word", "stem")
+  expect remark(tab) == "STEM will glaze 7 tiles." and score(tab) == "0 5 30"
+  tab.click("Pour")
+  expect score(tab) == "1 5 23" and tab.value("Word") == ""
+  pour_words(tab, "ah")
+  expect pours(tab) == "stem +7, ah +3" and score(tab) == "2 5 20"
+}
+
+test "a word that doesn't count is explained, and costs nothing" {
+  tab = open_tab("/")
+  pour_words(tab, "stem")
+  for (word, reason) in [
+    ("order", "There is no O within reach of the glaze."),
+    ("meats", "The glaze stops at MEAT, with no S beside or below it."),
+    ("mem", "MEM isn't in the word list."),
+    ("met", "MET only runs over tiles that are already glazed."),
+  ] {
+    pour_words(tab, word)
+    expect remark(tab) == reason and tab.value("Word") == word and score(tab) == "1 5 23"
+  }
+}
+
+test "half a word is only a problem if no word starts that way" {
+  tab = open_tab("/")
+  tab.type("Word", "ste")
+  expect remark(tab) == "Keep spelling…"
+  tab.type("Word", "stm")
+  expect remark(tab) == "No word in the list starts with STM."
+}
+
+test "capitals are welcome, and anything but a letter is dropped" {
+  tab = open_tab("/")
+  tab.type("Word", " S-t3Eém🍰")
+  expect tab.value("Word") == "stem"
+}
+
+test "a second Enter pours nothing" {
+  tab = open_tab("/")
+  pour_words(tab, "stem")
+  tab.press("enter")
+  expect pours(tab) == "stem +7"
+  expect remark(tab) == "Start in the top row, or on, beside or below any glaze."
+}
+
+test "Undo takes back the last pour, and returns its word" {
+  tab = open_tab("/")
+  expect tab.is_disabled("Undo")
+  pour_words(tab, "stem dahlia")
+  tab.click("Undo")
+  expect pours(tab) == "stem +7" and score(tab) == "1 5 23" and tab.value("Word") == "dahlia"
+}

@@ -1,0 +1,35 @@
+// The cake that's being played, and the word that's being entered.
+import ./advice
+import ./baker { Order }
+import ./game
+
+pub live order = Order { tin: :classic, number: 1 }
+pub live recipe = baker.bake(@order)
+
+var words: List<Text> = []
+pub live played = game.replay(@recipe.solution.cake, @words)
+
+pub var entry = ""
+var was_tried = false
+pub live preview = @played.preview(@entry)
+pub live remark = advice.about(@preview, @was_tried)
+
+pub fn enter(typed: Str) {
+  @entry = advice.letters_of(typed)
+  @was_tried = false
+}
+
+pub fn pour() {
+  if @preview.refusal() is not none {
+    @was_tried = true
+    return
+  }
+
+  @words.push(@entry)
+  enter("")
+}
+
+// Puts the word back in the field, so that it can be changed or poured again.
+pub fn undo() {
+  if @words.pop() is some(word) { enter(word) }
+}
