@@ -12,7 +12,10 @@ view Page() {
         <h2>{session.order.theme().clue}</h2>
       </hgroup>
       <div class="stage">
-        <CakeCanvas shown={Scene { game: session.played }} aria-label="The cake"/>
+        <CakeCanvas
+          shown={Scene { game: session.played, preview: session.preview }}
+          aria-label="The cake"
+        />
       </div>
       <Score/>
       <WordForm/>

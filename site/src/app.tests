@@ -1,9 +1,35 @@
-import test_tabs { open_tab, wait }
-import ./helpers { canvas, first_cake, is_sugar, tile_color }
+import test_tabs { open_tab }
+import ./helpers { picture, pour_words }
 
-test "every tile is drawn in white sugar, on a clear background" with test_tabs {
+with test_tabs
+
+test "the preview tints exactly the tiles that the pour then covers" {
   tab = open_tab("/")
-  wait(100ms)
-  expect tab.color_at(canvas(), 5.0, 5.0).a == 0
-  for tile in first_cake { expect is_sugar(tile_color(tab, tile)) }
+  tab.type("Word", "stem")
+  expect picture(tab) == "**** ***.. ...... ....... ........"
+  tab.click("Pour")
+  expect picture(tab) == "1111 111.. ...... ....... ........"
+}
+
+test "the preview leaves out the glazed tiles that a pour crosses" {
+  tab = open_tab("/")
+  pour_words(tab, "stem")
+  tab.type("Word", "meal")
+  expect picture(tab) == "1111 111*. .**.*. ....... ........"
+  tab.click("Pour")
+  expect picture(tab) == "1111 1112. .22.2. ....... ........"
+}
+
+test "a word that wouldn't count tints nothing" {
+  tab = open_tab("/")
+  for word in ["ste", "stew"] {
+    tab.type("Word", word)
+    expect picture(tab) == ".... ..... ...... ....... ........"
+  }
+}
+
+test "each tile keeps the color of the pour that covered it" {
+  tab = open_tab("/")
+  pour_words(tab, "stem dahlia plant border lily")
+  expect picture(tab) == "1111 11122 333222 4333225 44444555"
 }

@@ -1,5 +1,6 @@
 // Helpers for the page's tests.
-import test_tabs { BrowserTab, TestColor, css }
+import test_tabs { BrowserTab, TestColor, css, wait }
+import ./flavors
 import ./picture/dome { Dome }
 import ./picture/point { Point }
 import ./tiles { Tile }
@@ -15,20 +16,50 @@ pub const first_cake = tiles.from_rows(["stem", "memad", "plahli", "btntial", "o
 
 pub fn canvas() -> Text { css("main canvas") }
 
-// Where a point of the first cake's sheet is on the canvas, in the screen's pixels.
-pub fn on_canvas(tab: BrowserTab, at: Point) -> Point {
-  Dome.of(first_cake).project(at) * (tab.bounding_box(canvas()).width / dome.width)
+pub fn canvas_scale(tab: BrowserTab) -> F64 { tab.bounding_box(canvas()).width / dome.width }
+
+// Where a tile of the first cake is in the picture. The offset is in tiles.
+pub fn position(tile: Tile, offset: Point = Point {}) -> Point {
+  shape = Dome.of(first_cake)
+  shape.project(shape.center(tile) + offset)
 }
 
-// The color of a tile, just under its letter.
-pub fn tile_color(tab: BrowserTab, tile: Tile) -> TestColor {
-  at = on_canvas(tab, Dome.of(first_cake).center(tile) + Point { y: 0.36 })
-  tab.color_at(canvas(), at.x, at.y)
+// Reads the first cake back from the canvas's pixels, with a word for each row. A bare tile is ".",
+// one that the preview has tinted is "*", and a glazed one is the number of its pour, from 1.
+pub fn picture(tab: BrowserTab) -> Text {
+  wait(6s)
+  scale = canvas_scale(tab)
+  var rows = ""
+  for tile in first_cake {
+    if tile.column == 0 and tile.row > 0 { rows.add(" ") }
+    rows.add(tile_look(tab, tile, scale))
+  }
+
+  rows
 }
 
-// Sugar is nearly white, even in the shade.
-pub fn is_sugar(color: TestColor) -> Bool {
-  color.b > 150 and max(color.r, color.g) - color.b < 32 and color.r >= color.b
+// Letters, arrows and veins cross a tile, so this takes a vote among several points.
+fn tile_look(tab: BrowserTab, tile: Tile, scale: F64) -> Text {
+  spots = [(0.0, -0.36), (0.0, 0.36), (-0.3, -0.2), (0.3, -0.2), (-0.3, 0.2), (0.3, 0.2)]
+  looks = spots.map(((x, y)) => {
+    at = position(tile, offset: Point { x, y }) * scale
+    look_of(tab.color_at(canvas(), at.x, at.y))
+  })
+
+  looks.max_by(look => looks.count(other => other == look)) else panic("there are spots")
+}
+
+fn look_of(color: TestColor) -> Text {
+  (r, g, b) = (F64(color.r), F64(color.g), F64(color.b))
+  (brightest, dimmest) = (max(r, max(g, b)), min(r, min(g, b)))
+  if brightest - dimmest < 36.0 { return "." }
+  if dimmest > 0.55 * brightest { return "*" }
+  hue = (3.0.sqrt() * (g - b)).atan2(2.0 * r - g - b).to_degrees()
+  nearest = [0, 1, 2, 3, 4, 5].min_by(number => {
+    ((hue - F64(flavors.of_pour(number).hue) + 180.0).floor_mod(360.0) - 180.0).abs()
+  })
+
+  "{(nearest else 0) + 1}"
 }
 
 pub fn pour_words(tab: BrowserTab, words: Str) {

@@ -1,13 +1,16 @@
 // Paints a whole picture, from the back to the front.
 import browser
-import ../game { Game }
+import ../flavors
+import ../game { Game, Pour }
 import ./brush { Brush }
 import ./dome { Dome }
+import ./glaze
+import ./preview
 import ./stand
 import ./sugar
 
 // All that a picture shows.
-pub data Scene { game: Game }
+pub data Scene { game: Game, preview: Pour? = none }
 
 pub fn paint(pen: CanvasRenderingContext2D, scene: Scene) {
   cake = scene.game.cake
@@ -15,6 +18,13 @@ pub fn paint(pen: CanvasRenderingContext2D, scene: Scene) {
   pen.line_join = :round
   stand.paint(brush)
   sugar.paint_tiles(brush, cake)
+  pours = scene.game.pours
+  brush.clipped_to(brush.silhouette(), () => {
+    for number, pour in pours { glaze.paint_pour(brush, pour, flavors.of_pour(number)) }
+    glaze.paint_crown(brush, if scene.game.is_finished() { pours.size } else { pours.size + 1 })
+  })
+
   sugar.paint_shade(brush)
-  for tile in cake { sugar.paint_letter(brush, tile) }
+  if scene.preview is some(pour) { preview.paint(brush, pour, flavors.of_pour(pours.size)) }
+  for tile in cake { sugar.paint_letter(brush, tile, scene.game.glazed.has(tile)) }
 }

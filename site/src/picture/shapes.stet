@@ -1,4 +1,5 @@
 // Outlines on the dome's flat sheet. All of them run clockwise, so those that share a path merge.
+import math { tau }
 import ./point { Point }
 
 // A tile's corners, from its middle. These fit together with no gaps.
@@ -26,4 +27,52 @@ fn cut_corners(outline: [Point], fraction: F64) -> List<Point> {
   }
 
   cut
+}
+
+// The glaze on a tile. It overlaps its neighbors' a little, so that they run together.
+pub fn blob(center: Point) -> List<Point> {
+  smoothed(smoothed(cut_corners(corners.map(corner => center + corner * 1.13), 0.2))).map(ripple)
+}
+
+// A run of glaze that hangs from a point, and ends in a bead.
+pub fn drip(top: Point, length: F64) -> List<Point> {
+  right = [(0.2, -0.2), (0.05, 0.05), (0.035, length * 0.6), (0.085, length), (0.03, length + 0.13)]
+  side = right.map(((x, y)) => Point { x, y })
+  left = side.reversed().map(at => Point { x: -at.x, y: at.y })
+  smoothed(smoothed(side + left)).map(at => top + at)
+}
+
+// A thin line of glaze from one point to another, which swells in the middle.
+pub fn strand(from: Point, to: Point, width: F64) -> List<Point> {
+  along = to - from
+  side = Point { x: along.y, y: -along.x } / max(along.length(), 0.001)
+  outline = List.filled_by(40, i => {
+    angle = tau * F64(i) / 40.0
+    fraction = 0.5 - 0.58 * angle.cos()
+    from + along * fraction + side * (angle.sin() * width / 2.0 + 0.07 * (fraction * tau).sin())
+  })
+
+  outline.map(ripple)
+}
+
+// A triangle that points from one tile into the next, on the border between them.
+pub fn arrow(from: Point, to: Point) -> List<Point> {
+  along = (to - from) / (to - from).length()
+  side = Point { x: along.y, y: -along.x }
+  middle = from.toward(to, 0.5)
+  tail = middle - along * 0.09
+  [middle + along * 0.12, tail - side * 0.1, tail + side * 0.1]
+}
+
+// Nudges a point, so that the edge of the glaze wanders.
+pub fn ripple(at: Point) -> Point {
+  at + Point {
+    x: 0.05 * (at.y * 6.3 + at.x * 1.7).sin(),
+    y: 0.055 * (at.x * 7.1 - at.y * 2.3).sin(),
+  }
+}
+
+// A number from 0 to 1 that looks random, but is the same each time that a point is painted.
+pub fn scatter(at: Point) -> F64 {
+  ((at.x * 12.9898 + at.y * 78.233).sin() * 437.5).floor_mod(1.0)
 }

@@ -27,7 +27,7 @@ pub fn paint_shade(brush: Brush) {
   brush.pen.fill(brush.silhouette())
 }
 
-pub fn paint_letter(brush: Brush, tile: Tile) {
+pub fn paint_letter(brush: Brush, tile: Tile, is_glazed: Bool) {
   pen = brush.pen
   center = brush.dome.center(tile)
   at = brush.dome.project(center)
@@ -41,7 +41,14 @@ pub fn paint_letter(brush: Brush, tile: Tile) {
   pen.transform(squeeze, 0.5 * across.y / across.length(), 0, 1, at.x, at.y)
   pen.font = "700 {size}px ui-rounded, 'Arial Rounded MT Bold', 'Trebuchet MS', sans-serif"
   pen.text_align = :center
-  pen.fill_style = "#5b2f25"
-  pen.fill_text("{Char(tile.letter)}".upper_ascii(), 0, size * 0.36)
+  letter = "{Char(tile.letter)}".upper_ascii()
+  if is_glazed {
+    pen.stroke_style = "rgb(50 10 30 / 0.45)"
+    pen.line_width = 5
+    pen.stroke_text(letter, 0, size * 0.36 + 1.0)
+  }
+
+  pen.fill_style = if is_glazed { "white" } else { "#5b2f25" }
+  pen.fill_text(letter, 0, size * 0.36)
   pen.restore()
 }
