@@ -2,11 +2,10 @@
 import browser
 import ../flavors { Color }
 import ../game { Pour }
-import ../tiles { Tile }
 import ./brush { Brush }
 import ./shapes
 import ./streams
-import ./sugar { tile_scale }
+import ./sugar { faces }
 
 // The tiles only take the glaze's color if the pour would count. Until then, they're outlined.
 pub fn paint(brush: Brush, pour: Pour, color: Color) {
@@ -29,8 +28,4 @@ pub fn paint(brush: Brush, pour: Pour, color: Color) {
   arrows = brush.path(moves.map(link => shapes.arrow(link.from, link.to)))
   brush.stroke(arrows, "white", 5.0)
   brush.fill(arrows, color.lighter(-8).css())
-}
-
-fn faces(brush: Brush, tiles: [Tile]) -> Path2D {
-  brush.path(tiles.map(tile => shapes.hexagon(brush.dome.center(tile), tile_scale - 0.03)))
 }

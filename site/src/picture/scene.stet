@@ -5,6 +5,7 @@ import ../game { Game, Pour }
 import ./brush { Brush }
 import ./dome { Dome }
 import ./glaze
+import ./light
 import ./preview
 import ./stand
 import ./sugar
@@ -17,14 +18,12 @@ pub fn paint(pen: CanvasRenderingContext2D, scene: Scene) {
   brush = Brush { pen, dome: Dome.of(cake) }
   pen.line_join = :round
   stand.paint(brush)
-  sugar.paint_tiles(brush, cake)
   pours = scene.game.pours
-  brush.clipped_to(brush.silhouette(), () => {
-    for number, pour in pours { glaze.paint_pour(brush, pour, flavors.of_pour(number)) }
-    glaze.paint_crown(brush, if scene.game.is_finished() { pours.size } else { pours.size + 1 })
-  })
-
-  sugar.paint_shade(brush)
+  glaze.paint_puddles(brush, pours)
+  sugar.paint_tiles(brush, cake)
+  rings = if scene.game.is_finished() { pours.size } else { pours.size + 1 }
+  brush.clipped_to(brush.silhouette(), () => glaze.paint(brush, pours, rings))
+  light.paint_shade(brush)
   if scene.preview is some(pour) { preview.paint(brush, pour, flavors.of_pour(pours.size)) }
   for tile in cake { sugar.paint_letter(brush, tile, scene.game.glazed.has(tile)) }
 }

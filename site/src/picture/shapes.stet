@@ -55,13 +55,13 @@ pub fn strand(from: Point, to: Point, width: F64) -> List<Point> {
   outline.map(ripple)
 }
 
-// A triangle that points from one tile into the next, on the border between them.
+// An arrowhead that points from one tile into the next, on the border between them.
 pub fn arrow(from: Point, to: Point) -> List<Point> {
   along = (to - from) / (to - from).length()
   side = Point { x: along.y, y: -along.x }
   middle = from.toward(to, 0.5)
-  tail = middle - along * 0.09
-  [middle + along * 0.12, tail - side * 0.1, tail + side * 0.1]
+  tail = middle - along * 0.13
+  [middle + along * 0.16, tail - side * 0.11, middle - along * 0.04, tail + side * 0.11]
 }
 
 // Nudges a point, so that the edge of the glaze wanders.

@@ -1,30 +1,19 @@
-// The bare cake: its sponge, its sugar tiles and their letters, and the light that falls on it.
+// The bare cake: its sponge, its sugar tiles and their letters.
 import browser
 import ../tiles { Tile }
 import ./brush { Brush }
-import ./dome { radius, rim_center }
 import ./point { Point }
 import ./shapes
 
-pub const tile_scale = 0.92
-
 pub fn paint_tiles(brush: Brush, cake: [Tile]) {
   brush.fill(brush.silhouette(), "#e3ae6b")
-  faces = brush.path(cake.map(tile => shapes.hexagon(brush.dome.center(tile), tile_scale)))
-  brush.fill(faces, "#bd8347", drop: 3.5)
-  brush.fill(faces, "#fff8ec")
+  tops = faces(brush, cake)
+  brush.fill(tops, "#bd8347", drop: 3.5)
+  brush.fill(tops, "#fff8ec")
 }
 
-// Darkens the cake toward its far side, which is what makes it look round.
-pub fn paint_shade(brush: Brush) {
-  lit = rim_center + Point { x: -70.0, y: -250.0 }
-  shade =
-    brush.pen.create_radial_gradient(lit.x, lit.y, 110, lit.x + 40.0, lit.y + 40.0, radius * 1.4)
-  shade.add_color_stop(0, "rgb(90 30 40 / 0)")
-  shade.add_color_stop(0.6, "rgb(90 30 40 / 0.08)")
-  shade.add_color_stop(1, "rgb(70 15 45 / 0.42)")
-  brush.pen.fill_style = shade
-  brush.pen.fill(brush.silhouette())
+pub fn faces(brush: Brush, tiles: [Tile]) -> Path2D {
+  brush.path(tiles.map(tile => shapes.hexagon(brush.dome.center(tile), 0.91)))
 }
 
 pub fn paint_letter(brush: Brush, tile: Tile, is_glazed: Bool) {
