@@ -1,5 +1,6 @@
 import ./cake_canvas { CakeCanvas }
 import ./controls { PourList, Score, Tools, WordForm }
+import ./flowing
 import ./picture/scene { Scene }
 import ./session
 
@@ -13,7 +14,7 @@ view Page() {
       </hgroup>
       <div class="stage">
         <CakeCanvas
-          shown={Scene { game: session.played, preview: session.preview }}
+          shown={Scene { game: session.played, preview: session.preview, time: flowing.time }}
           aria-label="The cake"
         />
       </div>

@@ -1,5 +1,5 @@
-import test_tabs { open_tab }
-import ./helpers { picture, pour_words }
+import test_tabs { open_tab, wait }
+import ./helpers { picture, picture_now, pour_words }
 
 with test_tabs
 
@@ -32,4 +32,21 @@ test "each tile keeps the color of the pour that covered it" {
   tab = open_tab("/")
   pour_words(tab, "stem dahlia plant border lily")
   expect picture(tab) == "1111 11122 333222 4333225 44444555"
+}
+
+test "a pour runs down the cake, and Undo can interrupt it" {
+  tab = open_tab("/")
+  pour_words(tab, "stem plant")
+  wait(450ms)
+  expect picture_now(tab) == "1111 111.. 22.... ....... ........"
+  tab.click("Undo")
+  tab.type("Word", "")
+  expect picture_now(tab) == "1111 111.. ...... ....... ........"
+}
+
+test "with reduced motion, a pour lands at once" {
+  tab = open_tab("/")
+  tab.set_reduced_motion(true)
+  pour_words(tab, "stem")
+  expect picture_now(tab) == "1111 111.. ...... ....... ........"
 }

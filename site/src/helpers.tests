@@ -26,8 +26,7 @@ pub fn position(tile: Tile, offset: Point = Point {}) -> Point {
 
 // Reads the first cake back from the canvas's pixels, with a word for each row. A bare tile is ".",
 // one that the preview has tinted is "*", and a glazed one is the number of its pour, from 1.
-pub fn picture(tab: BrowserTab) -> Text {
-  wait(6s)
+pub fn picture_now(tab: BrowserTab) -> Text {
   scale = canvas_scale(tab)
   var rows = ""
   for tile in first_cake {
@@ -36,6 +35,13 @@ pub fn picture(tab: BrowserTab) -> Text {
   }
 
   rows
+}
+
+// The same, once the glaze has settled.
+pub fn picture(tab: BrowserTab) -> Text {
+  tab.set_frame_rate(2)
+  wait(4s)
+  picture_now(tab)
 }
 
 // Letters, arrows and veins cross a tile, so this takes a vote among several points.

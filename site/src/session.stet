@@ -1,6 +1,7 @@
 // The cake that's being played, and the word that's being entered.
 import ./advice
 import ./baker { Order }
+import ./flowing
 import ./game
 
 pub live order = Order { tin: :classic, number: 1 }
@@ -25,11 +26,13 @@ pub fn pour() {
     return
   }
 
+  flowing.start(@preview)
   @words.push(@entry)
   enter("")
 }
 
 // Puts the word back in the field, so that it can be changed or poured again.
 pub fn undo() {
+  flowing.settle()
   if @words.pop() is some(word) { enter(word) }
 }

@@ -1,6 +1,7 @@
 // A canvas's pen, together with the dome that it's painting on.
 import browser
 import math { tau }
+import ../flavors { Color }
 import ./dome { Dome }
 import ./point { Point }
 
@@ -29,6 +30,14 @@ pub fn Brush.fill(self, path: Path2D, color: Str, drop: F64 = 0.0) {
   @pen.fill_style = color
   @pen.fill(path)
   @pen.translate(0, -drop)
+}
+
+// A shadow and a lit edge give glaze some thickness.
+pub fn Brush.fill_raised(self, path: Path2D, color: Color) {
+  @fill(path, "rgb(60 15 25 / 0.22)", drop: 6.0)
+  @fill(path, color.lighter(-13).css(), drop: 3.0)
+  @fill(path, color.lighter(16).css(), drop: -1.5)
+  @fill(path, color.css())
 }
 
 pub fn Brush.stroke(self, path: Path2D, color: Str, width: F64) {

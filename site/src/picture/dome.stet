@@ -36,6 +36,9 @@ pub fn Dome.center(self, tile: Tile) -> Point {
   Point { x: F64(tile.column) + 0.5 - @half_width(y), y }
 }
 
+pub fn Dome.is_at_side(self, center: Point) -> Bool { center.x.abs() + 1.0 > @half_width(center.y) }
+pub fn Dome.is_at_rim(self, center: Point) -> Bool { center.y + 1.0 > @rows }
+
 // The lines of the sheet that are at the very top of the cake, and on the plate.
 pub fn Dome.pole(self) -> F64 { @rim() * (1.0 - 1.0 / tiled_height) }
 pub fn Dome.rim(self) -> F64 { @rows + 0.25 }

@@ -4,6 +4,7 @@ import browser
 import math { tau }
 import ../flavors { Color }
 import ./brush { Brush }
+import ./layer { Layer, Patch }
 import ./point { Point }
 import ./shapes { scatter }
 
@@ -24,23 +25,26 @@ fn Vein.color(self, glaze: Color) -> Text {
   }
 }
 
-// Paints veins that pass near each of these points.
-pub fn paint(brush: Brush, veins: [Vein], centers: [Point], glaze: Color) {
+pub fn paint(brush: Brush, veins: [Vein], layer: Layer) {
   for vein in veins {
     outlines =
-      centers.flat_map(center => List.filled_by(vein.per_tile, i => streak(vein, center, i)))
-    brush.fill(brush.path(outlines), vein.color(glaze))
+      layer.patches.flat_map(patch => List.filled_by(vein.per_tile, i => streak(vein, patch, i)))
+    brush.fill(brush.path(outlines), vein.color(layer.color))
   }
 }
 
-fn streak(vein: Vein, center: Point, index: Int) -> List<Point> {
-  seed = center + Point { x: F64(index) * 0.31, y: F64(Int(vein)) * 0.47 }
+// A vein passes near the middle of its tile, and draws out as the glaze there settles.
+fn streak(vein: Vein, patch: Patch, index: Int) -> List<Point> {
+  seed = patch.center + Point { x: F64(index) * 0.31, y: F64(Int(vein)) * 0.47 }
   offset = Point { x: scatter(seed) - 0.5, y: scatter(seed * 2.0) - 0.5 }
-  middle = unstir(center + offset * 0.9)
+  middle = unstir(patch.center + offset * 0.9)
   width = vein.width * (0.5 + scatter(seed * 3.0))
   List.filled_by(44, i => {
     angle = tau * F64(i) / 44.0
-    stir(middle + Point { x: angle.sin().powi(3) * width / 2.0, y: -angle.cos() * vein.length })
+    stir(
+      middle
+        + Point { x: angle.sin().powi(3) * width / 2.0, y: -angle.cos() * vein.length * patch.sag }
+    )
   })
 }
 

@@ -3,27 +3,57 @@ import browser
 import ../flavors
 import ../game { Game, Pour }
 import ./brush { Brush }
+import ./crown
 import ./dome { Dome }
 import ./glaze
+import ./layer { Layer }
 import ./light
 import ./preview
 import ./stand
 import ./sugar
 
-// All that a picture shows.
-pub data Scene { game: Game, preview: Pour? = none }
+// All that a picture shows. While the newest pour is running, `time` says how far it has got.
+pub data Scene { game: Game, preview: Pour? = none, time: F64? = none }
 
 pub fn paint(pen: CanvasRenderingContext2D, scene: Scene) {
   cake = scene.game.cake
   brush = Brush { pen, dome: Dome.of(cake) }
+  layers = scene.layers(brush.dome)
   pen.line_join = :round
+
   stand.paint(brush)
-  pours = scene.game.pours
-  glaze.paint_puddles(brush, pours)
+  glaze.paint_puddles(brush, layers)
   sugar.paint_tiles(brush, cake)
-  rings = if scene.game.is_finished() { pours.size } else { pours.size + 1 }
-  brush.clipped_to(brush.silhouette(), () => glaze.paint(brush, pours, rings))
+  brush.clipped_to(brush.silhouette(), () => {
+    wet = glaze.paint(brush, layers)
+    wet.add_path(crown.paint(brush, scene.rings()))
+    brush.clipped_to(wet, () => light.paint_gloss(brush))
+  })
+
   light.paint_shade(brush)
-  if scene.preview is some(pour) { preview.paint(brush, pour, flavors.of_pour(pours.size)) }
-  for tile in cake { sugar.paint_letter(brush, tile, scene.game.glazed.has(tile)) }
+  crown.paint_refill(brush, scene.rings())
+  if scene.preview is some(pour) { preview.paint(brush, pour, flavors.of_pour(layers.size)) }
+  for tile in cake {
+    sugar.paint_letter(brush, tile, layers.any(poured => poured.covers(tile)))
+  }
+}
+
+fn Scene.layers(self, dome: Dome) -> List<Layer> {
+  pours = @game.pours
+  List.filled_by(pours.size, number => {
+    settled = layer.duration(pours[number])
+    time = if number == pours.size - 1 { @time else settled } else { settled }
+    Layer.at(dome, pours[number], flavors.of_pour(number), time)
+  })
+}
+
+// How far the newest pour has settled since its last letter, from 0 to 1.
+fn Scene.settled(self) -> F64 {
+  (some(time), some(pour)) = (@time, @game.pours.last()) else return 1.0
+  ((time - F64(pour.word.size)) / layer.settling_time).clamp(0.0, 1.0)
+}
+
+// The next color arrives as the last one settles, unless the cake is finished.
+fn Scene.rings(self) -> F64 {
+  F64(@game.pours.size) + (if @game.is_finished() { 0.0 } else { @settled() })
 }

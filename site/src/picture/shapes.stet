@@ -36,20 +36,26 @@ pub fn blob(center: Point) -> List<Point> {
 
 // A run of glaze that hangs from a point, and ends in a bead.
 pub fn drip(top: Point, length: F64) -> List<Point> {
-  right = [(0.2, -0.2), (0.05, 0.05), (0.035, length * 0.6), (0.085, length), (0.03, length + 0.13)]
+  right = [
+    (0.25, -0.1),
+    (0.05, length * 0.45),
+    (0.035, length * 0.75),
+    (0.085, length),
+    (0.03, length + 0.13),
+  ]
   side = right.map(((x, y)) => Point { x, y })
   left = side.reversed().map(at => Point { x: -at.x, y: at.y })
   smoothed(smoothed(side + left)).map(at => top + at)
 }
 
 // A thin line of glaze from one point to another, which swells in the middle.
-pub fn strand(from: Point, to: Point, width: F64) -> List<Point> {
+pub fn strand(from: Point, to: Point) -> List<Point> {
   along = to - from
   side = Point { x: along.y, y: -along.x } / max(along.length(), 0.001)
   outline = List.filled_by(40, i => {
     angle = tau * F64(i) / 40.0
     fraction = 0.5 - 0.58 * angle.cos()
-    from + along * fraction + side * (angle.sin() * width / 2.0 + 0.07 * (fraction * tau).sin())
+    from + along * fraction + side * (angle.sin() * 0.085 + 0.07 * (fraction * tau).sin())
   })
 
   outline.map(ripple)
