@@ -39,6 +39,8 @@ main {
 
 main > * { grid-column: 2 }
 .stage { grid-area: 1 / 1 / -1 / 2; place-self: center; width: min(100%, max(105dvh - 92px, 420px)) }
+.stage canvas { touch-action: none; user-select: none; -webkit-tap-highlight-color: transparent }
+.stage.over-tile { cursor: pointer }
 canvas { display: block; width: 100%; aspect-ratio: 800 / 760 }
 
 .clue { align-self: end }
@@ -56,11 +58,12 @@ canvas { display: block; width: 100%; aspect-ratio: 800 / 760 }
 .score div { flex: 1 }
 .score dd { margin: 0; font: 600 1.9rem / 1.2 var(--font-heading); font-variant-numeric: lining-nums }
 
-.word-form { display: grid; grid-template-columns: minmax(0, 1fr) auto; gap: 8px }
+.word-form { display: grid; grid-template-columns: minmax(0, 1fr) auto auto; gap: 8px }
 .word-form input {
   height: 54px;
   padding: 0 16px;
   border: 3px solid var(--glaze);
+  outline-color: var(--glaze);
   background: var(--cream);
   color: #4a231d;
   font-size: 1.4rem;
@@ -75,6 +78,7 @@ canvas { display: block; width: 100%; aspect-ratio: 800 / 760 }
   letter-spacing: 0;
   text-transform: none;
 }
+.word-form .erase { width: 48px; height: 54px; padding: 0; font-size: 1.2rem }
 .word-form .pour { height: 54px; padding: 0 20px; font-size: 1.1rem; font-weight: 700 }
 .word-form p { grid-column: 1 / -1; min-height: 3em; color: var(--soft) }
 .word-form.ready p { color: #b9f0bd }

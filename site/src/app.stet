@@ -1,23 +1,16 @@
-import ./cake_canvas { CakeCanvas }
 import ./controls { PourList, Score, Tools, WordForm }
-import ./flowing
-import ./picture/scene { Scene }
 import ./session
+import ./stage { Stage }
 
 view Page() {
-  <div class="page">
+  <div class="page" on.keydown={controls.catch_letter(event)}>
     <header><h1>"Pour a Word of " <em>"Glaze"</em></h1></header>
     <main>
       <hgroup class="clue">
         <p>"The baker's theme"</p>
         <h2>{session.order.theme().clue}</h2>
       </hgroup>
-      <div class="stage">
-        <CakeCanvas
-          shown={Scene { game: session.played, preview: session.preview, time: flowing.time }}
-          aria-label="The cake"
-        />
-      </div>
+      <Stage/>
       <Score/>
       <WordForm/>
       <Tools/>

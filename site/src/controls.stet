@@ -1,7 +1,22 @@
 // The field for a word, and the score and the list of pours that go with it.
 import icons { Icon }
+import ./advice
 import ./flavors
 import ./session
+
+// On a touch screen, the focus would bring up a keyboard that covers the cake.
+pub fn focus_field() {
+  if not Window.matches_media("(pointer: coarse)") { Window.focus("word") }
+}
+
+// A letter goes into the word wherever the focus is.
+pub fn catch_letter(event: KeyEvent) {
+  if event.in_text_field or event.ctrl or event.meta or event.alt { return }
+  if event.key.size != 1 or advice.letters_of(event.key).is_empty() { return }
+  event.prevent_default()
+  session.enter(session.entry + event.key)
+  Window.focus("word")
+}
 
 pub view Score() {
   played = session.played
@@ -31,7 +46,21 @@ pub view WordForm() {
       spellcheck="false"
       value={session.entry}
       on.input={session.enter(value)}
+      on.keydown.escape={session.enter("")}
+      on.mount={focus_field()}
     />
+    <button
+      type="button"
+      class="erase"
+      aria-label="Erase a letter"
+      disabled={session.entry.is_empty()}
+      on.click={
+        session.erase_letter()
+        focus_field()
+      }
+    >
+      <Icon name={icons.delete}/>
+    </button>
     <button class="pour"><Icon name={icons.droplet}/>"Pour"</button>
     <p id="remark" role="status">{session.remark.text}</p>
   </form>
@@ -39,7 +68,13 @@ pub view WordForm() {
 
 pub view Tools() {
   <div class="tools">
-    <button disabled={session.played.pours.is_empty()} on.click={session.undo()}>
+    <button
+      disabled={session.played.pours.is_empty()}
+      on.click={
+        session.undo()
+        focus_field()
+      }
+    >
       <Icon name={icons.undo_2}/>"Undo"
     </button>
   </div>

@@ -18,6 +18,12 @@ pub type Refusal = stalled | not_a_word | nothing_new
 // How many of the word's letters the longest stream spells.
 pub fn Pour.letters_spelled(self) -> Int { @waves.count(wave => not wave.is_empty()) }
 
+// Whether the glaze would run into this tile, if its letter were added to the word.
+pub fn Pour.can_enter(self, tile: Tile) -> Bool {
+  last_wave = @waves.last() else return tile.is_fed_by(@source)
+  last_wave.any(wet => wet.runs_into(tile))
+}
+
 // Says why this pour wouldn't count, or none if it would.
 pub fn Pour.refusal(self) -> Refusal? {
   last_wave = @waves.last() else return :not_a_word

@@ -3,6 +3,7 @@ import ./advice
 import ./baker { Order }
 import ./flowing
 import ./game
+import ./tiles { Tile }
 
 pub live order = Order { tin: :classic, number: 1 }
 pub live recipe = baker.bake(@order)
@@ -19,6 +20,14 @@ pub fn enter(typed: Str) {
   @entry = advice.letters_of(typed)
   @was_tried = false
 }
+
+// A tile that the word can't go on to begins a new word.
+pub fn tap(tile: Tile) {
+  so_far = if @preview.can_enter(tile) { @entry } else { "" }
+  enter("{so_far}{tile.capital()}")
+}
+
+pub fn erase_letter() { enter(@entry[..max(@entry.size - 1, 0)]) }
 
 pub fn pour() {
   if @preview.refusal() is not none {

@@ -20,6 +20,8 @@ pub fn from_rows(rows: [Str]) -> List<Tile> {
   cake
 }
 
+pub fn Tile.capital(self) -> Text { "{Char(@letter)}".upper_ascii() }
+
 // Whether glaze on this tile can run straight into the other one.
 pub fn Tile.runs_into(self, other: Tile) -> Bool {
   claim result == (are_neighbors(self, other) and other.row >= @row)

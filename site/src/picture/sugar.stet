@@ -30,7 +30,7 @@ pub fn paint_letter(brush: Brush, tile: Tile, is_glazed: Bool) {
   pen.transform(squeeze, 0.5 * across.y / across.length(), 0, 1, at.x, at.y)
   pen.font = "700 {size}px ui-rounded, 'Arial Rounded MT Bold', 'Trebuchet MS', sans-serif"
   pen.text_align = :center
-  letter = "{Char(tile.letter)}".upper_ascii()
+  letter = tile.capital()
   if is_glazed {
     pen.stroke_style = "rgb(50 10 30 / 0.45)"
     pen.line_width = 5

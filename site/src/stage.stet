@@ -1,0 +1,76 @@
+// The cake that's being played. A word can be spelled on it by tapping tiles, or by dragging.
+import ./cake_canvas { CakeCanvas }
+import ./controls
+import ./flowing
+import ./picture/dome
+import ./picture/point { Point }
+import ./picture/pointing
+import ./picture/scene { Scene }
+import ./session
+import ./tiles { Tile }
+
+// A drag has to go well into a tile, so that cutting a corner doesn't add a letter.
+const drag_target = 0.75
+
+pub view Stage() {
+  // The pointer that's spelling, and the last tile that it added.
+  var drag: (Int, Tile)? = none
+  var is_over_tile = false
+
+  fn press(event: PointerEvent) {
+    if event.button != 0 { return }
+    tile = tile_under(event, 1.0) else return
+    session.tap(tile)
+    @drag = (event.id, tile)
+  }
+
+  fn move(event: PointerEvent) {
+    @is_over_tile = tile_under(event, 1.0) is not none
+    (pointer, last) = @drag else return
+    tile = tile_under(event, drag_target) else return
+    if pointer == event.id and last.runs_into(tile) and session.preview.can_enter(tile) {
+      session.tap(tile)
+      @drag = (pointer, tile)
+    }
+  }
+
+  fn release() {
+    @drag = none
+    controls.focus_field()
+  }
+
+  <div class="stage" class.over-tile={@is_over_tile}>
+    <CakeCanvas
+      shown={Scene { game: session.played, preview: session.preview, time: flowing.time }}
+      aria-label="The cake"
+      aria-describedby="rows"
+      on.pointerdown={press(event)}
+      on.pointermove={move(event)}
+      on.pointerup={release()}
+      on.pointercancel={@drag = none}
+    />
+    <Rows/>
+  </div>
+}
+
+fn tile_under(event: PointerEvent, scale: F64) -> Tile? {
+  at = Point { x: event.x, y: event.y } * (dome.width / event.width)
+  pointing.tile_at(session.played.cake, at, scale)
+}
+
+// The cake in words, for someone who can't see it.
+view Rows() {
+  played = session.played
+
+  <ol id="rows" class="sr-only">
+    for first in played.cake if first.column == 0 key first.row {
+      row = played.cake.filter(tile => tile.row == first.row)
+      <li>{row.map(tile => describe(tile)).join(", ")}</li>
+    }
+  </ol>
+}
+
+fn describe(tile: Tile) -> Text {
+  if session.played.glazed.has(tile) { return "{tile.capital()} glazed" }
+  if session.preview.fresh.has(tile) { "{tile.capital()} marked" } else { tile.capital() }
+}
