@@ -27,6 +27,9 @@ h1, h2 { font-family: var(--font-heading); font-weight: 600; letter-spacing: 0 }
 .page { max-width: 1280px; margin: 0 auto; padding: 0 24px }
 .page > header { display: flex; align-items: center; gap: 4px; height: 68px }
 h1 { margin-right: auto; font-size: 1.6rem; white-space: nowrap }
+[role=tablist] { margin-right: 12px; border: 0; box-shadow: none }
+[role=tab], header button.ghost { color: var(--soft) }
+[role=tab][aria-selected=true] { color: var(--cream) }
 h1 em { color: #ff86ad }
 
 main {
@@ -105,7 +108,8 @@ main button:enabled:hover { background: var(--line) }
 @media (max-width: 820px) {
   body { background: radial-gradient(ellipse 110% 46% at 50% 34%, #683159, #3a1a35 58%, #24101f) }
   .page { padding: 0 12px 24px }
-  .page > header { height: 52px }
+  .page > header { flex-wrap: wrap; row-gap: 0; height: auto; padding: 6px 0 10px }
+  [role=tablist] { order: 1; justify-content: center; width: 100%; margin: 0 }
   h1 { font-size: 1.2rem }
   main { display: flex; flex-direction: column; gap: 10px; max-width: 540px; margin: 0 auto }
   .stage { width: 100% }

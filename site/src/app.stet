@@ -1,20 +1,27 @@
+import site
+import widgets/tabs
+import ./address
 import ./controls { PourList, Score, Tools, WordForm }
-import ./session
 import ./stage { Stage }
+import ./top_bar { TopBar }
+
+const config = site.Config { base: "./" }
 
 view Page() {
   <div class="page" on.keydown={controls.catch_letter(event)}>
-    <header><h1>"Pour a Word of " <em>"Glaze"</em></h1></header>
-    <main>
-      <hgroup class="clue">
-        <p>"The baker's theme"</p>
-        <h2>{session.order.theme().clue}</h2>
-      </hgroup>
-      <Stage/>
-      <Score/>
-      <WordForm/>
-      <Tools/>
-      <PourList/>
-    </main>
+    <TopBar/>
+    <tabs.Panel id="tins">
+      <main>
+        <hgroup class="clue">
+          <p>"The baker's theme"</p>
+          <h2>{address.order.theme().clue}</h2>
+        </hgroup>
+        <Stage/>
+        <Score/>
+        <WordForm/>
+        <Tools/>
+        <PourList/>
+      </main>
+    </tabs.Panel>
   </div>
 }

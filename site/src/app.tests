@@ -1,10 +1,10 @@
 import test_tabs { open_tab, wait }
-import ./helpers { picture, picture_now, pour_words }
+import ./helpers { first_address, picture, picture_now, pour_words }
 
 with test_tabs
 
 test "the preview tints exactly the tiles that the pour then covers" {
-  tab = open_tab("/")
+  tab = open_tab(first_address)
   tab.type("Word", "stem")
   expect picture(tab) == "**** ***.. ...... ....... ........"
   tab.click("Pour")
@@ -12,7 +12,7 @@ test "the preview tints exactly the tiles that the pour then covers" {
 }
 
 test "the preview leaves out the glazed tiles that a pour crosses" {
-  tab = open_tab("/")
+  tab = open_tab(first_address)
   pour_words(tab, "stem")
   tab.type("Word", "meal")
   expect picture(tab) == "1111 111*. .**.*. ....... ........"
@@ -21,7 +21,7 @@ test "the preview leaves out the glazed tiles that a pour crosses" {
 }
 
 test "a word that wouldn't count tints nothing" {
-  tab = open_tab("/")
+  tab = open_tab(first_address)
   for word in ["ste", "stew"] {
     tab.type("Word", word)
     expect picture(tab) == ".... ..... ...... ....... ........"
@@ -29,13 +29,13 @@ test "a word that wouldn't count tints nothing" {
 }
 
 test "each tile keeps the color of the pour that covered it" {
-  tab = open_tab("/")
+  tab = open_tab(first_address)
   pour_words(tab, "stem dahlia plant border lily")
   expect picture(tab) == "1111 11122 333222 4333225 44444555"
 }
 
 test "a pour runs down the cake, and Undo can interrupt it" {
-  tab = open_tab("/")
+  tab = open_tab(first_address)
   pour_words(tab, "stem plant")
   wait(450ms)
   expect picture_now(tab) == "1111 111.. 22.... ....... ........"
@@ -45,7 +45,7 @@ test "a pour runs down the cake, and Undo can interrupt it" {
 }
 
 test "with reduced motion, a pour lands at once" {
-  tab = open_tab("/")
+  tab = open_tab(first_address)
   tab.set_reduced_motion(true)
   pour_words(tab, "stem")
   expect picture_now(tab) == "1111 111.. ...... ....... ........"

@@ -1,10 +1,10 @@
 import test_tabs { open_tab }
-import ./helpers { pour_words, pours, remark, score }
+import ./helpers { first_address, pour_words, pours, remark, score }
 
 with test_tabs
 
 test "a word is previewed, poured and counted" {
-  tab = open_tab("/")
+  tab = open_tab(first_address)
   expect score(tab) == "0 5 30" and pours(tab) == ""
   tab.type("Word", "stem")
   expect remark(tab) == "STEM will glaze 7 tiles." and score(tab) == "0 5 30"
@@ -15,7 +15,7 @@ test "a word is previewed, poured and counted" {
 }
 
 test "a word that doesn't count is explained, and costs nothing" {
-  tab = open_tab("/")
+  tab = open_tab(first_address)
   pour_words(tab, "stem")
   for (word, reason) in [
     ("order", "There is no O within reach of the glaze."),
@@ -29,7 +29,7 @@ test "a word that doesn't count is explained, and costs nothing" {
 }
 
 test "half a word is only a problem if no word starts that way" {
-  tab = open_tab("/")
+  tab = open_tab(first_address)
   tab.type("Word", "ste")
   expect remark(tab) == "Keep spelling…"
   tab.type("Word", "stm")
@@ -37,13 +37,13 @@ test "half a word is only a problem if no word starts that way" {
 }
 
 test "capitals are welcome, and anything but a letter is dropped" {
-  tab = open_tab("/")
+  tab = open_tab(first_address)
   tab.type("Word", " S-t3Eém🍰")
   expect tab.value("Word") == "stem"
 }
 
 test "a second Enter pours nothing" {
-  tab = open_tab("/")
+  tab = open_tab(first_address)
   pour_words(tab, "stem")
   tab.press("enter")
   expect pours(tab) == "stem +7"
@@ -51,7 +51,7 @@ test "a second Enter pours nothing" {
 }
 
 test "Undo takes back the last pour, and returns its word" {
-  tab = open_tab("/")
+  tab = open_tab(first_address)
   expect tab.is_disabled("Undo")
   pour_words(tab, "stem dahlia")
   tab.click("Undo")

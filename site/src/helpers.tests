@@ -14,6 +14,8 @@ import ./tiles { Tile }
 //  O R D E R L Y Y
 pub const first_cake = tiles.from_rows(["stem", "memad", "plahli", "btntial", "orderlyy"])
 
+pub const first_address = "/?tin=classic&cake=1"
+
 pub fn canvas() -> Text { css("main canvas") }
 
 pub fn canvas_scale(tab: BrowserTab) -> F64 { tab.bounding_box(canvas()).width / dome.width }

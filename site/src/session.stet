@@ -1,20 +1,30 @@
 // The cake that's being played, and the word that's being entered.
+import storage
+import ./address
 import ./advice
-import ./baker { Order }
+import ./baker
 import ./flowing
 import ./game
+import ./notebook { Attempt, Notebook }
 import ./tiles { Tile }
 
-pub live order = Order { tin: :classic, number: 1 }
-pub live recipe = baker.bake(@order)
+live saved = storage.slot("glaze", Notebook {}, on.outside_change: flowing.settle())
+live attempt = @saved.value.attempt(address.order)
 
-var words: List<Text> = []
-pub live played = game.replay(@recipe.solution.cake, @words)
+pub live recipe = baker.bake(address.order)
+pub live played = game.replay(@recipe.solution.cake, @attempt.words)
 
 pub var entry = ""
 var was_tried = false
 pub live preview = @played.preview(@entry)
 pub live remark = advice.about(@preview, @was_tried)
+
+task leave_the_last_cake {
+  restart on address.order
+
+  flowing.settle()
+  enter("")
+}
 
 pub fn enter(typed: Str) {
   @entry = advice.letters_of(typed)
@@ -36,12 +46,17 @@ pub fn pour() {
   }
 
   flowing.start(@preview)
-  @words.push(@entry)
+  save(Attempt { ..@attempt, words: @played.words() + [@entry] })
   enter("")
 }
 
 // Puts the word back in the field, so that it can be changed or poured again.
 pub fn undo() {
   flowing.settle()
-  if @words.pop() is some(word) { enter(word) }
+  var words = @played.words()
+  last = words.pop() else return
+  save(Attempt { ..@attempt, words })
+  enter(last)
 }
+
+fn save(attempt: Attempt) { @saved.change(it => it.record(attempt)) }

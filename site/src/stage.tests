@@ -1,5 +1,7 @@
 import test_tabs { BrowserTab, css, open_blank_tab, open_tab }
-import ./helpers { canvas, canvas_scale, first_cake, position, pour_words, pours, remark }
+import ./helpers {
+  first_address, canvas, canvas_scale, first_cake, position, pour_words, pours, remark,
+}
 
 with test_tabs
 
@@ -22,7 +24,7 @@ fn click_tiles(tab: BrowserTab, places: [(Int, Int)]) {
 }
 
 test "clicking tiles spells a word, and Enter pours it" {
-  tab = open_tab("/")
+  tab = open_tab(first_address)
   click_tiles(tab, [(0, 0), (0, 1), (1, 1), (1, 2)])
   expect tab.value("Word") == "stem"
   tab.press("enter")
@@ -30,7 +32,7 @@ test "clicking tiles spells a word, and Enter pours it" {
 }
 
 test "a tile that the word can't go on to begins a new word" {
-  tab = open_tab("/")
+  tab = open_tab(first_address)
   click_tiles(tab, [(0, 0), (0, 1), (0, 3)])
   expect tab.value("Word") == "m"
   click_tiles(tab, [(4, 0)])
@@ -38,7 +40,7 @@ test "a tile that the word can't go on to begins a new word" {
 }
 
 test "a drag spells a word, never climbs, and ends when the button is let go" {
-  tab = open_tab("/")
+  tab = open_tab(first_address)
   move_to(tab, 0, 3)
   tab.pointer_down()
   for (row, column) in [(1, 3), (1, 3), (0, 2), (1, 3), (1, 4)] { move_to(tab, row, column) }
@@ -51,7 +53,7 @@ test "a drag spells a word, never climbs, and ends when the button is let go" {
 test "a finger spells without bringing up the keyboard, and can be interrupted" {
   tab = open_blank_tab()
   tab.add_touch_screen()
-  tab.visit("/")
+  tab.visit(first_address)
   (m, a) = (on_screen(tab, 0, 3), on_screen(tab, 1, 3))
   tab.finger_down(canvas(), m.x, m.y)
   tab.finger_move(canvas(), a.x, a.y)
@@ -63,7 +65,7 @@ test "a finger spells without bringing up the keyboard, and can be interrupted" 
 }
 
 test "letters go into the word wherever the focus is, and Escape clears it" {
-  tab = open_tab("/")
+  tab = open_tab(first_address)
   expect tab.is_focused("Word")
   tab.focus("Pour")
   for key in ["s", "t"] { tab.press(key) }
@@ -73,7 +75,7 @@ test "letters go into the word wherever the focus is, and Escape clears it" {
 }
 
 test "a screen reader is given the rows, with the glaze and the preview" {
-  tab = open_tab("/")
+  tab = open_tab(first_address)
   pour_words(tab, "me")
   tab.type("Word", "mad")
   rows = tab.texts(css("#rows li"))

@@ -1,0 +1,23 @@
+// The address names the cake, so that a link or the Back button can return to it.
+import locale
+import router
+import ./baker { CakeNumber, Order }
+import ./calendar
+
+// This is only read again when it's asked for, so that midnight doesn't take away a cake in play.
+pub var today = todays_number()
+
+pub live order = calendar.read_order(router.query("tin"), router.query("cake"), @today)
+
+pub fn go_to(order: Order) { router.push("?tin={order.tin.name}&cake={order.number}") }
+
+pub fn go_to_number(number: CakeNumber) { go_to(Order { ..@order, number }) }
+
+pub fn go_to_today() {
+  @today = todays_number()
+  go_to_number(@today)
+}
+
+fn todays_number() -> CakeNumber {
+  locale.local_date(Clock.now()).map(day => calendar.number_on(day)) else 1
+}

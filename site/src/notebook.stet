@@ -1,0 +1,21 @@
+// What's saved between visits. It only has words, and the rules pour them again when they're read.
+import json { Json }
+import ./baker { Order }
+
+pub data Attempt { order: Order, words: List<Text> = [] }
+
+// The cake that was played last is at the end.
+pub data Notebook { attempts: List<Attempt> = [] }
+pub Notebook is Json
+
+pub fn Notebook.attempt(self, order: Order) -> Attempt {
+  @attempts.last_where(attempt => attempt.order == order) else Attempt { order }
+}
+
+pub fn Notebook.record(edit self, take attempt: Attempt) {
+  // Playing one cake never loses the work on another.
+  claim @attempts == old @attempts.filter(other => other.order != attempt.order) + [attempt]
+
+  @attempts.retain(other => other.order != attempt.order)
+  @attempts.push(attempt)
+}

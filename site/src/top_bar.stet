@@ -1,0 +1,45 @@
+// The title, and the ways to choose another cake.
+import icons { Icon }
+import widgets/menus { Menu, MenuItem }
+import widgets/tabs { Tabs }
+import ./address
+import ./baker { Order, Tin }
+import ./calendar
+
+pub view TopBar() {
+  order = address.order
+
+  <header>
+    <h1>"Pour a Word of " <em>"Glaze"</em></h1>
+    <Tabs
+      id="tins"
+      aria-label="Size of cake"
+      items={Tin.all}
+      selected={order.tin}
+      on.select={address.go_to(Order { ..order, tin: value })}
+    >
+      view label(tin) { {tin.label} }
+    </Tabs>
+    <CakeMenu/>
+  </header>
+}
+
+view CakeMenu() {
+  number = address.order.number
+
+  <Menu id="cakes" class="ghost">
+    view label() {
+      if number == address.today { "Today" } else { "No. {number}" }
+      <Icon name={icons.chevron_down}/>
+    }
+    <MenuItem on.click={address.go_to_today()}>
+      <Icon name={icons.calendar}/>"Today's cake"
+    </MenuItem>
+    <MenuItem on.click={address.go_to_number(calendar.following(number))}>
+      <Icon name={icons.arrow_right}/>"Next cake"
+    </MenuItem>
+    <MenuItem on.click={address.go_to_number(calendar.surprise())}>
+      <Icon name={icons.dices}/>"Surprise me"
+    </MenuItem>
+  </Menu>
+}

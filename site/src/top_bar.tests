@@ -1,0 +1,76 @@
+import test_tabs { css, open_tab, wait }
+import ./helpers { first_address, pour_words, pours, score }
+
+with test_tabs
+
+test "each size has its own cake, and its own pours" {
+  tab = open_tab(first_address)
+  pour_words(tab, "stem")
+  tab.type("Word", "pl")
+  tab.click("Grand")
+  expect score(tab) == "0 7 45" and tab.value("Word") == ""
+  expect tab.texts(css("h2")) == ["In the kitchen"]
+  tab.click("Petite")
+  expect score(tab) == "0 3 18"
+  tab.back()
+  tab.back()
+  expect pours(tab) == "stem +7" and tab.texts(css("h2")) == ["In the garden"]
+}
+
+test "the menu goes to the next cake, a surprise and today's, in the same size" {
+  tab = open_tab("/?tin=petite&cake=41")
+  tab.click("No. 41")
+  tab.click("Next cake")
+  expect tab.address() == "/?tin=petite&cake=42"
+  tab.click("No. 42")
+  tab.click("Surprise me")
+  expect tab.address().size == "/?tin=petite&cake=123456".size
+  tab.click(css("#cakes"))
+  tab.click("Today's cake")
+  expect tab.is_visible("Today") and score(tab) == "0 3 18"
+}
+
+test "an address that makes no sense gives today's classic cake" {
+  tab = open_tab("/?tin=bucket&cake=0")
+  expect tab.is_visible("Today") and score(tab) == "0 5 30"
+}
+
+test "pours outlast a reload, and two tabs share them" {
+  tab = open_tab(first_address)
+  pour_words(tab, "stem")
+  tab.reload()
+  other = open_tab(first_address)
+  pour_words(other, "dahlia")
+  wait(100ms)
+  pour_words(tab, "plant")
+  wait(100ms)
+  expect pours(tab) == "stem +7, dahlia +7, plant +6" and pours(other) == pours(tab)
+}
+
+test "saved words that break the rules are dropped" {
+  tab = open_tab(first_address)
+  attempt = `{"order":{"tin":"classic","number":1},"words":["order","stem","stm","é"]}`
+  tab.store(:local, "glaze", "\{\"attempts\":[{attempt}]}")
+  tab.reload()
+  expect pours(tab) == "stem +7"
+  tab.click("Undo")
+  expect score(tab) == "0 5 30"
+}
+
+test "the game can be played when nothing can be saved" {
+  tab = open_tab(first_address)
+  tab.set_storage_full(true)
+  pour_words(tab, "stem dahlia")
+  expect pours(tab) == "stem +7, dahlia +7"
+}
+
+// A test's clock starts on 1 March 2027, which is day 60.
+test "midnight doesn't take away the cake that's being played" {
+  tab = open_tab("/")
+  expect tab.texts(css("h2")) == ["Making music"]
+  wait(24h)
+  expect tab.texts(css("h2")) == ["Making music"]
+  tab.click("Today")
+  tab.click("Today's cake")
+  expect tab.address() == "/?tin=classic&cake=61" and tab.texts(css("h2")) == ["In the garden"]
+}
