@@ -97,8 +97,12 @@ main button:enabled:hover { background: var(--line) }
   text-shadow: 0 1px 2px rgb(0 0 0 / 0.55);
 }
 
-.tools { display: flex; gap: 8px }
+.tools { display: flex; flex-wrap: wrap; column-gap: 8px }
 .tools button { flex: 1; height: 42px }
+
+.hint { width: 100%; color: var(--soft) }
+.hint:has(b) { margin-top: 14px }
+.hint b { margin-left: 4px; color: var(--gold); font-size: 1.2rem; letter-spacing: 0.25em }
 
 .pours { display: flex; flex-wrap: wrap; align-content: start; gap: 8px; padding: 0; list-style: none }
 .pours li { margin: 0; padding: 5px 14px; border-radius: 99px }

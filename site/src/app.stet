@@ -1,4 +1,5 @@
 import site
+import widgets/dialog
 import widgets/tabs
 import ./address
 import ./controls { PourList, Score, Tools, WordForm }
@@ -23,5 +24,6 @@ view Page() {
         <PourList/>
       </main>
     </tabs.Panel>
+    <dialog.ConfirmDialog/>
   </div>
 }

@@ -1,5 +1,6 @@
 // The field for a word, and the score and the list of pours that go with it.
 import icons { Icon }
+import widgets/dialog
 import ./advice
 import ./flavors
 import ./session
@@ -67,9 +68,11 @@ pub view WordForm() {
 }
 
 pub view Tools() {
+  is_bare = session.played.pours.is_empty()
+
   <div class="tools">
     <button
-      disabled={session.played.pours.is_empty()}
+      disabled={is_bare}
       on.click={
         session.undo()
         focus_field()
@@ -77,7 +80,32 @@ pub view Tools() {
     >
       <Icon name={icons.undo_2}/>"Undo"
     </button>
+    <button disabled={is_bare} on.click={await start_over()}>
+      <Icon name={icons.rotate_ccw}/>"Start over"
+    </button>
+    <button
+      disabled={session.hint?.is_complete() else true}
+      on.click={
+        session.take_hint()
+        focus_field()
+      }
+    >
+      <Icon name={icons.lightbulb}/>"Hint"
+    </button>
+    <p class="hint" role="status">
+      if session.hint is some(hint) and hint.shown > 0 {
+        "The baker would pour " <b>{hint.text()}</b>
+      }
+    </p>
   </div>
+}
+
+fn start_over() {
+  is_sure = session.played.is_finished()
+    or await dialog.confirm("Scrape off all the glaze?", accept: "Scrape it off")
+
+  if is_sure { session.start_over() }
+  focus_field()
 }
 
 pub view PourList() {

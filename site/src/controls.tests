@@ -1,4 +1,4 @@
-import test_tabs { open_tab }
+import test_tabs { css, open_tab }
 import ./helpers { first_address, pour_words, pours, remark, score }
 
 with test_tabs
@@ -56,4 +56,41 @@ test "Undo takes back the last pour, and returns its word" {
   pour_words(tab, "stem dahlia")
   tab.click("Undo")
   expect pours(tab) == "stem +7" and score(tab) == "1 5 23" and tab.value("Word") == "dahlia"
+}
+
+test "each hint shows one more letter of the baker's next word" {
+  tab = open_tab(first_address)
+  expect tab.count(css(".hint b")) == 0
+  tab.click("Hint")
+  expect tab.texts(css(".hint b")) == ["S___"]
+  for _ in 0..3 { tab.click("Hint") }
+  expect tab.texts(css(".hint b")) == ["STEM"] and tab.is_disabled("Hint")
+  pour_words(tab, "stem")
+  expect tab.count(css(".hint b")) == 0
+  tab.click("Hint")
+  tab.click("Hint")
+  tab.reload()
+  expect tab.texts(css(".hint b")) == ["DA____"]
+}
+
+test "Start over asks first" {
+  tab = open_tab(first_address)
+  pour_words(tab, "stem dahlia")
+  tab.click("Start over")
+  tab.click("Cancel")
+  expect score(tab) == "2 5 16"
+  tab.click("Start over")
+  tab.click("Scrape it off")
+  expect score(tab) == "0 5 30" and tab.is_focused("Word")
+}
+
+test "Start over never scrapes a cake other than the one that it asked about" {
+  tab = open_tab(first_address)
+  pour_words(tab, "stem")
+  tab.click("Petite")
+  pour_words(tab, "whale")
+  tab.click("Start over")
+  expect tab.is_visible("Scrape it off")
+  tab.back()
+  expect not tab.is_visible("Scrape it off") and pours(tab) == "stem +7"
 }

@@ -2,7 +2,14 @@
 import json { Json }
 import ./baker { Order }
 
-pub data Attempt { order: Order, words: List<Text> = [] }
+pub data Attempt {
+  order: Order,
+  words: List<Text> = [],
+  // How many letters of each of the baker's words have been given away.
+  hints: Map<Text, u8> = Map(),
+}
+
+pub fn Attempt.hint_count(self) -> Int { @hints.values().sum(letters => Int(letters)) }
 
 // The cake that was played last is at the end.
 pub data Notebook { attempts: List<Attempt> = [] }

@@ -1,7 +1,7 @@
 // The cake that's being played, and the word that's being entered.
 import storage
 import ./address
-import ./advice
+import ./advice { Hint }
 import ./baker
 import ./flowing
 import ./game
@@ -9,7 +9,7 @@ import ./notebook { Attempt, Notebook }
 import ./tiles { Tile }
 
 live saved = storage.slot("glaze", Notebook {}, on.outside_change: flowing.settle())
-live attempt = @saved.value.attempt(address.order)
+pub live attempt = @saved.value.attempt(address.order)
 
 pub live recipe = baker.bake(address.order)
 pub live played = game.replay(@recipe.solution.cake, @attempt.words)
@@ -18,6 +18,9 @@ pub var entry = ""
 var was_tried = false
 pub live preview = @played.preview(@entry)
 pub live remark = advice.about(@preview, @was_tried)
+
+pub live hint = @recipe.next_word(@played.glazed)
+  .map(word => { Hint { word, shown: @attempt.hints.get(word) else 0 } })
 
 task leave_the_last_cake {
   restart on address.order
@@ -57,6 +60,21 @@ pub fn undo() {
   last = words.pop() else return
   save(Attempt { ..@attempt, words })
   enter(last)
+}
+
+// The hints are kept, since the player has seen them.
+pub fn start_over() {
+  flowing.settle()
+  save(Attempt { ..@attempt, words: [] })
+  enter("")
+}
+
+pub fn take_hint() {
+  next = @hint else return
+  if next.is_complete() { return }
+  var hints = @attempt.hints
+  hints[next.word] = u8(next.shown + 1)
+  save(Attempt { ..@attempt, hints })
 }
 
 fn save(attempt: Attempt) { @saved.change(it => it.record(attempt)) }
