@@ -20,13 +20,14 @@ body {
   background: radial-gradient(ellipse 62% 78% at 36% 48%, #683159, #3a1a35 58%, #24101f);
 }
 
+h1, h2, h3, p, dl, ol { margin: 0 }
 h1, h2 { font-family: var(--font-heading); font-weight: 600; letter-spacing: 0 }
 
 /* The frame */
 
 .page { max-width: 1280px; margin: 0 auto; padding: 0 24px }
 .page > header { display: flex; align-items: center; gap: 4px; height: 68px }
-h1 { margin-right: auto; font-size: 1.6rem; white-space: nowrap }
+h1 { margin: 0 auto 0 0; font-size: 1.6rem; white-space: nowrap }
 [role=tablist] { margin-right: 12px; border: 0; box-shadow: none }
 [role=tab], header button.ghost { color: var(--soft) }
 [role=tab][aria-selected=true] { color: var(--cream) }
@@ -35,13 +36,13 @@ h1 em { color: #ff86ad }
 main {
   display: grid;
   grid-template-columns: minmax(0, 1fr) 370px;
-  grid-template-rows: 1fr repeat(4, auto) 2fr;
+  grid-template-rows: max(26dvh - 90px, 76px) repeat(3, auto) 1fr;
   gap: 18px 36px;
   min-height: calc(100dvh - 84px);
 }
 
 main > * { grid-column: 2 }
-.stage { grid-area: 1 / 1 / -1 / 2; place-self: center; width: min(100%, max(105dvh - 92px, 420px)) }
+.stage { grid-area: 1 / 1 / -1 / 2; place-self: start center; width: min(100%, max(105dvh - 92px, 420px)) }
 .stage canvas { touch-action: none; user-select: none; -webkit-tap-highlight-color: transparent }
 .stage.over-tile { cursor: pointer }
 canvas { display: block; width: 100%; aspect-ratio: 800 / 760 }
@@ -87,10 +88,10 @@ canvas { display: block; width: 100%; aspect-ratio: 800 / 760 }
 .word-form.ready p { color: #b9f0bd }
 .word-form.problem p { color: #ffb9a3 }
 
-main button { border: 1px solid var(--line); background: var(--pane); color: var(--cream) }
-main button:enabled:hover { background: var(--line) }
+main button:not(.primary) { border: 1px solid var(--line); background: var(--pane); color: var(--cream) }
+main button:not(.primary, .ready .pour):enabled:hover { background: var(--line) }
 
-.word-form.ready .pour, .pours li {
+main .word-form.ready .pour, .pours li {
   border-color: transparent;
   background: linear-gradient(rgb(255 255 255 / 0.2), rgb(0 0 0 / 0.14) 50%), var(--glaze);
   color: white;
@@ -108,6 +109,23 @@ main button:enabled:hover { background: var(--line) }
 .pours li { margin: 0; padding: 5px 14px; border-radius: 99px }
 .pours b { letter-spacing: 0.06em; text-transform: uppercase }
 .pours small { color: inherit }
+
+/* A finished cake */
+
+.verdict { display: grid; gap: 6px; padding: 18px; border-radius: 18px; outline: none; background: var(--pane); text-align: center }
+.verdict h3 { font: 600 1.7rem / 1.2 var(--font-heading) }
+.verdict .row { justify-content: center; margin: 8px 0 4px }
+.verdict .row button { height: 40px }
+.verdict .summary, .verdict summary { color: var(--soft) }
+.verdict details { border: 0 }
+.verdict .pours { justify-content: center; margin-top: 8px }
+.stars { color: var(--gold); font-size: 2rem; letter-spacing: 0.08em; line-height: 1 }
+
+@media (prefers-reduced-motion: no-preference) {
+  .pours li, .verdict { animation: arrive 0.45s ease-out }
+}
+
+@keyframes arrive { from { opacity: 0; scale: 0.85 } }
 
 @media (max-width: 820px) {
   body { background: radial-gradient(ellipse 110% 46% at 50% 34%, #683159, #3a1a35 58%, #24101f) }

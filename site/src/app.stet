@@ -3,8 +3,10 @@ import widgets/dialog
 import widgets/tabs
 import ./address
 import ./controls { PourList, Score, Tools, WordForm }
+import ./session
 import ./stage { Stage }
 import ./top_bar { TopBar }
+import ./verdict { Verdict }
 
 const config = site.Config { base: "./" }
 
@@ -19,9 +21,9 @@ view Page() {
         </hgroup>
         <Stage/>
         <Score/>
-        <WordForm/>
+        if session.played.is_finished() { <Verdict/> } else { <WordForm/> }
         <Tools/>
-        <PourList/>
+        <PourList pours={session.played.pours} aria-label="Your pours"/>
       </main>
     </tabs.Panel>
     <dialog.ConfirmDialog/>

@@ -3,6 +3,7 @@ import icons { Icon }
 import widgets/dialog
 import ./advice
 import ./flavors
+import ./game { Pour }
 import ./session
 
 // On a touch screen, the focus would bring up a keyboard that covers the cake.
@@ -12,7 +13,8 @@ pub fn focus_field() {
 
 // A letter goes into the word wherever the focus is.
 pub fn catch_letter(event: KeyEvent) {
-  if event.in_text_field or event.ctrl or event.meta or event.alt { return }
+  if session.played.is_finished() or event.in_text_field { return }
+  if event.ctrl or event.meta or event.alt { return }
   if event.key.size != 1 or advice.letters_of(event.key).is_empty() { return }
   event.prevent_default()
   session.enter(session.entry + event.key)
@@ -25,6 +27,7 @@ pub view Score() {
   <dl class="score">
     <div><dt>"Pours"</dt><dd>{played.pours.size}</dd></div>
     <div><dt>"Par"</dt><dd>{session.recipe.par()}</dd></div>
+    if session.best is some(best) { <div><dt>"Best"</dt><dd>{best.pours.size}</dd></div> }
     <div><dt>"Bare tiles"</dt><dd>{played.cake.size - played.glazed.size}</dd></div>
   </dl>
 }
@@ -108,9 +111,9 @@ fn start_over() {
   focus_field()
 }
 
-pub view PourList() {
-  <ol class="pours" aria-label="Your pours">
-    for number, pour in session.played.pours key number {
+pub view PourList(pours: [Pour], ...ol) {
+  <ol class="pours" ...>
+    for number, pour in pours key number {
       color = flavors.of_pour(number)
       <li style.--glaze="hsl({color.hue} {color.saturation}% {color.lightness}%)">
         <b>{pour.word}</b>" "<small>"+{pour.fresh.size}"</small>

@@ -1,10 +1,10 @@
-import test_tabs { css, open_tab }
-import ./helpers { first_address, pour_words, pours, remark, score }
+import test_tabs { css }
+import ./helpers { open_first_cake, pour_words, pours, remark, score }
 
 with test_tabs
 
 test "a word is previewed, poured and counted" {
-  tab = open_tab(first_address)
+  tab = open_first_cake()
   expect score(tab) == "0 5 30" and pours(tab) == ""
   tab.type("Word", "stem")
   expect remark(tab) == "STEM will glaze 7 tiles." and score(tab) == "0 5 30"
@@ -15,7 +15,7 @@ test "a word is previewed, poured and counted" {
 }
 
 test "a word that doesn't count is explained, and costs nothing" {
-  tab = open_tab(first_address)
+  tab = open_first_cake()
   pour_words(tab, "stem")
   for (word, reason) in [
     ("order", "There is no O within reach of the glaze."),
@@ -29,7 +29,7 @@ test "a word that doesn't count is explained, and costs nothing" {
 }
 
 test "half a word is only a problem if no word starts that way" {
-  tab = open_tab(first_address)
+  tab = open_first_cake()
   tab.type("Word", "ste")
   expect remark(tab) == "Keep spelling…"
   tab.type("Word", "stm")
@@ -37,13 +37,13 @@ test "half a word is only a problem if no word starts that way" {
 }
 
 test "capitals are welcome, and anything but a letter is dropped" {
-  tab = open_tab(first_address)
+  tab = open_first_cake()
   tab.type("Word", " S-t3Eém🍰")
   expect tab.value("Word") == "stem"
 }
 
 test "a second Enter pours nothing" {
-  tab = open_tab(first_address)
+  tab = open_first_cake()
   pour_words(tab, "stem")
   tab.press("enter")
   expect pours(tab) == "stem +7"
@@ -51,7 +51,7 @@ test "a second Enter pours nothing" {
 }
 
 test "Undo takes back the last pour, and returns its word" {
-  tab = open_tab(first_address)
+  tab = open_first_cake()
   expect tab.is_disabled("Undo")
   pour_words(tab, "stem dahlia")
   tab.click("Undo")
@@ -59,7 +59,7 @@ test "Undo takes back the last pour, and returns its word" {
 }
 
 test "each hint shows one more letter of the baker's next word" {
-  tab = open_tab(first_address)
+  tab = open_first_cake()
   expect tab.count(css(".hint b")) == 0
   tab.click("Hint")
   expect tab.texts(css(".hint b")) == ["S___"]
@@ -74,7 +74,7 @@ test "each hint shows one more letter of the baker's next word" {
 }
 
 test "Start over asks first" {
-  tab = open_tab(first_address)
+  tab = open_first_cake()
   pour_words(tab, "stem dahlia")
   tab.click("Start over")
   tab.click("Cancel")
@@ -85,7 +85,7 @@ test "Start over asks first" {
 }
 
 test "Start over never scrapes a cake other than the one that it asked about" {
-  tab = open_tab(first_address)
+  tab = open_first_cake()
   pour_words(tab, "stem")
   tab.click("Petite")
   pour_words(tab, "whale")

@@ -1,5 +1,5 @@
 // Helpers for the page's tests.
-import test_tabs { BrowserTab, TestColor, css, wait }
+import test_tabs { BrowserTab, TestColor, css, open_tab, wait }
 import ./flavors
 import ./picture/dome { Dome }
 import ./picture/point { Point }
@@ -15,6 +15,13 @@ import ./tiles { Tile }
 pub const first_cake = tiles.from_rows(["stem", "memad", "plahli", "btntial", "orderlyy"])
 
 pub const first_address = "/?tin=classic&cake=1"
+
+// Painting every frame of every pour is slow, so most tests ask for reduced motion.
+pub fn open_first_cake() -> BrowserTab {
+  tab = open_tab(first_address)
+  tab.set_reduced_motion(true)
+  tab
+}
 
 pub fn canvas() -> Text { css("main canvas") }
 
@@ -77,9 +84,11 @@ pub fn pour_words(tab: BrowserTab, words: Str) {
   }
 }
 
-// The pours, the par and the bare tiles.
+// The pours, the par, the best so far if there is one, and the bare tiles.
 pub fn score(tab: BrowserTab) -> Text { tab.texts(css(".score dd")).join(" ") }
 
-pub fn pours(tab: BrowserTab) -> Text { tab.texts(css("main .pours li")).join(", ").lower_ascii() }
+pub fn pours(tab: BrowserTab) -> Text {
+  tab.texts(css("main > .pours li")).join(", ").lower_ascii()
+}
 
 pub fn remark(tab: BrowserTab) -> Text { tab.texts(css("#remark")).join("") }

@@ -5,6 +5,8 @@ import ./baker { Order }
 pub data Attempt {
   order: Order,
   words: List<Text> = [],
+  // The fewest words that have finished this cake.
+  best: List<Text> = [],
   // How many letters of each of the baker's words have been given away.
   hints: Map<Text, u8> = Map(),
 }

@@ -14,7 +14,7 @@ pub fn Recipe.of(cake: [Tile], words: [Text]) -> Recipe? {
 }
 
 // The number of pours that the baker needs.
-pub fn Recipe.par(self) -> Int { @solution.pours.size }
+pub fn Recipe.par(self) -> Size { @solution.pours.size }
 
 // The first of the baker's words that still has a tile to cover. However the player has poured so
 // far, this word counts, so nobody is ever stuck.

@@ -6,6 +6,7 @@ import ./baker
 import ./flowing
 import ./game
 import ./notebook { Attempt, Notebook }
+import ./recipe { Recipe }
 import ./tiles { Tile }
 
 live saved = storage.slot("glaze", Notebook {}, on.outside_change: flowing.settle())
@@ -13,6 +14,8 @@ pub live attempt = @saved.value.attempt(address.order)
 
 pub live recipe = baker.bake(address.order)
 pub live played = game.replay(@recipe.solution.cake, @attempt.words)
+
+pub live best = Recipe.of(@recipe.solution.cake, @attempt.best)?.solution
 
 pub var entry = ""
 var was_tried = false
@@ -36,6 +39,7 @@ pub fn enter(typed: Str) {
 
 // A tile that the word can't go on to begins a new word.
 pub fn tap(tile: Tile) {
+  if @played.is_finished() { return }
   so_far = if @preview.can_enter(tile) { @entry } else { "" }
   enter("{so_far}{tile.capital()}")
 }
@@ -50,6 +54,10 @@ pub fn pour() {
 
   flowing.start(@preview)
   save(Attempt { ..@attempt, words: @played.words() + [@entry] })
+  if @played.is_finished() and @played.pours.size <= (@best?.pours.size else @played.pours.size) {
+    save(Attempt { ..@attempt, best: @played.words() })
+  }
+
   enter("")
 }
 

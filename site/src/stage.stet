@@ -25,7 +25,7 @@ pub view Stage() {
   }
 
   fn move(event: PointerEvent) {
-    @is_over_tile = tile_under(event, 1.0) is not none
+    @is_over_tile = not session.played.is_finished() and tile_under(event, 1.0) is not none
     (pointer, last) = @drag else return
     tile = tile_under(event, drag_target) else return
     if pointer == event.id and last.runs_into(tile) and session.preview.can_enter(tile) {

@@ -5,6 +5,7 @@ import ../game { Game, Pour }
 import ./brush { Brush }
 import ./crown
 import ./dome { Dome }
+import ./garnish
 import ./glaze
 import ./layer { Layer }
 import ./light
@@ -32,6 +33,7 @@ pub fn paint(pen: CanvasRenderingContext2D, scene: Scene) {
 
   light.paint_shade(brush)
   crown.paint_refill(brush, scene.rings())
+  if scene.game.is_finished() { garnish.paint(brush, scene.settled()) }
   if scene.preview is some(pour) { preview.paint(brush, pour, flavors.of_pour(layers.size)) }
   for tile in cake {
     sugar.paint_letter(brush, tile, layers.any(poured => poured.covers(tile)))

@@ -1,0 +1,26 @@
+// How a finished cake compares with the baker's.
+
+pub table Rating | stars: Int | title: Str {
+  under_par      | 3          | "You beat the baker!"
+  at_par         | 3          | "Perfectly glazed!"
+  near_par       | 2          | "A fine marble!"
+  finished       | 1          | "Every tile covered!"
+}
+
+pub fn Rating.of(pours: Size, par: Size) -> Rating {
+  if pours < par { return :under_par }
+  if pours == par { return :at_par }
+  if pours <= two_star_limit(par) { :near_par } else { :finished }
+}
+
+pub fn two_star_limit(par: Size) -> Int { 2 * par - 1 }
+
+// Such as "★★☆".
+pub fn Rating.star_text(self) -> Text { "★".repeat(@stars) + "☆".repeat(3 - @stars) }
+
+pub proof fn fewer_pours_never_lose_a_star(fewer: Size, more: Size, par: Size) {
+  claim if fewer <= more { Rating.of(fewer, par).stars >= Rating.of(more, par).stars }
+}
+
+expect [4, 5, 6, 9, 10].map(pours => Rating.of(pours, 5).name)
+  == ["under_par", "at_par", "near_par", "near_par", "finished"]

@@ -1,0 +1,42 @@
+// What takes the place of the word's field when the cake is finished.
+import icons { Icon }
+import ./address
+import ./calendar
+import ./controls { PourList }
+import ./rating { Rating }
+import ./session
+
+pub view Verdict() {
+  pours = session.played.pours.size
+  par = session.recipe.par()
+  grade = Rating.of(pours, par)
+
+  <section class="verdict" aria-label="Result" tabindex="-1" autofocus>
+    <p class="stars" role="img" aria-label="{grade.stars} of 3 stars">{grade.star_text()}</p>
+    <h3>{grade.title}</h3>
+    <p class="summary">{summary(grade, pours, par, session.attempt.hint_count())}</p>
+    <div class="row">
+      <button
+        class="primary"
+        on.click={address.go_to_number(calendar.following(address.order.number))}
+      >
+        "Next cake"<Icon name={icons.arrow_right}/>
+      </button>
+    </div>
+    <details>
+      <summary>"See the baker's recipe"</summary>
+      <PourList pours={session.recipe.solution.pours} aria-label="The baker's pours"/>
+    </details>
+  </section>
+}
+
+fn summary(grade: Rating, pours: Size, par: Size, hints: Int) -> Text {
+  help = if hints == 0 { "" } else { " and {hints.with_noun("hint", "hints")}" }
+  goal = match grade {
+    :under_par | :at_par => ""
+    :near_par => " Do it in {par} for three stars."
+    :finished => " Do it in {rating.two_star_limit(par)} for two stars."
+  }
+
+  "It took {pours.with_noun("pour", "pours")}{help}.{goal}"
+}
