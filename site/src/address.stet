@@ -9,7 +9,9 @@ pub var today = todays_number()
 
 pub live order = calendar.read_order(router.query("tin"), router.query("cake"), @today)
 
-pub fn go_to(order: Order) { router.push("?tin={order.tin.name}&cake={order.number}") }
+pub fn link(order: Order) -> Href { "?tin={order.tin.name}&cake={order.number}" }
+
+pub fn go_to(order: Order) { router.push(link(order)) }
 
 pub fn go_to_number(number: CakeNumber) { go_to(Order { ..@order, number }) }
 

@@ -1,6 +1,7 @@
 import site
 import widgets/dialog
 import widgets/tabs
+import widgets/toasts
 import ./address
 import ./controls { PourList, Score, Tools, WordForm }
 import ./session
@@ -27,5 +28,6 @@ view Page() {
       </main>
     </tabs.Panel>
     <dialog.ConfirmDialog/>
+    <toasts.ToastList/>
   </div>
 }

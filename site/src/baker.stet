@@ -23,6 +23,8 @@ pub type CakeNumber = Int where 1 <= it <= 999_999
 // Names a cake. The same order always gives the same cake, on any device.
 pub data Order { tin: Tin, number: CakeNumber }
 
+pub fn Order.name(self) -> Text { "{@tin.label} No. {@number}" }
+
 // The themes take turns, and the three tins of one number each get their own.
 pub fn Order.theme(self) -> Theme { Theme.all[(@number + 3 * Int(@tin)) % Theme.all.size] }
 

@@ -18,6 +18,12 @@ pub fn two_star_limit(par: Size) -> Int { 2 * par - 1 }
 // Such as "★★☆".
 pub fn Rating.star_text(self) -> Text { "★".repeat(@stars) + "☆".repeat(3 - @stars) }
 
+// Such as "6 pours and 1 hint".
+pub fn effort(pours: Size, hints: Int) -> Text {
+  help = if hints == 0 { "" } else { " and {hints.with_noun("hint", "hints")}" }
+  pours.with_noun("pour", "pours") + help
+}
+
 pub proof fn fewer_pours_never_lose_a_star(fewer: Size, more: Size, par: Size) {
   claim if fewer <= more { Rating.of(fewer, par).stars >= Rating.of(more, par).stars }
 }

@@ -5,6 +5,7 @@ import ./calendar
 import ./controls { PourList }
 import ./rating { Rating }
 import ./session
+import ./sharing
 
 pub view Verdict() {
   pours = session.played.pours.size
@@ -16,6 +17,10 @@ pub view Verdict() {
     <h3>{grade.title}</h3>
     <p class="summary">{summary(grade, pours, par, session.attempt.hint_count())}</p>
     <div class="row">
+      <button on.click={await sharing.copy_result()}><Icon name={icons.share_2}/>"Share"</button>
+      <button on.click={await sharing.save_picture()}>
+        <Icon name={icons.download}/>"Picture"
+      </button>
       <button
         class="primary"
         on.click={address.go_to_number(calendar.following(address.order.number))}
@@ -31,12 +36,11 @@ pub view Verdict() {
 }
 
 fn summary(grade: Rating, pours: Size, par: Size, hints: Int) -> Text {
-  help = if hints == 0 { "" } else { " and {hints.with_noun("hint", "hints")}" }
   goal = match grade {
     :under_par | :at_par => ""
     :near_par => " Do it in {par} for three stars."
     :finished => " Do it in {rating.two_star_limit(par)} for two stars."
   }
 
-  "It took {pours.with_noun("pour", "pours")}{help}.{goal}"
+  "It took {rating.effort(pours, hints)}.{goal}"
 }

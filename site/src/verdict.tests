@@ -1,5 +1,5 @@
 import test_tabs { BrowserTab, css, role }
-import ./helpers { canvas, open_first_cake, pour_words, score }
+import ./helpers { canvas, first_address, open_first_cake, pour_words, score }
 
 with test_tabs
 
@@ -50,4 +50,35 @@ test "a finished cake takes no letters, and Undo opens it again" {
   expect score(tab) == "5 5 5 0"
   tab.click("Undo")
   expect score(tab) == "4 5 5 4" and tab.value("Word") == "lily" and tab.is_focused("Word")
+}
+
+test "Share copies the marbling and a link, and none of the words" {
+  tab = open_first_cake()
+  tab.click("Hint")
+  pour_words(tab, bakers_words)
+  tab.click("Share")
+  lines = (tab.copied() else "").lines()
+  expect lines[..7] == [
+    "Pour a Word of Glaze: Classic No. 1",
+    "★★★ 5 pours and 1 hint, par 5",
+    "🔴🔴🔴🔴",
+    "🔴🔴🔴🟠🟠",
+    "🟢🟢🟢🟠🟠🟠",
+    "🟣🟢🟢🟢🟠🟠🟩",
+    "🟣🟣🟣🟣🟣🟩🟩🟩",
+  ]
+  expect lines.size == 8 and lines[7].starts_with("http") and lines[7].ends_with(first_address)
+}
+
+test "Picture downloads a PNG" {
+  set_time_limit(120s)
+  tab = open_first_cake()
+  pour_words(tab, bakers_words)
+  tab.click("Picture")
+
+  // Chromium encodes it in real time, which the test's clock can't skip, so this keeps asking.
+  while tab.downloads().is_empty() { tab.hover("Picture") }
+  file = tab.downloads()[0]
+  expect file.name == "glaze-classic-1.png" and file.body[1..4] == "PNG".bytes
+  expect file.body.be32(16) == 1350
 }

@@ -51,7 +51,8 @@ fn Scene.layers(self, dome: Dome) -> List<Layer> {
 
 // How far the newest pour has settled since its last letter, from 0 to 1.
 fn Scene.settled(self) -> F64 {
-  (some(time), some(pour)) = (@time, @game.pours.last()) else return 1.0
+  time = @time else return 1.0
+  pour = @game.pours.last() else return 1.0
   ((time - F64(pour.word.size)) / layer.settling_time).clamp(0.0, 1.0)
 }
 
