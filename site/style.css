@@ -110,6 +110,22 @@ main .word-form.ready .pour, .pours li {
 .pours b { letter-spacing: 0.06em; text-transform: uppercase }
 .pours small { color: inherit }
 
+.introduction { color: var(--soft); font-size: 1rem; line-height: 1.55 }
+.introduction b { color: var(--cream) }
+
+/* Dialogs and menus */
+
+dialog, .floating-panel, .toast { border-color: var(--line); background: #3a1c35; color: var(--cream) }
+dialog h2 { font-size: 1.6rem }
+
+dialog.help { display: grid; grid-template-columns: 2fr 3fr; gap: 12px 24px; width: 800px; max-width: calc(100vw - 24px) }
+.help h2 { grid-column: 1 / -1 }
+.help figure { grid-row: span 2; align-self: center; margin: 0 }
+.help figcaption { color: var(--soft); text-align: center }
+.help ul { display: grid; gap: 10px; margin: 0; padding: 0; color: var(--soft); list-style: none }
+.help li b { color: var(--cream) }
+.help button { justify-self: end }
+
 /* A finished cake */
 
 .verdict { display: grid; gap: 6px; padding: 18px; border-radius: 18px; outline: none; background: var(--pane); text-align: center }
@@ -129,14 +145,17 @@ main .word-form.ready .pour, .pours li {
 
 @media (max-width: 820px) {
   body { background: radial-gradient(ellipse 110% 46% at 50% 34%, #683159, #3a1a35 58%, #24101f) }
-  .page { padding: 0 12px 24px }
+  .page { padding: 0 12px 24px; overflow-x: clip }
   .page > header { flex-wrap: wrap; row-gap: 0; height: auto; padding: 6px 0 10px }
   [role=tablist] { order: 1; justify-content: center; width: 100%; margin: 0 }
   h1 { font-size: 1.2rem }
   main { display: flex; flex-direction: column; gap: 10px; max-width: 540px; margin: 0 auto }
-  .stage { width: 100% }
+  /* The plate runs off the sides, so that the tiles are large enough to tap. */
+  .stage { align-self: center; width: min(110vw, 100% + 64px); margin-block: -3vw 0 }
   .clue { align-self: center; text-align: center }
   .clue h2 { font-size: 1.6rem }
   .score { order: 1 }
-  .pours { order: 2 }
+  .pours, .introduction { order: 2 }
+  dialog.help { grid-template-columns: 1fr }
+  .help canvas { width: 230px; margin: 0 auto }
 }

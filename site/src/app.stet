@@ -2,8 +2,10 @@ import site
 import widgets/dialog
 import widgets/tabs
 import widgets/toasts
+import widgets/tooltips
 import ./address
 import ./controls { PourList, Score, Tools, WordForm }
+import ./help { Introduction }
 import ./session
 import ./stage { Stage }
 import ./top_bar { TopBar }
@@ -24,10 +26,15 @@ view Page() {
         <Score/>
         if session.played.is_finished() { <Verdict/> } else { <WordForm/> }
         <Tools/>
-        <PourList pours={session.played.pours} aria-label="Your pours"/>
+        if session.played.pours.is_empty() {
+          <Introduction/>
+        } else {
+          <PourList pours={session.played.pours} aria-label="Your pours"/>
+        }
       </main>
     </tabs.Panel>
     <dialog.ConfirmDialog/>
     <toasts.ToastList/>
+    <tooltips.Tooltips/>
   </div>
 }

@@ -5,8 +5,11 @@ import widgets/tabs { Tabs }
 import ./address
 import ./baker { Order, Tin }
 import ./calendar
+import ./help { Help }
 
 pub view TopBar() {
+  var is_helping = false
+
   order = address.order
 
   <header>
@@ -21,6 +24,15 @@ pub view TopBar() {
       view label(tin) { {tin.label} }
     </Tabs>
     <CakeMenu/>
+    <button
+      class="ghost icon"
+      aria-label="How to play"
+      data-tip="How to play"
+      on.click={@is_helping = true}
+    >
+      <Icon name={icons.circle_question_mark}/>
+    </button>
+    if @is_helping { <Help on.close={@is_helping = false}/> }
   </header>
 }
 

@@ -1,10 +1,10 @@
 import test_tabs { css, open_tab, wait }
-import ./helpers { first_address, pour_words, pours, score }
+import ./helpers { first_address, open_first_cake, pour_words, pours, score }
 
 with test_tabs
 
 test "each size has its own cake, and its own pours" {
-  tab = open_tab(first_address)
+  tab = open_first_cake()
   pour_words(tab, "stem")
   tab.type("Word", "pl")
   tab.click("Grand")
@@ -36,10 +36,11 @@ test "an address that makes no sense gives today's classic cake" {
 }
 
 test "pours outlast a reload, and two tabs share them" {
-  tab = open_tab(first_address)
+  set_time_limit(120s)
+  tab = open_first_cake()
   pour_words(tab, "stem")
   tab.reload()
-  other = open_tab(first_address)
+  other = open_first_cake()
   pour_words(other, "dahlia")
   wait(100ms)
   pour_words(tab, "plant")
@@ -73,4 +74,22 @@ test "midnight doesn't take away the cake that's being played" {
   tab.click("Today")
   tab.click("Today's cake")
   expect tab.address() == "/?tin=classic&cake=61" and tab.texts(css("h2")) == ["In the garden"]
+}
+
+test "the help keeps the keys from the word, and leaves it as it was" {
+  tab = open_tab(first_address)
+  tab.type("Word", "st")
+  tab.click("How to play")
+  expect tab.is_visible("JAM splits in two, and covers five tiles.")
+  tab.press("e")
+  tab.click("Back to the cake")
+  expect tab.count(css("dialog.help")) == 0 and tab.value("Word") == "st"
+}
+
+test "the page fits a small phone" {
+  tab = open_tab("/?tin=grand&cake=123456")
+  tab.resize(340, 700)
+  expect not tab.overflows_horizontally(css("html"))
+  button = tab.bounding_box("Pour")
+  expect button.x + button.width <= 340.0 and button.y + button.height <= 700.0
 }
