@@ -126,6 +126,13 @@ dialog.help { display: grid; grid-template-columns: 2fr 3fr; gap: 12px 24px; wid
 .help li b { color: var(--cream) }
 .help button { justify-self: end }
 
+dialog.shelf { width: 800px; max-width: calc(100vw - 24px) }
+.shelf ul { display: grid; grid-template-columns: repeat(auto-fill, minmax(140px, 1fr)); gap: 8px; margin: 12px 0; padding: 0; list-style: none }
+.shelf li { margin: 0 }
+.shelf a { display: grid; padding: 8px; border-radius: 14px; color: var(--cream); text-align: center; text-decoration: none }
+.shelf a:hover { background: var(--pane) }
+.shelf small { color: var(--gold) }
+
 /* A finished cake */
 
 .verdict { display: grid; gap: 6px; padding: 18px; border-radius: 18px; outline: none; background: var(--pane); text-align: center }

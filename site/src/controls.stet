@@ -28,7 +28,7 @@ pub view Score() {
     <div><dt>"Pours"</dt><dd>{played.pours.size}</dd></div>
     <div><dt>"Par"</dt><dd>{session.recipe.par()}</dd></div>
     if session.best is some(best) { <div><dt>"Best"</dt><dd>{best.pours.size}</dd></div> }
-    <div><dt>"Bare tiles"</dt><dd>{played.cake.size - played.glazed.size}</dd></div>
+    <div><dt>"Bare tiles"</dt><dd>{played.bare_count()}</dd></div>
   </dl>
 }
 

@@ -57,6 +57,8 @@ pub fn replay(take cake: List<Tile>, words: [Text]) -> Game {
 
 pub fn Game.words(self) -> List<Text> { @pours.map(pour => pour.word) }
 
+pub fn Game.bare_count(self) -> Int { @cake.count(tile => not @glazed.has(tile)) }
+
 pub fn Game.is_finished(self) -> Bool { @cake.all(tile => @glazed.has(tile)) }
 
 pub fn Game.preview(self, word: Str) -> Pour {

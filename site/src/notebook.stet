@@ -21,6 +21,11 @@ pub fn Notebook.attempt(self, order: Order) -> Attempt {
   @attempts.last_where(attempt => attempt.order == order) else Attempt { order }
 }
 
+// The cakes that have glaze on them, or once did in full, newest first.
+pub fn Notebook.started(self) -> List<Attempt> {
+  @attempts.filter(attempt => not attempt.words.is_empty() or not attempt.best.is_empty()).reversed()
+}
+
 pub fn Notebook.record(edit self, take attempt: Attempt) {
   // Playing one cake never loses the work on another.
   claim @attempts == old @attempts.filter(other => other.order != attempt.order) + [attempt]

@@ -9,7 +9,7 @@ import ./notebook { Attempt, Notebook }
 import ./recipe { Recipe }
 import ./tiles { Tile }
 
-live saved = storage.slot("glaze", Notebook {}, on.outside_change: flowing.settle())
+pub live saved = storage.slot("glaze", Notebook {}, on.outside_change: flowing.settle())
 pub live attempt = @saved.value.attempt(address.order)
 
 pub live recipe = baker.bake(address.order)

@@ -6,6 +6,7 @@ import ./address
 import ./baker { Order, Tin }
 import ./calendar
 import ./help { Help }
+import ./shelf { Shelf }
 
 pub view TopBar() {
   var is_helping = false
@@ -37,6 +38,8 @@ pub view TopBar() {
 }
 
 view CakeMenu() {
+  var is_browsing = false
+
   number = address.order.number
 
   <Menu id="cakes" class="ghost">
@@ -53,5 +56,7 @@ view CakeMenu() {
     <MenuItem on.click={address.go_to_number(calendar.surprise())}>
       <Icon name={icons.dices}/>"Surprise me"
     </MenuItem>
+    <MenuItem on.click={@is_browsing = true}><Icon name={icons.cake}/>"My cakes"</MenuItem>
   </Menu>
+  if @is_browsing { <Shelf on.close={@is_browsing = false}/> }
 }

@@ -1,0 +1,65 @@
+// The cakes that the player has poured on, newest first.
+import widgets/dialog { Dialog }
+import ./address
+import ./baker
+import ./cake_canvas { CakeCanvas }
+import ./game
+import ./notebook { Attempt }
+import ./picture/scene { Scene }
+import ./rating { Rating }
+import ./recipe { Recipe }
+import ./session
+
+const shelf_size = 12
+
+pub view Shelf(on.close) {
+  live attempts = session.saved.value.started()
+  var wanted = shelf_size
+  var shown = 1
+
+  // Each cake has to be baked again, so they arrive one at a time to keep the page responsive.
+  task fill {
+    run while @shown < min(@wanted, @attempts.size)
+
+    loop {
+      await sleep(30ms)
+      @shown += 1
+    }
+  }
+
+  <Dialog class="shelf" aria-label="My cakes" on.close={on.close()}>
+    <h2>"My cakes"</h2>
+    if @attempts.is_empty() { <p>"Pour a word on any cake, and it will be kept here."</p> }
+    <ul>
+      for attempt in @attempts[..min(@shown, @attempts.size)] key attempt.order.name() {
+        <li><ShelfCake attempt={attempt} on.pick={on.close()}/></li>
+      }
+    </ul>
+    <footer>
+      if @wanted < @attempts.size {
+        <button on.click={@wanted += shelf_size}>"Show more"</button>
+      }
+      <button class="primary" on.click={on.close()}>"Close"</button>
+    </footer>
+  </Dialog>
+}
+
+// A cake that has ever been finished is shown at its best.
+view ShelfCake(attempt: Attempt, on.pick) {
+  live baked = baker.bake(attempt.order)
+  live best = Recipe.of(@baked.solution.cake, attempt.best)
+  live shown = @best?.solution else game.replay(@baked.solution.cake, attempt.words)
+
+  <a href={address.link(attempt.order)} on.click={on.pick()}>
+    <CakeCanvas shown={Scene { game: @shown }} aria-label={attempt.order.theme().clue}/>
+    <b>{attempt.order.name()}</b>
+    <small>
+      if @shown.is_finished() {
+        pours = @shown.pours.size
+        "{Rating.of(pours, @baked.par()).star_text()} {pours.with_noun("pour", "pours")}"
+      } else {
+        "{@shown.bare_count().with_noun("tile", "tiles")} to go"
+      }
+    </small>
+  </a>
+}

@@ -1,0 +1,47 @@
+import test_tabs { BrowserTab, css, wait }
+import ./helpers { open_first_cake, pour_words, pours }
+
+with test_tabs
+
+fn open_shelf(tab: BrowserTab) {
+  tab.click(css("#cakes"))
+  tab.click("My cakes")
+  wait(1s)
+}
+
+test "an empty shelf says how to fill it" {
+  tab = open_first_cake()
+  tab.click("Hint")
+  open_shelf(tab)
+  expect tab.is_visible("Pour a word on any cake, and it will be kept here.")
+}
+
+test "the shelf has each cake at its best, newest first, and leads back to it" {
+  set_time_limit(120s)
+  tab = open_first_cake()
+  pour_words(tab, "me stem dahlia plant border lily")
+  tab.click("Start over")
+  pour_words(tab, "stem")
+  tab.click("Petite")
+  pour_words(tab, "whale")
+  open_shelf(tab)
+  expect tab.texts(css(".shelf b")) == ["Petite No. 1", "Classic No. 1"]
+  expect tab.texts(css(".shelf small")) == ["10 tiles to go", "★★☆ 6 pours"]
+  tab.click(css(".shelf b", text: "Classic No. 1"))
+  expect tab.count(css(".shelf")) == 0 and pours(tab) == "stem +7"
+}
+
+test "a long shelf is shown twelve cakes at a time" {
+  set_time_limit(120s)
+  tab = open_first_cake()
+  attempts = List.filled_by(14, i => {
+    "\{\"order\":\{\"tin\":\"petite\",\"number\":{i + 1}},\"words\":[\"whale\"]}"
+  })
+
+  tab.store(:local, "glaze", "\{\"attempts\":[{attempts.join(",")}]}")
+  open_shelf(tab)
+  expect tab.count(css(".shelf li")) == 12
+  tab.click("Show more")
+  wait(1s)
+  expect tab.count(css(".shelf li")) == 14 and not tab.is_visible("Show more")
+}
