@@ -2,7 +2,7 @@
 import ./game { Pour }
 import ./picture/layer
 
-const milliseconds_per_letter = 230.0
+pub const seconds_per_letter = 0.23
 
 // How many letters the newest pour has run for, or none once it has settled.
 pub var time: F64? = none
@@ -23,7 +23,7 @@ action run(duration: F64) {
   started = await Window.next_frame()
   while @time is some(so_far) and so_far < duration {
     now = await Window.next_frame()
-    @time = (now - started) / milliseconds_per_letter
+    @time = (now - started) / 1000.0 / seconds_per_letter
   }
 
   @time = none

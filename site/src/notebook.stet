@@ -23,7 +23,9 @@ pub fn Notebook.attempt(self, order: Order) -> Attempt {
 
 // The cakes that have glaze on them, or once did in full, newest first.
 pub fn Notebook.started(self) -> List<Attempt> {
-  @attempts.filter(attempt => not attempt.words.is_empty() or not attempt.best.is_empty()).reversed()
+  @attempts
+    .filter(attempt => not attempt.words.is_empty() or not attempt.best.is_empty())
+    .reversed()
 }
 
 pub fn Notebook.record(edit self, take attempt: Attempt) {

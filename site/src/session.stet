@@ -7,6 +7,7 @@ import ./flowing
 import ./game
 import ./notebook { Attempt, Notebook }
 import ./recipe { Recipe }
+import ./sound
 import ./tiles { Tile }
 
 pub live saved = storage.slot("glaze", Notebook {}, on.outside_change: flowing.settle())
@@ -53,6 +54,7 @@ pub fn pour() {
   }
 
   flowing.start(@preview)
+  sound.play_pour(@preview, flowing.seconds_per_letter, @preview.fresh.size == @played.bare_count())
   save(Attempt { ..@attempt, words: @played.words() + [@entry] })
   if @played.is_finished() and @played.pours.size <= (@best?.pours.size else @played.pours.size) {
     save(Attempt { ..@attempt, best: @played.words() })

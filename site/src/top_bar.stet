@@ -1,12 +1,13 @@
 // The title, and the ways to choose another cake.
 import icons { Icon }
-import widgets/menus { Menu, MenuItem }
+import widgets/menus { CheckboxItem, Menu, MenuItem }
 import widgets/tabs { Tabs }
 import ./address
 import ./baker { Order, Tin }
 import ./calendar
 import ./help { Help }
 import ./shelf { Shelf }
+import ./sound
 
 pub view TopBar() {
   var is_helping = false
@@ -57,6 +58,9 @@ view CakeMenu() {
       <Icon name={icons.dices}/>"Surprise me"
     </MenuItem>
     <MenuItem on.click={@is_browsing = true}><Icon name={icons.cake}/>"My cakes"</MenuItem>
+    <CheckboxItem checked={sound.is_on} on.click={sound.toggle()}>
+      <Icon name={icons.volume_2}/>"Sound"
+    </CheckboxItem>
   </Menu>
   if @is_browsing { <Shelf on.close={@is_browsing = false}/> }
 }

@@ -93,3 +93,13 @@ test "the page fits a small phone" {
   button = tab.bounding_box("Pour")
   expect button.x + button.width <= 340.0 and button.y + button.height <= 700.0
 }
+
+test "the sound can be turned off, and stays off" {
+  tab = open_first_cake()
+  tab.click("No. 1")
+  expect tab.attribute("Sound", "aria-checked") == "true"
+  tab.click("Sound")
+  tab.reload()
+  tab.click("No. 1")
+  expect tab.attribute("Sound", "aria-checked") == "false"
+}
