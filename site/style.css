@@ -11,6 +11,12 @@
   --gold: #f3cd7f;
   --pane: rgb(255 235 245 / 0.07);
   --line: rgb(255 235 245 / 0.16);
+  --popover: #3a1c35;
+  --card: #3a1c35;
+  --accent: #552c4d;
+  --secondary: #552c4d;
+  --muted: #552c4d;
+  --border: #5a3a53;
   background: #24101f;
 }
 
@@ -115,7 +121,8 @@ main .word-form.ready .pour, .pours li {
 
 /* Dialogs and menus */
 
-dialog, .floating-panel, .toast { border-color: var(--line); background: #3a1c35; color: var(--cream) }
+dialog { background: var(--popover); color: var(--cream) }
+dialog button:not(.primary), header button[aria-expanded=true] { background: var(--accent) }
 dialog h2 { font-size: 1.6rem }
 
 dialog.help { display: grid; grid-template-columns: 2fr 3fr; gap: 12px 24px; width: 800px; max-width: calc(100vw - 24px) }
@@ -158,7 +165,7 @@ dialog.shelf { width: 800px; max-width: calc(100vw - 24px) }
   h1 { font-size: 1.2rem }
   main { display: flex; flex-direction: column; gap: 10px; max-width: 540px; margin: 0 auto }
   /* The plate runs off the sides, so that the tiles are large enough to tap. */
-  .stage { align-self: center; width: min(110vw, 100% + 64px); margin-block: -3vw 0 }
+  .stage { align-self: center; width: min(110vw, 100% + 64px); margin-top: -10px }
   .clue { align-self: center; text-align: center }
   .clue h2 { font-size: 1.6rem }
   .score { order: 1 }

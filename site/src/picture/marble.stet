@@ -39,8 +39,8 @@ fn streak(vein: Vein, patch: Patch, index: Int) -> List<Point> {
   offset = Point { x: scatter(seed) - 0.5, y: scatter(seed * 2.0) - 0.5 }
   middle = unstir(patch.center + offset * 0.9)
   width = vein.width * (0.5 + scatter(seed * 3.0))
-  List.filled_by(44, i => {
-    angle = tau * F64(i) / 44.0
+  List.filled_by(56, i => {
+    angle = tau * F64(i) / 56.0
     stir(
       middle
         + Point { x: angle.sin().powi(3) * width / 2.0, y: -angle.cos() * vein.length * patch.sag }

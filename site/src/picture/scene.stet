@@ -20,6 +20,7 @@ pub fn paint(pen: CanvasRenderingContext2D, scene: Scene) {
   cake = scene.game.cake
   brush = Brush { pen, dome: Dome.of(cake) }
   layers = scene.layers(brush.dome)
+  covered = cake.filter(tile => layers.any(poured => poured.covers(tile)))
   pen.line_join = :round
 
   stand.paint(brush)
@@ -27,6 +28,7 @@ pub fn paint(pen: CanvasRenderingContext2D, scene: Scene) {
   sugar.paint_tiles(brush, cake)
   brush.clipped_to(brush.silhouette(), () => {
     wet = glaze.paint(brush, layers)
+    if not scene.game.is_finished() { sugar.paint_seams(brush, covered) }
     wet.add_path(crown.paint(brush, scene.rings()))
     brush.clipped_to(wet, () => light.paint_gloss(brush))
   })
@@ -36,7 +38,7 @@ pub fn paint(pen: CanvasRenderingContext2D, scene: Scene) {
   if scene.game.is_finished() { garnish.paint(brush, scene.settled()) }
   if scene.preview is some(pour) { preview.paint(brush, pour, flavors.of_pour(layers.size)) }
   for tile in cake {
-    sugar.paint_letter(brush, tile, layers.any(poured => poured.covers(tile)))
+    sugar.paint_letter(brush, tile, covered.has(tile))
   }
 }
 

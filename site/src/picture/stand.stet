@@ -14,9 +14,11 @@ pub fn paint(brush: Brush) {
   brush.fill(oval(foot_center, 150.0, 27.0), "#8fb5b3", drop: 8.0)
   fill_porcelain(brush, oval(foot_center, 150.0, 27.0), 150.0)
   fill_porcelain(brush, stem(), 90.0)
-  brush.clipped_to(stem(), () => {
-    brush.fill(oval(plate_center, plate_radius, plate_depth), "rgb(30 60 70 / 0.3)", drop: 44.0)
-  })
+  shadow = brush.pen.create_linear_gradient(0, foot_center.y - 70.0, 0, foot_center.y - 15.0)
+  shadow.add_color_stop(0, "rgb(30 60 70 / 0.55)")
+  shadow.add_color_stop(1, "rgb(30 60 70 / 0)")
+  brush.pen.fill_style = shadow
+  brush.pen.fill(stem())
 
   plate = oval(plate_center, plate_radius, plate_depth)
   brush.fill(plate, "#8fb5b3", drop: 13.0)

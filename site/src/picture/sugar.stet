@@ -16,6 +16,11 @@ pub fn faces(brush: Brush, tiles: [Tile]) -> Path2D {
   brush.path(tiles.map(tile => shapes.hexagon(brush.dome.center(tile), 0.91)))
 }
 
+// The tiles' edges show faintly through the glaze, since words can still run over them.
+pub fn paint_seams(brush: Brush, covered: [Tile]) {
+  brush.stroke(faces(brush, covered), "rgb(50 10 30 / 0.13)", 2.0)
+}
+
 pub fn paint_letter(brush: Brush, tile: Tile, is_glazed: Bool) {
   pen = brush.pen
   center = brush.dome.center(tile)
@@ -32,7 +37,7 @@ pub fn paint_letter(brush: Brush, tile: Tile, is_glazed: Bool) {
   pen.text_align = :center
   letter = tile.capital()
   if is_glazed {
-    pen.stroke_style = "rgb(50 10 30 / 0.45)"
+    pen.stroke_style = "rgb(50 10 30 / 0.6)"
     pen.line_width = 5
     pen.stroke_text(letter, 0, size * 0.36 + 1.0)
   }
