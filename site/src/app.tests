@@ -1,5 +1,5 @@
 import test_tabs { open_tab, wait }
-import ./helpers { first_address, picture, picture_now, pour_words }
+import ./helpers { first_address, open_first_cake, picture, picture_now, pour_words }
 
 with test_tabs
 
@@ -49,4 +49,11 @@ test "with reduced motion, a pour lands at once" {
   tab.set_reduced_motion(true)
   pour_words(tab, "stem")
   expect picture_now(tab) == "1111 111.. ...... ....... ........"
+}
+
+test "the page survives random clicks and keys" {
+  set_time_limit(120s)
+  tab = open_first_cake()
+  pour_words(tab, "stem dahlia")
+  tab.run_random_steps(40)
 }

@@ -32,3 +32,26 @@ test "the words on a cake are each counted once" {
   cake = tiles.from_rows(["ox", "xfy"])
   expect word_count(cake, cake, "") == ["ox", "of"].size
 }
+
+// Links and saved games name a cake by its number, so a change here breaks them.
+test "a number always gives the same cakes" {
+  expect Tin.all.map(tin => rows_of(bake(Order { tin, number: 1 }).solution.cake).join(" ")) == [
+    "hwh alea geobs oonret",
+    "stem memad plahli btntial orderlyy",
+    "blend mitrep ermable rsableat ninserete evotovrete",
+  ]
+}
+
+test "after any short words, the hints finish the cake, and its words replay it" (order: Order) {
+  recipe = bake(order)
+  cake = recipe.solution.cake
+  var rng = random.new(order.number), played = game.Game(cake)
+  for _ in 0..300 {
+    _ = played.pour(rng.sample(cake, 2 + rng.below(2)).map(tile => tile.letter).utf8_lossy())
+  }
+
+  before = played.pours.size
+  while recipe.next_word(played.glazed) is some(word) { expect played.pour(word) }
+  expect played.is_finished() and played.pours.size - before <= recipe.par()
+  expect game.replay(cake, played.words()) == played
+}

@@ -1,3 +1,4 @@
+import random
 import ./tiles { from_rows }
 
 // Writes each wave as its tiles' rows and columns, as in "00 | 10 11".
@@ -38,3 +39,38 @@ test "a pour starts next to the glaze, and nowhere else" {
 }
 
 test "an empty word goes nowhere" { expect spread(from_rows(["jam"]), [], "").is_empty() }
+
+// A slow model, which walks each path by itself, and finds neighbors by how far apart they are.
+fn walk(cake: [Tile], from: Tile, rest: [u8], edit wet: Set<(Int, Tile)>) {
+  wet.add((rest.size, from))
+  letter = rest.first() else return
+  for tile in cake {
+    if tile.letter == letter and is_one_step(from, tile) { walk(cake, tile, rest[1..], edit wet) }
+  }
+}
+
+fn is_one_step(from: Tile, to: Tile) -> Bool {
+  down = F64(to.row) - F64(from.row)
+  across = F64(to.column) - F64(from.column) - down / 2.0
+  down >= 0.0 and across.hypot(down * 0.866).is_near(1.0, 0.01)
+}
+
+// With only three letters, most words split many times.
+test "the waves hold just the tiles that a walk down every path finds" (seed: u32) {
+  var rng = random.new(seed), cake = from_rows(["...", "....", ".....", "......"])
+  for edit tile in cake { tile.letter = 'a' + u8(rng.below(3)) }
+  word = List.filled_by(1 + rng.below(6), _ => 'a' + u8(rng.below(3)))
+  glazed = rng.sample(cake, rng.below(5))
+
+  var walked = Set<(Int, Tile)>(), flowed = Set<(Int, Tile)>()
+  for tile in cake {
+    is_start = tile.row == 0 or glazed.any(wet => is_one_step(wet, tile))
+    if is_start and tile.letter == word[0] { walk(cake, tile, word[1..], edit walked) }
+  }
+
+  for step, wave in spread(cake, glazed, word) {
+    for tile in wave { flowed.add((word.size - 1 - step, tile)) }
+  }
+
+  expect flowed == walked
+}

@@ -50,6 +50,8 @@ pub fn Game.new(take cake: List<Tile>) -> Game { Game { cake, pours: [], glazed:
 
 // Pours each of the words in turn, and skips any that don't count.
 pub fn replay(take cake: List<Tile>, words: [Text]) -> Game {
+  claim result.cake == old cake
+
   var game = Game(cake)
   for word in words { _ = game.pour(word) }
   game
@@ -81,6 +83,10 @@ pub fn Game.pour(edit self, word: Str) -> Bool {
   // The pour covers exactly what its preview marked.
   claim if result { @pours == old @pours + [old @preview(word)] }
   claim if result { @glazed == old @glazed + old @preview(word).fresh }
+
+  // A pour is never wasted, never lands off the cake, and never takes a tile from an earlier one.
+  claim if result { @glazed.size > old @glazed.size }
+  claim every tile in @glazed[old @glazed.size..] { @cake.has(tile) and not (old @glazed).has(tile) }
 
   pour = @preview(word)
   if pour.refusal() is not none { return false }

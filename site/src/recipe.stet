@@ -9,6 +9,8 @@ pub type Recipe { pub readonly solution: Game }
 
 // Returns none if these words leave a tile bare.
 pub fn Recipe.of(cake: [Tile], words: [Text]) -> Recipe? {
+  claim if result is some(recipe) { recipe.solution.cake == cake }
+
   solution = game.replay(cake, words)
   if solution.is_finished() { Recipe { solution } } else { none }
 }
