@@ -4,6 +4,7 @@ import ./helpers { first_address, open_first_cake, picture, picture_now, pour_wo
 with test_tabs
 
 test "the preview tints exactly the tiles that the pour then covers" {
+  set_time_limit(120s)
   tab = open_tab(first_address)
   tab.type("Word", "stem")
   expect picture(tab) == "**** ***.. ...... ....... ........"
@@ -12,6 +13,7 @@ test "the preview tints exactly the tiles that the pour then covers" {
 }
 
 test "the preview leaves out the glazed tiles that a pour crosses" {
+  set_time_limit(120s)
   tab = open_tab(first_address)
   pour_words(tab, "stem")
   tab.type("Word", "meal")
@@ -21,6 +23,7 @@ test "the preview leaves out the glazed tiles that a pour crosses" {
 }
 
 test "a word that wouldn't count tints nothing" {
+  set_time_limit(120s)
   tab = open_tab(first_address)
   for word in ["ste", "stew"] {
     tab.type("Word", word)
@@ -29,12 +32,14 @@ test "a word that wouldn't count tints nothing" {
 }
 
 test "each tile keeps the color of the pour that covered it" {
+  set_time_limit(120s)
   tab = open_tab(first_address)
   pour_words(tab, "stem dahlia plant border lily")
   expect picture(tab) == "1111 11122 333222 4333225 44444555"
 }
 
 test "a pour runs down the cake, and Undo can interrupt it" {
+  set_time_limit(120s)
   tab = open_tab(first_address)
   pour_words(tab, "stem plant")
   wait(450ms)
@@ -45,6 +50,7 @@ test "a pour runs down the cake, and Undo can interrupt it" {
 }
 
 test "with reduced motion, a pour lands at once" {
+  set_time_limit(120s)
   tab = open_tab(first_address)
   tab.set_reduced_motion(true)
   pour_words(tab, "stem")

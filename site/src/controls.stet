@@ -38,7 +38,10 @@ pub view WordForm() {
   <form
     class="word-form {session.remark.tone.name}"
     style.--glaze="hsl({color.hue} {color.saturation}% {color.lightness}%)"
-    on.submit={session.pour()}
+    on.submit={
+      session.pour()
+      focus_field()
+    }
   >
     <input
       id="word"

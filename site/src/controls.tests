@@ -94,3 +94,10 @@ test "Start over never scrapes a cake other than the one that it asked about" {
   tab.back()
   expect not tab.is_visible("Scrape it off") and pours(tab) == "stem +7"
 }
+
+test "the Pour button gives the focus back to the word" {
+  tab = open_first_cake()
+  tab.type("Word", "ste")
+  tab.click("Pour")
+  expect tab.is_focused("Word")
+}

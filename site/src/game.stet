@@ -86,7 +86,9 @@ pub fn Game.pour(edit self, word: Str) -> Bool {
 
   // A pour is never wasted, never lands off the cake, and never takes a tile from an earlier one.
   claim if result { @glazed.size > old @glazed.size }
-  claim every tile in @glazed[old @glazed.size..] { @cake.has(tile) and not (old @glazed).has(tile) }
+  claim every tile in @glazed[old @glazed.size..] {
+    @cake.has(tile) and not (old @glazed).has(tile)
+  }
 
   pour = @preview(word)
   if pour.refusal() is not none { return false }

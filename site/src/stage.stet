@@ -39,9 +39,12 @@ pub view Stage() {
     controls.focus_field()
   }
 
+  // Another tab can finish the cake while a word is half typed in this one.
+  preview = if session.played.is_finished() { none } else { some(session.preview) }
+
   <div class="stage" class.over-tile={@is_over_tile}>
     <CakeCanvas
-      shown={Scene { game: session.played, preview: session.preview, time: flowing.time }}
+      shown={Scene { game: session.played, preview, time: flowing.time }}
       aria-label="The cake"
       aria-describedby="rows"
       on.pointerdown={press(event)}

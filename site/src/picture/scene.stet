@@ -37,9 +37,7 @@ pub fn paint(pen: CanvasRenderingContext2D, scene: Scene) {
   crown.paint_refill(brush, scene.rings())
   if scene.game.is_finished() { garnish.paint(brush, scene.settled()) }
   if scene.preview is some(pour) { preview.paint(brush, pour, flavors.of_pour(layers.size)) }
-  for tile in cake {
-    sugar.paint_letter(brush, tile, covered.has(tile))
-  }
+  for tile in cake { sugar.paint_letter(brush, tile, covered.has(tile)) }
 }
 
 fn Scene.layers(self, dome: Dome) -> List<Layer> {
