@@ -1,5 +1,8 @@
 import test_tabs { open_tab, wait }
-import ./helpers { first_address, open_first_cake, picture, picture_now, pour_words }
+import ./helpers {
+  canvas, canvas_scale, first_address, first_cake, position, open_first_cake, picture, picture_now,
+  pour_words,
+}
 
 with test_tabs
 
@@ -62,4 +65,16 @@ test "the page survives random clicks and keys" {
   tab = open_first_cake()
   pour_words(tab, "stem dahlia")
   tab.run_random_steps(40)
+}
+
+// In any typeface, an I or a T has ink at its very middle, and an O or a D has none.
+test "the tiles show their own letters" {
+  tab = open_first_cake()
+  tab.resize(1280, 800)
+  wait(100ms)
+  scale = canvas_scale(tab)
+  for tile in first_cake.filter(it => it.letter is 'i' | 't' | 'o' | 'd') {
+    at = position(tile) * scale
+    expect (tab.color_at(canvas(), at.x, at.y).r < 150) == (tile.letter is 'i' | 't')
+  }
 }

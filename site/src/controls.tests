@@ -101,3 +101,15 @@ test "the Pour button gives the focus back to the word" {
   tab.click("Pour")
   expect tab.is_focused("Word")
 }
+
+test "each listed pour has its glaze's color, and the field has the next one" {
+  tab = open_first_cake()
+  pour_words(tab, "stem dahlia")
+  for (target, hue) in [
+    (".pours li:first-child", 340),
+    (".pours li:last-child", 36),
+    ("form", 174),
+  ] {
+    expect (tab.attribute(css(target), "style") else "").contains("hsl({hue} ")
+  }
+}
