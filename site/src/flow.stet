@@ -110,10 +110,6 @@ proof fn follows_wave(
   require 0 < step < word.size and is_wave(cake, glazed, word, step - 1, previous)
   claim reaches(cake, glazed, word, step, tile)
     == (cake.has(tile) and tile.letter == word[step] and previous.any(wet => wet.runs_into(tile)))
-
-  if previous.first_where(wet => wet.runs_into(tile)) is some(wet) {
-    prove previous.has(wet) and reaches(cake, glazed, word, step - 1, wet) and cake.has(wet)
-  }
 }
 
 // More glaze on the cake never stops a stream.

@@ -124,8 +124,4 @@ proof fn refusal_is_right(cake: [Tile], pour: Pour) {
       and reaches(cake, pour.source, pour.word, pour.word.size - 1, tile)
       and cake.has(tile)
   }
-
-  if pour.fresh.first() is some(tile) {
-    prove pour.fresh.has(tile) and covers(cake, pour.source, pour.word, tile) and cake.has(tile)
-  }
 }
