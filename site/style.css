@@ -11,13 +11,12 @@
   --gold: #f3cd7f;
   --pane: rgb(255 235 245 / 0.07);
   --line: rgb(255 235 245 / 0.16);
-  --popover: light-dark(white, #3a1c35);
-  --card: light-dark(white, #3a1c35);
-  --accent: light-dark(white, #552c4d);
-  --secondary: light-dark(white, #552c4d);
-  --muted: light-dark(white, #552c4d);
+  --popover: light-dark(white, #31172d);
+  --card: light-dark(white, #31172d);
+  --accent: light-dark(white, #43203d);
+  --secondary: light-dark(white, #43203d);
+  --muted: light-dark(white, #43203d);
   --border: light-dark(white, #5a3a53);
-  --input: light-dark(#767676, #b08fa6);
   background: #24101f;
 }
 
