@@ -4,7 +4,7 @@ A word puzzle on a domed cake. Type a word, or tap or drag over its tiles, and g
 path that spells it. Cover the cake in as few pours as you can. Each pour has its own color, so the
 finished cake is a marbled record of how you did it.
 
-There's a new cake each day in three sizes, and any number of others. The baker has covered each one
+There's a new cake each day in three sizes, and more whenever you like. The baker has covered each one
 with words from a theme, and par is how many that took. It can sometimes be beaten. Hints spell out
 the baker's next word, your cakes are kept in the browser, and a finished one can be shared or saved
 as a picture.

@@ -8,6 +8,7 @@ import ./session
 
 // On a touch screen, the focus would bring up a keyboard that covers the cake.
 pub fn focus_field() {
+  if session.played.is_finished() { return }
   if not Window.matches_media("(pointer: coarse)") { Window.focus("word") }
 }
 
