@@ -1,7 +1,7 @@
 // A cake and the pours that have been made on it.
 import ./dictionary
 import ./flow { Wave, is_flow, reaches }
-import ./tiles { Tile }
+import ./tiles { Tile, are_neighbors }
 
 // What a word does to a cake. The same record is the preview, and then the history.
 pub type Pour {
@@ -45,6 +45,8 @@ pub type Game {
   claim every pour in @pours {
     is_faithful(@cake, pour) and counts(@cake, pour.source, pour.word)
   }
+  // Glaze is never cut off from the top, which is why a word can start on any of it.
+  claim every tile in @glazed { @cake.has(tile) and tile.is_fed_by(@glazed) }
 
 pub fn Game.new(take cake: List<Tile>) -> Game { Game { cake, pours: [], glazed: [] } }
 
@@ -95,6 +97,15 @@ pub fn Game.pour(edit self, word: Str) -> Bool {
   @glazed.extend(pour.fresh)
   @pours.push(pour)
   true
+}
+
+// A word starts in the top row, or on, beside or below any glaze, and nowhere else.
+pub proof fn where_a_word_starts(game: Game, word: Str, tile: Tile) {
+  require word.size > 0 and game.cake.has(tile) and tile.letter == word[0]
+  claim game.preview(word).waves[0].has(tile)
+    == (tile.row == 0
+      or game.glazed.has(tile)
+      or any wet in game.glazed { are_neighbors(wet, tile) and wet.row <= tile.row })
 }
 
 // A pour counts if it's a built-in word, some stream spells all of it, and it covers a bare tile.

@@ -32,6 +32,11 @@ test "later glaze runs over earlier glaze, and takes only the bare tiles" {
   expect game.pours.map(pour => letters(pour.fresh)) == ["jajam", "tea"]
 }
 
+test "a word can start on the last tile of an earlier one" {
+  game = replay(from_rows(["ma", "xxt", "xxox"]), ["mat", "to"])
+  expect game.pours.map(pour => letters(pour.fresh)) == ["mat", "o"]
+}
+
 test "a replay skips the words that don't count" {
   expect replay(cake, ["tea", "jam", "jam", "JAM", "", "tea"]).words() == ["jam", "tea"]
 }
