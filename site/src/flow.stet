@@ -7,11 +7,17 @@ pub type Wave = List<Tile>
 // Returns a wave for each letter of the word. Once every stream has stalled, the rest are empty.
 pub fn spread(cake: [Tile], glazed: [Tile], word: [u8]) -> List<Wave> {
   claim is_flow(cake, glazed, word, result)
+  claim every step, wave in result {
+    wave == cake.filter(tile => reaches(cake, glazed, word, step, tile))
+  }
 
   var waves = List<Wave>()
   for step, letter in word {
     invariant waves.size == step
     invariant every done in 0..step { is_wave(cake, glazed, word, done, waves[done]) }
+    invariant every done, wave in waves {
+      wave == cake.filter(tile => reaches(cake, glazed, word, done, tile))
+    }
 
     wave = if step == 0 {
       cake.filter(tile => tile.letter == letter and tile.is_fed_by(glazed))
@@ -46,7 +52,10 @@ pub spec fn reaches(cake: [Tile], glazed: [Tile], word: [u8], step: Int, tile: T
     return false
   }
 
-  if step == 0 { return tile.is_fed_by(glazed) }
+  if step == 0 {
+    return tile.row == 0 or any wet in glazed { wet.runs_into(tile) }
+  }
+
   any wet in cake {
     wet.runs_into(tile) and reaches(cake, glazed, word, step - 1, wet)
   }

@@ -47,15 +47,28 @@ pub type Game {
   }
   // Glaze is never cut off from the top, which is why a word can start on any of it.
   claim every tile in @glazed { @cake.has(tile) and tile.is_fed_by(@glazed) }
+  // Its words are all that has to be saved.
+  claim @glazed == glaze_of(@cake, @pours.map(pour => pour.word))
+  claim @pours.map(pour => pour.word) == words_that_count(@cake, @pours.map(pour => pour.word))
+  claim every pour in @pours { is_in_order(@cake, pour) }
 
 pub fn Game.new(take cake: List<Tile>) -> Game { Game { cake, pours: [], glazed: [] } }
 
 // Pours each of the words in turn, and skips any that don't count.
 pub fn replay(take cake: List<Tile>, words: [Text]) -> Game {
   claim result.cake == old cake
+  claim result.words() == words_that_count(old cake, words)
+  claim result.glazed == glaze_of(old cake, words)
 
   var game = Game(cake)
-  for word in words { _ = game.pour(word) }
+  for at, word in words {
+    invariant game.cake == old cake
+    invariant game.words() == words_that_count(old cake, words[..at])
+    invariant game.glazed == glaze_of(old cake, words[..at])
+
+    _ = game.pour(word)
+  }
+
   game
 }
 
@@ -67,6 +80,7 @@ pub fn Game.is_finished(self) -> Bool { @cake.all(tile => @glazed.has(tile)) }
 
 pub fn Game.preview(self, word: Str) -> Pour {
   claim result.word == word and result.source == @glazed and is_faithful(@cake, result)
+  claim is_in_order(@cake, result)
   claim (result.refusal() is none) == counts(@cake, @glazed, word)
 
   waves = flow.spread(@cake, @glazed, word)
@@ -117,6 +131,29 @@ pub spec fn counts(cake: [Tile], glazed: [Tile], word: Str) -> Bool {
 
 pub spec fn covers(cake: [Tile], glazed: [Tile], word: Str, tile: Tile) -> Bool {
   not glazed.has(tile) and any step in 0..word.size { reaches(cake, glazed, word, step, tile) }
+}
+
+// The tiles that are glazed once each of these words has been tried in turn.
+pub spec fn glaze_of(cake: [Tile], words: [Text]) -> [Tile] {
+  word = words.last() else return []
+  glazed = glaze_of(cake, words[..words.size - 1])
+  if not counts(cake, glazed, word) { return glazed }
+  glazed + cake.filter(tile => covers(cake, glazed, word, tile))
+}
+
+pub spec fn words_that_count(cake: [Tile], words: [Text]) -> [Text] {
+  word = words.last() else return []
+  earlier = words[..words.size - 1]
+  if not counts(cake, glaze_of(cake, earlier), word) { return words_that_count(cake, earlier) }
+  words_that_count(cake, earlier) + [word]
+}
+
+// Whether the record lists its tiles in the cake's order, which leaves one way to write it.
+pub spec fn is_in_order(cake: [Tile], pour: Pour) -> Bool {
+  pour.fresh == cake.filter(tile => covers(cake, pour.source, pour.word, tile))
+    and every step, wave in pour.waves {
+      wave == cake.filter(tile => reaches(cake, pour.source, pour.word, step, tile))
+    }
 }
 
 // Whether the record says just what its word does.
