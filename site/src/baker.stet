@@ -30,6 +30,8 @@ pub fn Order.theme(self) -> Theme { Theme.all[(@number + 3 * Int(@tin)) % Theme.
 
 // Bakes a small batch, and serves the cake that hides the most words for the player to find.
 pub fn bake(order: Order) -> Recipe {
+  claim result.par() == order.tin.words
+
   var rng = random.stream(order.number, Int(order.tin)), batch = List<Recipe>()
   words = order.theme().words()
   while batch.size < batch_size {

@@ -24,6 +24,14 @@ test "any order gives a full cake, which its theme's words cover" (order: Order)
   expect recipe.par() == order.tin.words
 }
 
+// `bake` tries until it has a batch, so the page would hang on a theme that seldom works.
+test "most tries succeed, for every theme in every tin" {
+  (tin, theme) = (each(Tin.all), each(Theme.all))
+  var rng = random.new(1)
+  tries = List.filled_by(50, _ => try_baking(tin, theme.words(), edit rng))
+  expect tries.count(recipe => recipe is not none) >= 20
+}
+
 test "the three tins of one number have different themes" (number: CakeNumber) {
   expect Set.of(Tin.all.map(tin => Order { tin, number }.theme())).size == 3
 }

@@ -1,6 +1,6 @@
 // A cake together with a known way to cover it.
 import ./flow { more_glaze_only_helps, reaches }
-import ./game { Game, Pour, counts, covers, is_faithful }
+import ./game { Game, Pour, counts, covers, glaze_of, is_faithful, words_that_count }
 import ./tiles { Tile }
 
 // The page only plays cakes that it gets from a Recipe, so each has a complete covering.
@@ -9,7 +9,10 @@ pub type Recipe { pub readonly solution: Game }
 
 // Returns none if these words leave a tile bare.
 pub fn Recipe.of(cake: [Tile], words: [Text]) -> Recipe? {
-  claim if result is some(recipe) { recipe.solution.cake == cake }
+  claim (result is not none) == every tile in cake { glaze_of(cake, words).has(tile) }
+  claim if result is some(recipe) {
+    recipe.solution.cake == cake and recipe.solution.words() == words_that_count(cake, words)
+  }
 
   solution = game.replay(cake, words)
   if solution.is_finished() { Recipe { solution } } else { none }
