@@ -142,6 +142,8 @@ pub spec fn glaze_of(cake: [Tile], words: [Text]) -> [Tile] {
 }
 
 pub spec fn words_that_count(cake: [Tile], words: [Text]) -> [Text] {
+  claim result.size <= words.size
+
   word = words.last() else return []
   earlier = words[..words.size - 1]
   if not counts(cake, glaze_of(cake, earlier), word) { return words_that_count(cake, earlier) }

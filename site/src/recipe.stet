@@ -9,13 +9,17 @@ pub type Recipe { pub readonly solution: Game }
 
 // Returns none if these words leave a tile bare.
 pub fn Recipe.of(cake: [Tile], words: [Text]) -> Recipe? {
-  claim (result is not none) == every tile in cake { glaze_of(cake, words).has(tile) }
+  claim (result is not none) == is_covering(cake, words)
   claim if result is some(recipe) {
     recipe.solution.cake == cake and recipe.solution.words() == words_that_count(cake, words)
   }
 
   solution = game.replay(cake, words)
   if solution.is_finished() { Recipe { solution } } else { none }
+}
+
+pub spec fn is_covering(cake: [Tile], words: [Text]) -> Bool {
+  every tile in cake { glaze_of(cake, words).has(tile) }
 }
 
 // The number of pours that the baker needs.

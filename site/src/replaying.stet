@@ -41,8 +41,9 @@ pub proof fn same_words_same_game(a: Game, b: Game) {
   same_first_pours(a, b, a.pours.size)
 }
 
-proof fn same_first_pours(a: Game, b: Game, count: Int) {
-  require a.cake == b.cake and a.words() == b.words() and 0 <= count <= a.pours.size
+pub proof fn same_first_pours(a: Game, b: Game, count: Int) {
+  require 0 <= count <= min(a.pours.size, b.pours.size)
+  require a.cake == b.cake and a.words()[..count] == b.words()[..count]
   claim a.pours[..count] == b.pours[..count]
 
   if count > 0 { same_first_pours(a, b, count - 1) }

@@ -4,9 +4,7 @@ import ./address
 import ./advice { Hint }
 import ./baker
 import ./flowing
-import ./game
-import ./notebook { Attempt, Notebook }
-import ./recipe { Recipe }
+import ./notebook { Move, Notebook }
 import ./sound
 import ./tiles { Tile }
 
@@ -14,9 +12,8 @@ pub live saved = storage.slot("glaze", Notebook {}, on.outside_change: flowing.s
 pub live attempt = @saved.value.attempt(address.order)
 
 pub live recipe = baker.bake(address.order)
-pub live played = game.replay(@recipe.solution.cake, @attempt.words)
-
-pub live best = Recipe.of(@recipe.solution.cake, @attempt.best)?.solution
+pub live played = @attempt.game(@recipe.solution.cake)
+pub live best = @attempt.best_game(@recipe.solution.cake)
 
 pub var entry = ""
 var was_tried = false
@@ -48,6 +45,7 @@ pub fn tap(tile: Tile) {
 pub fn erase_letter() { enter(@entry[..max(@entry.size - 1, 0)]) }
 
 pub fn pour() {
+  if not catch_up() { return }
   if @preview.refusal() is not none {
     @was_tried = true
     return
@@ -55,36 +53,41 @@ pub fn pour() {
 
   flowing.start(@preview)
   sound.play_pour(@preview, flowing.seconds_per_letter, @preview.fresh.size == @played.bare_count())
-  save(Attempt { ..@attempt, words: @played.words() + [@entry] })
-  if @played.is_finished() and @played.pours.size <= (@best?.pours.size else @played.pours.size) {
-    save(Attempt { ..@attempt, best: @played.words() })
-  }
-
+  play(:pour(@entry))
   enter("")
 }
 
 // Puts the word back in the field, so that it can be changed or poured again.
 pub fn undo() {
+  if not catch_up() { return }
   flowing.settle()
-  var words = @played.words()
-  last = words.pop() else return
-  save(Attempt { ..@attempt, words })
+  last = @played.words().last() else return
+  play(:undo)
   enter(last)
 }
 
 // The hints are kept, since the player has seen them.
 pub fn start_over() {
+  if not catch_up() { return }
   flowing.settle()
-  save(Attempt { ..@attempt, words: [] })
+  play(:start_over)
   enter("")
 }
 
 pub fn take_hint() {
-  next = @hint else return
-  if next.is_complete() { return }
-  var hints = @attempt.hints
-  hints[next.word] = u8(next.shown + 1)
-  save(Attempt { ..@attempt, hints })
+  if not catch_up() { return }
+  if @hint is some(next) and not next.is_complete() { play(:hint(next.word)) }
 }
 
-fn save(attempt: Attempt) { @saved.change(it => it.record(attempt)) }
+// A tab that was asleep can miss what another one saved. This returns false if the glaze turns out
+// to have changed, so that nobody moves on a cake that they haven't seen.
+fn catch_up() -> Bool {
+  seen = @attempt.words
+  @saved.read_again()
+  @attempt.words == seen
+}
+
+fn play(move: Move) {
+  (order, cake) = (address.order, @recipe.solution.cake)
+  @saved.change(it => it.play(order, cake, move))
+}

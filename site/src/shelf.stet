@@ -3,11 +3,9 @@ import widgets/dialog { Dialog }
 import ./address
 import ./baker
 import ./cake_canvas { CakeCanvas }
-import ./game
 import ./notebook { Attempt }
 import ./picture/scene { Scene }
 import ./rating { Rating }
-import ./recipe { Recipe }
 import ./session
 
 const shelf_size = 12
@@ -47,8 +45,7 @@ pub view Shelf(on.close) {
 // A cake that has ever been finished is shown at its best.
 view ShelfCake(attempt: Attempt, on.pick) {
   live baked = baker.bake(attempt.order)
-  live best = Recipe.of(@baked.solution.cake, attempt.best)
-  live shown = @best?.solution else game.replay(@baked.solution.cake, attempt.words)
+  live shown = attempt.best_game(@baked.solution.cake) else attempt.game(@baked.solution.cake)
 
   <a href={address.link(attempt.order)} on.click={on.pick()}>
     <CakeCanvas shown={Scene { game: @shown }} aria-label={attempt.order.theme().clue}/>

@@ -48,6 +48,23 @@ test "pours outlast a reload, and two tabs share them" {
   expect pours(tab) == "stem +7, dahlia +7, plant +6" and pours(other) == pours(tab)
 }
 
+test "a tab that missed another's pours shows them, and doesn't write over them" {
+  tab = open_first_cake()
+  pour_words(tab, "stem")
+  tab.type("Word", "plant")
+  attempt = `{"order":{"tin":"classic","number":1},"words":["stem","dahlia"],`
+    + `"best":["stem","dahlia","plant","border","lily"]}`
+
+  newer = "\{\"attempts\":[{attempt}]}"
+  tab.store(:local, "glaze", newer, is_heard: false)
+  button = each("Pour", "Undo", "Hint", "Start over")
+  tab.click(button)
+  if button == "Start over" { tab.click("Scrape it off") }
+  expect score(tab) == "2 5 5 16" and tab.stored(:local, "glaze") == newer
+  tab.click("Pour")
+  expect pours(tab) == "stem +7, dahlia +7, plant +6" and score(tab) == "3 5 5 10"
+}
+
 test "saved words that break the rules are dropped" {
   tab = open_tab(first_address)
   attempt = `{"order":{"tin":"classic","number":1},"words":["order","stem","stm","é"]}`

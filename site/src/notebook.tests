@@ -1,0 +1,27 @@
+import ./tiles { from_rows }
+
+//   J A
+//  T A M
+const cake = from_rows(["ja", "tam"])
+const order = Order { tin: :petite, number: 1 }
+
+fn attempt_after(moves: [Move]) -> Attempt {
+  var notebook = Notebook {}
+  for move in moves { notebook.play(order, cake, move) }
+  notebook.attempt(order)
+}
+
+test "a refused word isn't saved, and Undo on a bare cake does nothing" {
+  expect attempt_after([:undo, :pour("tam"), :pour("jam"), :pour("jam")]).words == ["jam"]
+}
+
+test "the best finish outlasts Undo and Start over, and the newer of two equals is kept" {
+  first: List<Move> = [:pour("jam"), :pour("mat"), :undo]
+  expect attempt_after(first) == Attempt { order, words: ["jam"], best: ["jam", "mat"] }
+  expect attempt_after(first + [:start_over]) == Attempt { order, best: ["jam", "mat"] }
+  expect attempt_after(first + [:pour("at")]).best == ["jam", "at"]
+}
+
+test "each hint counts once, even after Start over" {
+  expect attempt_after([:hint("jam"), :hint("jam"), :start_over, :hint("mat")]).hint_count() == 3
+}
