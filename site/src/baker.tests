@@ -1,3 +1,5 @@
+import ./helpers { fingerprint }
+
 pub fn rows_of(cake: [Tile]) -> List<Text> {
   var rows = List<Text>()
   for tile in cake {
@@ -48,6 +50,31 @@ test "a number always gives the same cakes" {
     "stem memad plahli btntial orderlyy",
     "blend mitrep ermable rsableat ninserete evotovrete",
   ]
+}
+
+fn fingerprint_of_cakes(tin: Tin, numbers: [CakeNumber]) -> Text {
+  fingerprint(numbers.map(number => {
+    solution = bake(Order { tin, number }).solution
+    (rows_of(solution.cake) + solution.words()).join(" ")
+  }))
+}
+
+// The same goes for these, which have the baker's words too, since par and hints come from them.
+test "the first year's cakes and a spread of surprises stay as they are" {
+  set_time_limit(120s)
+  (tin, pinned) = each(
+    (Tin.petite, "07c740d9af44d6d8"),
+    (Tin.classic, "b38c7ed08efe67cd"),
+    (Tin.grand, "4f4b0abc18b9dd40"),
+  )
+  days = List.filled_by(365, i => CakeNumber(i + 1))
+  surprises = List.filled_by(30, i => CakeNumber(999_999 - 31_013 * i))
+  expect fingerprint_of_cakes(tin, days + surprises) == pinned
+}
+
+// One changed word may alter only a few cakes, which the test above could miss.
+test "the themes that cakes are baked from stay as they are" {
+  expect fingerprint(Theme.all.map(theme => theme.words().join(" "))) == "429b1bb4d98d1470"
 }
 
 test "after any short words, the hints finish the cake, and its words replay it" (order: Order) {

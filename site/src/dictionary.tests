@@ -1,3 +1,5 @@
+import ./helpers { fingerprint }
+
 test "words have their regular endings" {
   for form in "cakes berries trays peaches boxes stirs".words() { expect has(form) }
   for form in "baked baking dripped dripping poured fried frying".words() { expect has(form) }
@@ -22,4 +24,11 @@ test "there are over 30,000 words, in order, and all are plain letters" {
   expect words.size > 30_000
   expect words.all(word => word.size >= 2 and word.bytes.all(letter => letter is 'a'..='z'))
   for i in 1..words.size { expect words[i - 1] < words[i] }
+}
+
+// The baker serves the cake that hides the most words, so adding or removing a single word changes
+// some cakes, and breaks their links and saved games. Don't just update this. To add words, put
+// them in a new list that `has` reads and the baker's `word_count` doesn't.
+test "the words that cakes are baked from stay as they are" {
+  expect fingerprint(words) == "7e2378524bcd43d2"
 }

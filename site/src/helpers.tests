@@ -1,4 +1,6 @@
-// Helpers for the page's tests.
+// Helpers for the tests, mostly those of the page.
+import codec
+import sha256
 import test_tabs { BrowserTab, TestColor, css, open_tab, wait }
 import ./flavors
 import ./picture/dome { Dome }
@@ -92,3 +94,6 @@ pub fn pours(tab: BrowserTab) -> Text {
 }
 
 pub fn remark(tab: BrowserTab) -> Text { tab.texts(css("#remark")).join("") }
+
+// Stands for a list that's too long to write out in a test.
+pub fn fingerprint(lines: [Text]) -> Text { codec.hex(sha256.sha256(lines.join("\n"))[..8]) }

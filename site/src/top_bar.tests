@@ -30,6 +30,15 @@ test "the menu goes to the next cake, a surprise and today's, in the same size" 
   expect tab.is_visible("Today") and score(tab) == "0 3 18"
 }
 
+// The other tests of the baker run as native code, and these cakes are baked by the page's script.
+test "a link gives the same cake in the browser" {
+  set_time_limit(120s)
+  order = Order { tin: each(Tin.all), number: each(39, 999_999) }
+  tab = open_tab("/?tin={order.tin.name}&cake={order.number}")
+  shown = tab.texts(css("#rows li")).join(", ")
+  expect shown == baker.bake(order).solution.cake.map(tile => tile.capital()).join(", ")
+}
+
 test "an address that makes no sense gives today's classic cake" {
   tab = open_tab("/?tin=bucket&cake=0")
   expect tab.is_visible("Today") and score(tab) == "0 5 30"
