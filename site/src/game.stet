@@ -47,6 +47,8 @@ pub type Game {
   }
   // Glaze is never cut off from the top, which is why a word can start on any of it.
   claim every tile in @glazed { @cake.has(tile) and tile.is_fed_by(@glazed) }
+  // No tile is glazed twice, so a game never needs more colors than its cake has tiles.
+  claim @pours.size <= @glazed.size and @glazed.size == @cake.count(tile => @glazed.has(tile))
   // Its words are all that has to be saved.
   claim @glazed == glaze_of(@cake, @pours.map(pour => pour.word))
   claim @pours.map(pour => pour.word) == words_that_count(@cake, @pours.map(pour => pour.word))
@@ -74,7 +76,11 @@ pub fn replay(take cake: List<Tile>, words: [Text]) -> Game {
 
 pub fn Game.words(self) -> List<Text> { @pours.map(pour => pour.word) }
 
-pub fn Game.bare_count(self) -> Int { @cake.count(tile => not @glazed.has(tile)) }
+pub fn Game.bare_count(self) -> Int {
+  claim result == @cake.size - @glazed.size and (result == 0) == @is_finished()
+
+  @cake.count(tile => not @glazed.has(tile))
+}
 
 pub fn Game.is_finished(self) -> Bool { @cake.all(tile => @glazed.has(tile)) }
 

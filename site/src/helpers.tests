@@ -1,5 +1,6 @@
 // Helpers for the tests, mostly those of the page.
 import codec
+import colors
 import sha256
 import test_tabs { BrowserTab, TestColor, css, open_tab, wait }
 import ./flavors
@@ -97,3 +98,13 @@ pub fn remark(tab: BrowserTab) -> Text { tab.texts(css("#remark")).join("") }
 
 // Stands for a list that's too long to write out in a test.
 pub fn fingerprint(lines: [Text]) -> Text { codec.hex(sha256.sha256(lines.join("\n"))[..8]) }
+
+pub fn parse_color(css_color: Str) -> colors.Color {
+  colors.parse(css_color) else panic("that isn't a color")
+}
+
+// How far apart two colors look, in Oklab. People can just see 0.02, and black is 1 from white.
+pub fn difference(a: colors.Color, b: colors.Color) -> F64 {
+  (x, y) = (a.to_oklab(), b.to_oklab())
+  (x.0 - y.0).hypot((x.1 - y.1).hypot(x.2 - y.2))
+}

@@ -15,7 +15,7 @@ pub fn paint(brush: Brush, pour: Pour, color: Color) {
 
   fresh = faces(brush, pour.fresh)
   if pour.refusal() is none {
-    brush.fill(fresh, Color { ..color, lightness: 80 }.css())
+    brush.fill(fresh, color.pale().css())
   } else {
     brush.pen.set_line_dash([11, 7])
   }

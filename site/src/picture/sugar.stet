@@ -5,11 +5,13 @@ import ./brush { Brush }
 import ./point { Point }
 import ./shapes
 
+pub const bare_color = "#fff8ec"
+
 pub fn paint_tiles(brush: Brush, cake: [Tile]) {
   brush.fill(brush.silhouette(), "#e3ae6b")
   tops = faces(brush, cake)
   brush.fill(tops, "#bd8347", drop: 3.5)
-  brush.fill(tops, "#fff8ec")
+  brush.fill(tops, bare_color)
 }
 
 pub fn faces(brush: Brush, tiles: [Tile]) -> Path2D {
