@@ -1,0 +1,122 @@
+// Plays whole games, and reads every tile back from the canvas at each pour.
+import colors
+import test_tabs { BrowserTab, open_tab, wait }
+import ./baker { Order, Tin }
+import ./flavors
+import ./game { Game }
+import ./helpers { canvas, canvas_scale, difference, parse_color }
+import ./picture/dome { Dome }
+import ./picture/point { Point }
+import ./picture/sugar
+import ./tiles { Tile }
+
+with test_tabs
+
+type Look = bare | marked | glazed(Int)
+
+// A point of the canvas, and its color on the bare cake.
+data Spot { at: Point, bare: colors.Color }
+
+// These avoid the letter in the middle of a tile, and the arrows and trails that cross its sides.
+const offsets = [(0.0, -0.38), (0.0, 0.38), (-0.3, -0.2), (0.3, -0.2), (-0.3, 0.2), (0.3, 0.2)]
+
+const green_of_shade = 22.0
+
+fn color_at(tab: BrowserTab, at: Point) -> colors.Color {
+  pixel = tab.color_at(canvas(), at.x, at.y)
+  colors.rgb(u8(pixel.r), u8(pixel.g), u8(pixel.b))
+}
+
+// Returns the spots of each tile. The cake has to be bare.
+fn survey(tab: BrowserTab, cake: [Tile]) -> List<List<Spot>> {
+  (shape, scale) = (Dome.of(cake), canvas_scale(tab))
+  cake.map(tile => offsets.map(((x, y)) => {
+    at = shape.project(shape.center(tile) + Point { x, y }) * scale
+    Spot { at, bare: color_at(tab, at) }
+  }))
+}
+
+// How a color comes out at this spot, under some white gloss, and the shade that the sugar had.
+fn Spot.lit(self, color: colors.Color, gloss: F64) -> colors.Color {
+  sugar_color = parse_color(sugar.bare_color)
+  light = (F64(@bare.green()) - green_of_shade) / (F64(sugar_color.green()) - green_of_shade)
+  channels = [
+    (color.red(), sugar_color.red(), @bare.red()),
+    (color.green(), sugar_color.green(), @bare.green()),
+    (color.blue(), sugar_color.blue(), @bare.blue()),
+  ].map(((own, of_sugar, seen)) => {
+    glossy = F64(own) + (255.0 - F64(own)) * gloss
+    u8((F64(seen) + (glossy - F64(of_sugar)) * light).to_int_clamped(0, 255))
+  })
+
+  colors.rgb(channels[0], channels[1], channels[2])
+}
+
+// The nearest of the colors that could be here after this many pours.
+fn Spot.look(self, seen: colors.Color, pours: Size) -> Look {
+  var choices: List<(Look, colors.Color)> = [
+    (:bare, @bare),
+    (:marked, parse_color(flavors.of_pour(pours).pale().css())),
+  ]
+  for number in 0..=pours {
+    glaze = parse_color(flavors.of_pour(number).css())
+    for gloss in [0.0, 0.1, 0.2] { choices.push((:glazed(number), @lit(glaze, gloss))) }
+  }
+
+  (choices.min_by(((_, color)) => difference(color, seen)) else panic("there are choices")).0
+}
+
+// Returns the tiles that look wrong. Most of a tile's spots have to agree, but later pours leave
+// trails and veins over older glaze, so only the newest pour's own color has to win the vote.
+fn wrong_tiles(tab: BrowserTab, spots: [List<Spot>], played: Game, marked: [Tile]) -> List<Tile> {
+  var wrong = List<Tile>()
+  for i, tile in played.cake {
+    looks = spots[i].map(spot => spot.look(color_at(tab, spot.at), played.pours.size))
+    winner = looks.max_by(look => looks.count(other => other == look))
+    is_right = match played.pours.find_where(pour => pour.fresh.has(tile)) {
+      none => winner == if marked.has(tile) { Look.marked } else { :bare }
+      some(number) if number == played.pours.size - 1 => winner == Look.glazed(number)
+      some(number) => looks.has(:glazed(number)) and winner is some(:glazed(_))
+    }
+
+    if not is_right { wrong.push(tile) }
+  }
+
+  wrong
+}
+
+fn play_and_read_back(order: Order, words: [Text]) {
+  tab = open_tab("/?tin={order.tin.name}&cake={order.number}")
+  tab.set_reduced_motion(true)
+  tab.resize(1280, 800)
+  wait(100ms)
+  var played = Game(baker.bake(order).solution.cake)
+  spots = survey(tab, played.cake)
+  for word in words {
+    tab.type("Word", word)
+    expect wrong_tiles(tab, spots, played, played.preview(word).fresh) == []
+    tab.press("enter")
+    expect played.pour(word)
+  }
+
+  expect played.is_finished() and wrong_tiles(tab, spots, played, []) == []
+}
+
+test "the canvas shows each preview and each pour, in every size" {
+  set_time_limit(120s)
+  order = Order { tin: each(Tin.all), number: 2 }
+  play_and_read_back(order, baker.bake(order).solution.words())
+}
+
+// No game is longer, since this cake has 45 tiles and a first word covers at least two.
+const longest_game = """
+  is bib be bid sis us bed bad as bead sis as at as at sea see eat eat ye ear ere red us rut rye
+  as at rye or dad red air die rue eel ell art tar cut fir stir is it
+  """
+
+test "the canvas shows all 44 colors of the longest game" {
+  set_time_limit(300s)
+  words = longest_game.words().list().map(word => Text(word))
+  expect words.size == 44
+  play_and_read_back(Order { tin: :grand, number: 144 }, words)
+}
