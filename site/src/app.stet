@@ -7,12 +7,15 @@ import ./address
 import ./controls { PourList, Score, Tools, WordForm }
 import ./help { Introduction }
 import ./session
+import ./sharing { BrowserOutbox, Outbox }
 import ./sound
 import ./stage { Stage }
 import ./top_bar { TopBar }
 import ./verdict { Verdict }
 
 const config = site.Config { base: "./" }
+
+with Outbox = BrowserOutbox {}
 
 // A saved game only changes by a move, so the claims in notebook.stet hold for the whole page.
 claim never uses Storage.set except [session.play, sound.toggle]

@@ -6,11 +6,34 @@ import ./game { Game }
 import ./picture/postcard
 import ./rating { Rating }
 import ./session
+import ./tiles { Tile }
 
 // These are as near to the flavors as emoji come.
 const swatches = ["🔴", "🟠", "🟢", "🟣", "🟩", "🔵", "🟧", "🟥", "🟤", "🟦", "🟪", "🟨"]
 
-fn title() -> Text { "Pour a Word of Glaze: {address.order.name()}" }
+// A browser may refuse either of these, and a test can't make it. So they're behind a port.
+pub port Outbox {
+  copy_text(text: Str) within forever -> done | refused
+  save_postcard(file_name: Str, title: Str, cake: [Tile], words: [Text]) within forever -> done | refused
+}
+
+pub data BrowserOutbox {}
+
+pub BrowserOutbox is Outbox {
+  fn copy_text(self, text: Str) -> Outbox.copy_text {
+    if await Clipboard.write(text) { :done } else { :refused }
+  }
+
+  fn save_postcard(self, file_name: Str, title: Str, cake: [Tile], words: [Text]) -> Outbox.save_postcard {
+    canvas = document.create_element("canvas")
+    if not postcard.paint(canvas, title, game.replay(cake, words)) { return :refused }
+    picture = await canvas.blob("image/png") else return :refused
+    Files.download(File([picture], file_name))
+    :done
+  }
+}
+
+fn heading() -> Text { "Pour a Word of Glaze: {address.order.name()}" }
 
 // The result gives away none of the words.
 pub fn copy_result() {
@@ -18,13 +41,13 @@ pub fn copy_result() {
   effort = rating.effort(pours, session.attempt.hint_count())
   page = window.location.origin + window.location.pathname
   lines = [
-    title(),
+    heading(),
     "{Rating.of(pours, par).star_text()} {effort}, par {par}",
     mosaic(session.played),
     "{page}{address.link(address.order)}",
   ]
 
-  if await Clipboard.write(lines.join("\n")) {
+  if await Outbox.copy_text(lines.join("\n")) is :done {
     toasts.show("Your result is copied, with a link to this cake.", kind: :success)
   } else {
     toasts.show("This browser wouldn't copy your result.", kind: :error)
@@ -44,12 +67,9 @@ fn mosaic(game: Game) -> Text {
 }
 
 pub fn save_picture() {
-  canvas = document.create_element("canvas")
-  postcard.paint(canvas, title(), session.played)
   name = "glaze-{address.order.tin.name}-{address.order.number}.png"
-  if await canvas.blob("image/png") is some(picture) {
-    Files.download(File([picture], name))
-  } else {
+  played = session.played
+  if await Outbox.save_postcard(name, heading(), played.cake, played.words()) is not :done {
     toasts.show("This browser couldn't make the picture.", kind: :error)
   }
 }

@@ -1,5 +1,7 @@
-import test_tabs { BrowserTab, css, role }
+import test_tabs { BrowserTab, css, open_tab, role }
 import ./helpers { canvas, first_address, open_first_cake, pour_words, score }
+import ./sharing { Outbox }
+import ./tiles { Tile }
 
 with test_tabs
 
@@ -30,6 +32,22 @@ test "a longer way earns fewer stars, counts its hints, and can be compared with
   expect tab.texts(css("details li b")).join(" ").lower_ascii() == bakers_words
 }
 
+test "fewer pours than par beats the baker" {
+  tab = open_tab("/?tin=grand&cake=1")
+  tab.set_reduced_motion(true)
+  pour_words(tab, "blender platter tables merino stove lira")
+  expect verdict(tab) == "★★★ You beat the baker! It took 6 pours."
+  expect score(tab) == "6 7 6 0" and tab.is_visible(role(:img, "3 of 3 stars"))
+  tab.click("Share")
+  expect (tab.copied() else "").lines()[1] == "★★★ 6 pours, par 7"
+}
+
+test "twice par earns one star, and says what would earn two" {
+  tab = open_first_cake()
+  pour_words(tab, "me mad ah stem dahlia plan plant red border lily")
+  expect verdict(tab) == "★☆☆ Every tile covered! It took 10 pours. Do it in 9 for two stars."
+}
+
 test "the best finish is kept through a worse one, and gives way to a better one" {
   tab = open_first_cake()
   pour_words(tab, "me {bakers_words}")
@@ -57,6 +75,7 @@ test "Share copies the marbling and a link, and none of the words" {
   tab.click("Hint")
   pour_words(tab, bakers_words)
   tab.click("Share")
+  expect tab.is_visible("Your result is copied, with a link to this cake.")
   lines = (tab.copied() else "").lines()
   expect lines[..7] == [
     "Pour a Word of Glaze: Classic No. 1",
@@ -70,6 +89,32 @@ test "Share copies the marbling and a link, and none of the words" {
   expect lines.size == 8 and lines[7].starts_with("http") and lines[7].ends_with(first_address)
 }
 
+type RefusingOutbox {}
+
+RefusingOutbox is Outbox {
+  fn copy_text(self, _text: Str) -> Outbox.copy_text { :refused }
+  fn save_postcard(
+    self,
+    _file_name: Str,
+    _title: Str,
+    _cake: [Tile],
+    _words: [Text],
+  ) -> Outbox.save_postcard {
+    :refused
+  }
+}
+
+test "a failed copy or picture says so" with Outbox = RefusingOutbox {} {
+  tab = open_first_cake()
+  pour_words(tab, bakers_words)
+  tab.click("Share")
+  expect tab.is_visible("This browser wouldn't copy your result.")
+  expect not tab.is_visible("Your result is copied, with a link to this cake.")
+  tab.click("Picture")
+  expect tab.is_visible("This browser couldn't make the picture.")
+  expect tab.is_enabled("Share") and tab.is_enabled("Picture") and score(tab) == "5 5 5 0"
+}
+
 test "Picture downloads a PNG" {
   set_time_limit(120s)
   tab = open_first_cake()
@@ -81,4 +126,5 @@ test "Picture downloads a PNG" {
   file = tab.downloads()[0]
   expect file.name == "glaze-classic-1.png" and file.body[1..4] == "PNG".bytes
   expect file.body.be32(16) == 1350
+  expect not tab.is_visible("This browser couldn't make the picture.")
 }

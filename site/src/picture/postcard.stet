@@ -10,12 +10,13 @@ const pixels_per_unit = 1.5
 const line_height = 44.0
 const words_per_line = 4
 
-pub fn paint(canvas: HTMLCanvasElement, title: Str, game: Game) {
+// Returns false if the browser won't draw on the canvas.
+pub fn paint(canvas: HTMLCanvasElement, title: Str, game: Game) -> Bool {
   lines = game.pours.size.ceil_div(words_per_line)
   height = dome.height + 150.0 + line_height * F64(lines)
   canvas.width = width * pixels_per_unit
   canvas.height = height * pixels_per_unit
-  pen = canvas.get_context("2d") else return
+  pen = canvas.get_context("2d") else return false
   pen.scale(pixels_per_unit, pixels_per_unit)
   paint_backdrop(pen, height)
 
@@ -29,6 +30,7 @@ pub fn paint(canvas: HTMLCanvasElement, title: Str, game: Game) {
   pen.fill_style = "#fff4e4"
   pen.fill_text(title, width / 2.0, dome.height + 90.0, max_width: width - 60.0)
   paint_words(pen, game.words(), dome.height + 144.0)
+  true
 }
 
 fn paint_backdrop(pen: CanvasRenderingContext2D, height: F64) {
