@@ -4,7 +4,7 @@ import test_tabs { BrowserTab, open_tab, wait }
 import ./baker { Order, Tin }
 import ./flavors
 import ./game { Game }
-import ./helpers { canvas, canvas_scale, difference, parse_color }
+import ./helpers { canvas_scale, color_at, difference, longest_game, parse_color, spots_of }
 import ./picture/dome { Dome }
 import ./picture/point { Point }
 import ./picture/sugar
@@ -17,23 +17,14 @@ type Look = bare | marked | glazed(Int)
 // A point of the canvas, and its color on the bare cake.
 data Spot { at: Point, bare: colors.Color }
 
-// These avoid the letter in the middle of a tile, and the arrows and trails that cross its sides.
-const offsets = [(0.0, -0.38), (0.0, 0.38), (-0.3, -0.2), (0.3, -0.2), (-0.3, 0.2), (0.3, 0.2)]
-
 const green_of_shade = 22.0
-
-fn color_at(tab: BrowserTab, at: Point) -> colors.Color {
-  pixel = tab.color_at(canvas(), at.x, at.y)
-  colors.rgb(u8(pixel.r), u8(pixel.g), u8(pixel.b))
-}
 
 // Returns the spots of each tile. The cake has to be bare.
 fn survey(tab: BrowserTab, cake: [Tile]) -> List<List<Spot>> {
   (shape, scale) = (Dome.of(cake), canvas_scale(tab))
-  cake.map(tile => offsets.map(((x, y)) => {
-    at = shape.project(shape.center(tile) + Point { x, y }) * scale
-    Spot { at, bare: color_at(tab, at) }
-  }))
+  cake.map(tile => {
+    spots_of(shape, tile).map(at => Spot { at: at * scale, bare: color_at(tab, at * scale) })
+  })
 }
 
 // How a color comes out at this spot, under some white gloss, and the shade that the sugar had.
@@ -107,12 +98,6 @@ test "the canvas shows each preview and each pour, in every size" {
   order = Order { tin: each(Tin.all), number: 2 }
   play_and_read_back(order, baker.bake(order).solution.words())
 }
-
-// No game is longer, since this cake has 45 tiles and a first word covers at least two.
-const longest_game = """
-  is bib be bid sis us bed bad as bead sis as at as at sea see eat eat ye ear ere red us rut rye
-  as at rye or dad red air die rue eel ell art tar cut fir stir is it
-  """
 
 test "the canvas shows all 44 colors of the longest game" {
   set_time_limit(300s)

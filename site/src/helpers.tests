@@ -19,6 +19,12 @@ pub const first_cake = tiles.from_rows(["stem", "memad", "plahli", "btntial", "o
 
 pub const first_address = "/?tin=classic&cake=1"
 
+// No game is longer than this one, since Grand 144 has 45 tiles and a first word covers at least two.
+pub const longest_game = """
+  is bib be bid sis us bed bad as bead sis as at as at sea see eat eat ye ear ere red us rut rye
+  as at rye or dad red air die rue eel ell art tar cut fir stir is it
+  """
+
 // Painting every frame of every pour is slow, so most tests ask for reduced motion.
 pub fn open_first_cake() -> BrowserTab {
   tab = open_tab(first_address)
@@ -30,10 +36,21 @@ pub fn canvas() -> Text { css("main canvas") }
 
 pub fn canvas_scale(tab: BrowserTab) -> F64 { tab.bounding_box(canvas()).width / dome.width }
 
-// Where a tile of the first cake is in the picture. The offset is in tiles.
-pub fn position(tile: Tile, offset: Point = Point {}) -> Point {
+// Where a tile of the first cake is in the picture.
+pub fn position(tile: Tile) -> Point {
   shape = Dome.of(first_cake)
-  shape.project(shape.center(tile) + offset)
+  shape.project(shape.center(tile))
+}
+
+// Points of the picture that are on a tile, and clear of its letter.
+pub fn spots_of(shape: Dome, tile: Tile) -> List<Point> {
+  offsets = [(0.0, -0.36), (0.0, 0.36), (-0.3, -0.2), (0.3, -0.2), (-0.3, 0.2), (0.3, 0.2)]
+  offsets.map(((x, y)) => shape.project(shape.center(tile) + Point { x, y }))
+}
+
+pub fn color_at(tab: BrowserTab, at: Point) -> colors.Color {
+  pixel = tab.color_at(canvas(), at.x, at.y)
+  colors.rgb(u8(pixel.r), u8(pixel.g), u8(pixel.b))
 }
 
 // Reads the first cake back from the canvas's pixels, with a word for each row. A bare tile is ".",
@@ -58,9 +75,8 @@ pub fn picture(tab: BrowserTab) -> Text {
 
 // Letters, arrows and veins cross a tile, so this takes a vote among several points.
 fn tile_look(tab: BrowserTab, tile: Tile, scale: F64) -> Text {
-  spots = [(0.0, -0.36), (0.0, 0.36), (-0.3, -0.2), (0.3, -0.2), (-0.3, 0.2), (0.3, 0.2)]
-  looks = spots.map(((x, y)) => {
-    at = position(tile, offset: Point { x, y }) * scale
+  looks = spots_of(Dome.of(first_cake), tile).map(spot => {
+    at = spot * scale
     look_of(tab.color_at(canvas(), at.x, at.y))
   })
 

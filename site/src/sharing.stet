@@ -14,7 +14,8 @@ const swatches = ["🔴", "🟠", "🟢", "🟣", "🟩", "🔵", "🟧", "🟥"
 // A browser may refuse either of these, and a test can't make it. So they're behind a port.
 pub port Outbox {
   copy_text(text: Str) within forever -> done | refused
-  save_postcard(file_name: Str, title: Str, cake: [Tile], words: [Text]) within forever -> done | refused
+  save_postcard(file_name: Str, title: Str, cake: [Tile], words: [Text]) within forever
+    -> done | refused
 }
 
 pub data BrowserOutbox {}
@@ -24,7 +25,13 @@ pub BrowserOutbox is Outbox {
     if await Clipboard.write(text) { :done } else { :refused }
   }
 
-  fn save_postcard(self, file_name: Str, title: Str, cake: [Tile], words: [Text]) -> Outbox.save_postcard {
+  fn save_postcard(
+    self,
+    file_name: Str,
+    title: Str,
+    cake: [Tile],
+    words: [Text],
+  ) -> Outbox.save_postcard {
     canvas = document.create_element("canvas")
     if not postcard.paint(canvas, title, game.replay(cake, words)) { return :refused }
     picture = await canvas.blob("image/png") else return :refused

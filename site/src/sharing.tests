@@ -1,0 +1,86 @@
+// Looks at the pixels of the saved picture.
+import test_tabs { BrowserTab, open_tab }
+import ./baker { Order }
+import ./flavors
+import ./helpers {
+  canvas_scale, color_at, difference, longest_game, parse_color, pour_words, spots_of,
+}
+import ./picture/dome { Dome }
+import ./picture/point { Point }
+import ./png { Picture }
+
+with test_tabs
+
+fn finish(order: Order, words: Str) -> BrowserTab {
+  tab = open_tab("/?tin={order.tin.name}&cake={order.number}")
+  tab.set_reduced_motion(true)
+  tab.resize(1280, 800)
+  pour_words(tab, words)
+  tab
+}
+
+fn saved_picture(tab: BrowserTab) -> Picture {
+  tab.click("Picture")
+
+  // Chromium encodes it in real time, which the test's clock can't skip, so this keeps asking.
+  while tab.downloads().is_empty() { tab.hover("Picture") }
+  png.read(tab.downloads()[0].body)
+}
+
+// Where some writing is in the picture, in pixels.
+data Ink { left: Int, right: Int }
+
+fn Ink.width(self) -> Int { @right - @left }
+fn Ink.middle(self) -> Int { (@left + @right) / 2 }
+
+// Looks along a line of writing for a color.
+fn ink_of(picture: Picture, color: Str, y: Int) -> Ink? {
+  wanted = parse_color(color)
+  xs = List.filled_by(picture.width, x => x).filter(x => {
+    List.filled_by(9, i => y - 2 * i).any(row => picture.color_at(x, row) == wanted)
+  })
+
+  Ink { left: try xs.first(), right: try xs.last() }
+}
+
+// The words are under the title, four to a line.
+fn ink_of_word(picture: Picture, number: Size) -> Ink? {
+  ink_of(picture, flavors.of_pour(number).lighter(14).css(), 1354 + 66 * (number / 4))
+}
+
+test "the picture has the cake as it's shown, a title, and each word in its color" {
+  set_time_limit(120s)
+  order = Order { tin: :classic, number: 1 }
+  tab = finish(order, "me stem dahlia plant border lily")
+  picture = saved_picture(tab)
+  cake = baker.bake(order).solution.cake
+  scale = canvas_scale(tab)
+  for tile in cake {
+    // The two are drawn at different sizes, so a spot on the edge of a vein may differ.
+    matches = spots_of(Dome.of(cake), tile).count(spot => {
+      at = (spot + Point { x: 50.0, y: 40.0 }) * 1.5
+      saved = picture.color_at(at.x.to_int_clamped(0, 1349), at.y.to_int_clamped(0, 1349))
+      difference(saved, color_at(tab, spot * scale)) < 0.05
+    })
+
+    expect matches >= 4
+  }
+
+  expect picture.color_at(0, 0).alpha() == 255
+  title = ink_of(picture, "#fff4e4", 1273) else panic("there's no title")
+  expect title.width() > 600 and (title.middle() - 675).abs() < 10
+
+  words = List.filled_by(6, number => ink_of_word(picture, number) else panic("a word is missing"))
+  for number, middle in [225, 525, 825, 1125, 525, 825] {
+    expect (words[number].middle() - middle).abs() < 10
+  }
+
+  // No test can read the letters, but ME is narrower than STEM, and that than DAHLIA and BORDER.
+  expect words[0].width() < words[1].width() < min(words[2].width(), words[4].width())
+}
+
+test "the picture grows to hold every word of the longest game" {
+  set_time_limit(120s)
+  picture = saved_picture(finish(Order { tin: :grand, number: 144 }, longest_game))
+  for number in 0..44 { expect ink_of_word(picture, number) is not none }
+}
