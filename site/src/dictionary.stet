@@ -9,19 +9,36 @@ const others: Str = embed "../words/others.txt"
 // Every word, in lower case and in order.
 const words: List<Text> = all_forms()
 
-pub fn has(word: Str) -> Bool { first_from(word) == word }
+pub fn has(word: Str) -> Bool { is_listed(words, word) }
 
 // Whether more letters could turn this into a word, or it already is one.
 pub fn has_prefix(letters: Str) -> Bool {
-  first_from(letters) is some(word) and word.starts_with(letters)
+  first_from(words, letters) is some(word) and word.starts_with(letters)
 }
 
-fn first_from(letters: Str) -> Str? {
-  word = try words.get(words.partition_point(word => word < letters))
+// This takes the list as a parameter, since the built-in one is too large for a proof to look at.
+fn is_listed(sorted: [Text], word: Str) -> Bool {
+  claim if is_sorted(sorted) {
+    result == any listed in sorted { listed == word }
+  }
+
+  first_from(sorted, word) == word
+}
+
+spec fn is_sorted(list: [Text]) -> Bool {
+  every later in 0..list.size {
+    every earlier in 0..later { list[earlier] <= list[later] }
+  }
+}
+
+fn first_from(sorted: [Text], letters: Str) -> Str? {
+  word = try sorted.get(sorted.partition_point(word => word < letters))
   word[..]
 }
 
 fn all_forms() -> List<Text> {
+  claim is_sorted(result)
+
   var forms = Set<Text>()
   for word in others.words() { forms.add(word) }
   for word in nouns.words() { add_forms(edit forms, word, ["s"]) }

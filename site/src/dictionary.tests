@@ -1,3 +1,4 @@
+import ./advice
 import ./helpers { fingerprint }
 
 test "words have their regular endings" {
@@ -24,6 +25,10 @@ test "there are over 30,000 words, in order, and all are plain letters" {
   expect words.size > 30_000
   expect words.all(word => word.size >= 2 and word.bytes.all(letter => letter is 'a'..='z'))
   for i in 1..words.size { expect words[i - 1] < words[i] }
+}
+
+test "every word is found, and the field takes it whole" {
+  expect words.filter(word => not has(word) or advice.letters_of(word) != word) == []
 }
 
 // The baker serves the cake that hides the most words, so adding or removing a single word changes

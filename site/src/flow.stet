@@ -138,3 +138,21 @@ pub proof fn more_glaze_only_helps(
     more_glaze_only_helps(cake, less, more, word, step - 1, wet)
   }
 }
+
+// Where the glaze has got to doesn't depend on the letters that are still to come.
+pub proof fn later_letters_change_nothing(
+  cake: [Tile],
+  glazed: [Tile],
+  word: [u8],
+  longer: [u8],
+  step: Int,
+) {
+  require 0 <= step < word.size <= longer.size and longer[..word.size] == word
+  claim every tile in cake {
+    reaches(cake, glazed, word, step, tile) == reaches(cake, glazed, longer, step, tile)
+  }
+
+  if step > 0 {
+    later_letters_change_nothing(cake, glazed, word, longer, step - 1)
+  }
+}

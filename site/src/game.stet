@@ -1,6 +1,6 @@
 // A cake and the pours that have been made on it.
 import ./dictionary
-import ./flow { Wave, is_flow, reaches }
+import ./flow { Wave, is_flow, later_letters_change_nothing, reaches }
 import ./tiles { Tile, are_neighbors }
 
 // What a word does to a cake. The same record is the preview, and then the history.
@@ -126,6 +126,17 @@ pub proof fn where_a_word_starts(game: Game, word: Str, tile: Tile) {
     == (tile.row == 0
       or game.glazed.has(tile)
       or any wet in game.glazed { are_neighbors(wet, tile) and wet.row <= tile.row })
+}
+
+// Tapping a tile goes on with the word exactly when the glaze would then enter that tile.
+pub proof fn can_enter_looks_one_letter_ahead(game: Game, word: Str, longer: Str, tile: Tile) {
+  require game.cake.has(tile) and longer.bytes == word.bytes + [tile.letter]
+  claim game.preview(word).can_enter(tile)
+    == reaches(game.cake, game.glazed, longer, word.size, tile)
+
+  if word.size > 0 {
+    later_letters_change_nothing(game.cake, game.glazed, word, longer, word.size - 1)
+  }
 }
 
 // A pour counts if it's a built-in word, some stream spells all of it, and it covers a bare tile.

@@ -19,7 +19,8 @@ pub const first_cake = tiles.from_rows(["stem", "memad", "plahli", "btntial", "o
 
 pub const first_address = "/?tin=classic&cake=1"
 
-// No game is longer than this one, since Grand 144 has 45 tiles and a first word covers at least two.
+// No game is longer than this one, since Grand 144 has 45 tiles and a first word covers at least
+// two.
 pub const longest_game = """
   is bib be bid sis us bed bad as bead sis as at as at sea see eat eat ye ear ere red us rut rye
   as at rye or dad red air die rue eel ell art tar cut fir stir is it

@@ -141,7 +141,8 @@ fn Bits.block(edit self, literals: Code, distances: Code, edit bytes: List<u8>) 
   }
 }
 
-// A size or a distance. The bands double in width after every few, and extra bits choose within one.
+// A size or a distance. The bands double in width after every few, and extra bits choose within
+// one.
 fn Bits.in_band(edit self, band: Int, per_width: Int) -> Int {
   extra = band / per_width - 1
   if extra <= 0 { band } else { ((per_width + band % per_width) << extra) + @number(extra) }

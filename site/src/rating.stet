@@ -8,6 +8,9 @@ pub table Rating | stars: Int | title: Str {
 }
 
 pub fn Rating.of(pours: Size, par: Size) -> Rating {
+  claim result.stars == if pours <= par { 3 } else if pours < 2 * par { 2 } else { 1 }
+  claim (result is :under_par) == (pours < par)
+
   if pours < par { return :under_par }
   if pours == par { return :at_par }
   if pours <= two_star_limit(par) { :near_par } else { :finished }
