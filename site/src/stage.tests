@@ -74,6 +74,18 @@ test "letters go into the word wherever the focus is, and Escape clears it" {
   expect tab.value("Word") == ""
 }
 
+test "the browser's own shortcuts, and clicks beside the tiles, spell nothing" {
+  tab = open_tab(first_address)
+  click_tiles(tab, [(0, 0)])
+  tab.focus("Pour")
+  for keys in ["ctrl+c", "meta+c", "alt+c", "7"] { tab.press(keys) }
+  tab.right_click(canvas())
+  tab.point_at(canvas(), 5.0, 5.0)
+  tab.pointer_down()
+  tab.pointer_up()
+  expect tab.value("Word") == "s"
+}
+
 test "a screen reader is given the rows, with the glaze and the preview" {
   tab = open_tab(first_address)
   pour_words(tab, "me")

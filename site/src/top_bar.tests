@@ -1,4 +1,4 @@
-import test_tabs { css, open_tab, wait }
+import test_tabs { css, open_blank_tab, open_tab, wait }
 import ./helpers { first_address, open_first_cake, pour_words, pours, score }
 
 with test_tabs
@@ -100,6 +100,15 @@ test "midnight doesn't take away the cake that's being played" {
   tab.click("Today")
   tab.click("Today's cake")
   expect tab.address() == "/?tin=classic&cake=61" and tab.texts(css("h2")) == ["In the garden"]
+}
+
+// The clock starts at 09:00 UTC, when it's still the day before in Honolulu.
+test "the day's cake follows the player's own calendar" {
+  tab = open_blank_tab()
+  tab.set_time_zone("Pacific/Honolulu")
+  tab.visit("/")
+  tab.click("Petite")
+  expect tab.address() == "/?tin=petite&cake=59"
 }
 
 test "the help keeps the keys from the word, and leaves it as it was" {
