@@ -14,10 +14,9 @@ pub fn spread(cake: [Tile], glazed: [Tile], word: [u8]) -> List<Wave> {
   var waves = List<Wave>()
   for step, letter in word {
     invariant waves.size == step
+
+    // Each wave so far holds just the tiles that the glaze reaches on its letter.
     invariant every done in 0..step { is_wave(cake, glazed, word, done, waves[done]) }
-    invariant every done, wave in waves {
-      wave == cake.filter(tile => reaches(cake, glazed, word, done, tile))
-    }
 
     wave = if step == 0 {
       cake.filter(tile => tile.letter == letter and tile.is_fed_by(glazed))

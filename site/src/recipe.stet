@@ -31,6 +31,11 @@ pub fn Recipe.next_word(self, glazed: [Tile]) -> Text? {
   claim (result is none) == every tile in @solution.cake { glazed.has(tile) }
   claim if result is some(word) { counts(@solution.cake, glazed, word) }
 
+  // Every tile belongs to one of the baker's pours.
+  prove every tile in @solution.cake {
+    any pour in @solution.pours { pour.fresh.has(tile) }
+  }
+
   at = try @solution.pours.find_where(pour => pour.fresh.any(tile => not glazed.has(tile)))
   proof still_counts(@solution.cake, @solution.pours[at], glazed)
   @solution.pours[at].word
