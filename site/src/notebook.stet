@@ -18,7 +18,11 @@ pub data Attempt {
 pub fn Attempt.hint_count(self) -> Int { @hints.values().sum(letters => Int(letters)) }
 
 // The game as it stands, which is what the page shows.
-pub fn Attempt.game(self, cake: [Tile]) -> Game { replay(cake, @words) }
+pub fn Attempt.game(self, cake: [Tile]) -> Game {
+  claim result.cake == cake and result.words() == words_that_count(cake, @words)
+
+  replay(cake, @words)
+}
 
 pub fn Attempt.best_game(self, cake: [Tile]) -> Game? {
   claim (result is not none) == is_covering(cake, @best)
@@ -31,63 +35,61 @@ pub fn Attempt.best_game(self, cake: [Tile]) -> Game? {
 pub type Move = pour(Text) | undo | start_over | hint(Text)
 
 fn Attempt.after(self, cake: [Tile], move: Move) -> Attempt {
-  var next = copy self
-  next.play(cake, move)
-  next
-}
+  spec before = @game(cake)
+  claim result.order == @order
 
-fn Attempt.play(edit self, cake: [Tile], move: Move) {
-  claim @order == old @order
-
-  // No move loses the best finish, or puts a longer one in its place.
-  claim if is_covering(cake, old @best) { is_as_good(cake, @best, old @best) }
-
-  // Only a pour sets a best finish, and a hint leaves the glaze alone.
-  claim move is :pour(_) or @best == old @best
-  claim if move is :hint(_) { @words == old @words }
-  claim if move is :start_over { @words.is_empty() }
-
-  // No move takes back a hint.
-  claim every word, shown in old @hints { (@hints.get(word) else 0) >= shown }
-
-  match move {
-    :pour(word) => @pour(cake, word)
-    :undo => @undo(cake)
-    :start_over => @words = []
-    :hint(word) => @hints[word] = (@hints.get(word) else 0).saturating_add(1)
-  }
-}
-
-fn Attempt.pour(edit self, cake: [Tile], word: Str) {
-  spec before = (old self).game(cake)
-
-  // The game that's read back has one more pour, which is the one that was previewed.
-  claim if counts(cake, before.glazed, word) {
-    @game(cake).pours == before.pours + [before.preview(word)]
-  } else {
-    identical(self, old self)
+  // After a pour, the game that's read back has one more, which is the one that was previewed.
+  claim if move is :pour(word) and replay(cake, result.words) returns now {
+    if counts(cake, before.glazed, word) {
+      now.pours == before.pours + [before.preview(word)]
+    } else {
+      identical(result, self)
+    }
   }
 
-  // A finish is kept unless there has been a shorter one, and nothing else is kept as the best.
-  claim if is_covering(cake, @words) and @words != old @words { is_as_good(cake, @best, @words) }
-  claim @best == old @best or (@best == @words and is_covering(cake, @words))
+  claim if move is :undo and replay(cake, result.words) returns now {
+    now.pours == before.pours[..max(before.pours.size - 1, 0)]
+  }
+
+  claim if move is :start_over { result.words.is_empty() }
+  claim if move is :hint(_) { result.words == @words }
+
+  // A finish becomes the best unless there's a shorter one, and nothing else does.
+  claim if move is :pour(_) and result.words != @words and is_covering(cake, result.words) {
+    result.best == result.words
+      or (is_covering(cake, @best) and words_that_count(cake, @best).size < result.words.size)
+  }
+
+  claim result.best == @best
+    or (move is :pour(_) and result.best == result.words and is_covering(cake, result.words))
+
+  // No move loses the best finish, puts a longer one in its place, or takes back a hint.
+  claim if is_covering(cake, @best) { is_as_good(cake, result.best, @best) }
+  claim every word, shown in @hints { (result.hints.get(word) else 0) >= shown }
 
   var played = @game(cake)
-  if not played.pour(word) { return }
-  @words = played.words()
-  proof same_words_same_game(@game(cake), played)
-  fewest = @best_game(cake)?.pours.size else played.pours.size
-  if played.is_finished() and played.pours.size <= fewest { @best = @words }
-}
-
-fn Attempt.undo(edit self, cake: [Tile]) {
-  spec before = (old self).game(cake).pours
-  claim @game(cake).pours == before[..max(before.size - 1, 0)]
-
-  played = @game(cake)
-  @words = played.words()
-  _ = @words.pop()
-  proof same_first_pours(@game(cake), played, @words.size)
+  match move {
+    :pour(word) => {
+      if not played.pour(word) { return self }
+      fewest = @best_game(cake)?.pours.size else played.pours.size
+      is_best = played.is_finished() and played.pours.size <= fewest
+      words = played.words()
+      proof same_words_same_game(replay(cake, words), played)
+      Attempt { ..self, words, best: if is_best { words } else { @best } }
+    }
+    :undo => {
+      var words = played.words()
+      _ = words.pop()
+      proof same_first_pours(replay(cake, words), played, words.size)
+      Attempt { ..self, words }
+    }
+    :start_over => Attempt { ..self, words: [] }
+    :hint(word) => {
+      var hints = @hints
+      hints[word] = (hints.get(word) else 0).saturating_add(1)
+      Attempt { ..self, hints }
+    }
+  }
 }
 
 // Whether these words cover the cake, in no more pours than the others make.
