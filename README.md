@@ -32,27 +32,55 @@ The brief leaves these open, and they're decided this way:
 - A word that would cover no bare tile is refused, and a refused word costs nothing.
 - Par or better earns three stars, and anything under twice par earns two. A hint is one letter.
   Hints cost no stars, but the result counts them, even after Start over.
+- If a tab has missed pours that another tab made, its next move only shows them, and can then be
+  made again.
+- There are only twelve emoji for a shared result, so there the colors repeat after twelve pours.
 
 ## What's proved
 
+The proofs are about the rules and what's saved. They say nothing about what the page draws, or about
+a call that panics or never ends.
+
 - Glaze enters a tile exactly when a path leads there that starts at the glaze, spells the start of
   the word with one neighbor for each letter, and never climbs.
+- A word starts in the top row, or on, beside or below any glaze, and nowhere else.
 - A pour counts exactly when its word is found in the list, some stream spells all of it, and it
-  covers a bare tile. Otherwise it changes nothing. Looking the word up is only tested.
+  covers a bare tile. Otherwise it changes nothing. The search for the word is right for any sorted
+  list, and the list is sorted when it's made. That those two are joined up is only tested.
 - A pour covers exactly the tiles that its preview lists, and never takes one from an earlier pour.
-  That the canvas shows those tiles is only tested.
-- A recipe's words cover its whole cake by those rules. The baker's work is checked against this on
-  every bake, and thrown away if it fails. That the baker always succeeds in the end is only tested.
+  The count of bare tiles is right, and there are never more pours than tiles.
+- The preview says that a word can go on to a tile exactly when its glaze would then enter that tile.
+- A game's saved words give that very game back. Saving one more word adds just the pour that was
+  previewed, Undo gives the game before the last pour, and Start over leaves no words.
+- No move loses the best finish or puts a longer one in its place, takes back a hint, or changes the
+  notes on another cake. A finish becomes the best unless there's a shorter one. The compiler checks
+  that only `session.play` and the sound's switch write to storage. That `session.play` is given the
+  right cake and the right move is only tested.
+- Words are accepted as a recipe exactly when they cover the whole cake by those rules. The baker's
+  work is checked against this and against its size's par on every bake, and thrown away if it fails.
+  That the baker succeeds in the end is only tested: at least 20 of 50 tries have to, for each theme
+  in each size.
 - Nobody is ever stuck: whichever tiles are glazed, if one is bare then the hint's word counts.
-- Noting the pours on one cake leaves the notes on the others as they were, and fewer pours never
-  earn fewer stars.
+- A number of pours earns the stars that the rules above give, so fewer pours never earn fewer stars.
+  Only fewer pours than par beat the baker.
 
 ## What's only tested
 
-The word list, the baker, each pour's having its own color, and everything that the page does:
-typing, tapping and dragging, Undo, hints, saving, two tabs, the shelf and sharing. The page tests
-read the cake back from the canvas's pixels. No test listens to the sound, and the saved picture is
-only checked to be a PNG of the right width.
+- **The words.** Their endings are tried on samples, and each one can be typed and found.
+- **A number always gives the same cake.** Cakes 1 to 365 and 30 surprises are pinned in each size,
+  with their recipes, and so are all the words and themes that cakes are baked from.
+- **Each pour has its own color.** Any two of the 45 are at least 0.1 apart in Oklab, which is about
+  five times what can just be seen with full color vision. Color blindness isn't tested.
+- **The canvas shows the preview and the glaze.** Every tile is read back from its pixels at each pour
+  of a game in each size, and of a game of 44 pours, which is the longest possible.
+- **The saved picture** has the cake as it's shown, a title, and each word in its color. The writing is
+  checked by its place and width, and not letter by letter.
+- **Everything else that the page does:** typing, tapping and dragging, Undo, hints, saving, two tabs,
+  the verdicts, the shelf and sharing. The messages for a failed copy or picture are tested with a
+  stand-in for the browser, so the lines that notice a real browser's refusal aren't.
+
+No test listens to the sound. A browser has no lock on its storage, so if two tabs save within a few
+milliseconds, one move may be lost.
 
 ## The code
 
@@ -60,17 +88,17 @@ It's in site/src.
 
 | Files | What they have |
 |-|-|
-| tiles, flow, game, recipe | The rules, and their claims |
+| tiles, flow, game, replaying, recipe | The rules, and their claims |
 | dictionary, themes, baker, calendar | The words, and how cakes are made and numbered |
-| advice, rating, flavors, notebook | The messages, the stars, the colors, and what's saved |
+| advice, rating, flavors, notebook | The messages, the stars, the colors, and what each move saves |
 | session, address, flowing, sound | The page's state |
 | picture/ | The painting, starting from scene.stet |
 | The rest | The views, starting from app.stet |
 
 The 32,700 built-in words come from the lists in site/words. Those were written for this game, so
 some real words are missing. A cake is baked from its size and number, so changing the baker, a theme
-or the lists can change what an old link or saved game refers to. Saved words that no longer fit are
-skipped.
+or the lists can change what an old link or saved game refers to. The tests refuse such a change, and
+dictionary.tests says how to add words safely. Saved words that no longer fit are skipped.
 
 The page uses Stet's look, icons, dialogs, menus, tabs, toasts and tooltips. It leaves out three parts
 that might have fitted. A combobox would give the words away. The shortcuts widget has nothing to do
