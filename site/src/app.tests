@@ -1,4 +1,4 @@
-import test_tabs { open_tab, wait }
+import test_tabs { open_blank_tab, open_tab, wait }
 import ./helpers {
   canvas, canvas_scale, first_address, first_cake, position, open_first_cake, picture, picture_now,
   pour_words,
@@ -77,4 +77,16 @@ test "the tiles show their own letters" {
     at = position(tile) * scale
     expect (tab.color_at(canvas(), at.x, at.y).r < 150) == (tile.letter is 'i' | 't')
   }
+}
+
+// A new canvas is 300 pixels wide too, so here it already has the right width, but not the height.
+test "a cake that's 300 pixels wide is drawn whole" {
+  set_time_limit(120s)
+  tab = open_blank_tab()
+  tab.resize(273, 700)
+  tab.set_reduced_motion(true)
+  tab.visit(first_address)
+  expect tab.bounding_box(canvas()).width.round() == 300.0
+  pour_words(tab, "stem dahlia plant")
+  expect picture(tab) == "1111 11122 333222 .33322. ........"
 }
