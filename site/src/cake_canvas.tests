@@ -1,10 +1,13 @@
 // Plays whole games, and reads every tile back from the canvas at each pour.
 import colors
-import test_tabs { BrowserTab, open_tab, wait }
+import test_tabs { BrowserTab, css, open_tab, wait }
 import ./baker { Order, Tin }
 import ./flavors
 import ./game { Game }
-import ./helpers { canvas_scale, color_at, difference, longest_game, parse_color, spots_of }
+import ./helpers {
+  canvas, canvas_scale, color_at, difference, longest_game, open_first_cake, parse_color,
+  pour_words, spots_of,
+}
 import ./picture/dome { Dome }
 import ./picture/point { Point }
 import ./picture/sugar
@@ -104,4 +107,34 @@ test "the canvas shows all 44 colors of the longest game" {
   words = longest_game.words().list().map(word => Text(word))
   expect words.size == 44
   play_and_read_back(Order { tin: :grand, number: 144 }, words)
+}
+
+// Whether the glaze on top and the foot of the stand are in their places, with nothing round them.
+fn is_drawn_whole(tab: BrowserTab, target: Str) -> Bool {
+  scale = tab.bounding_box(target).width / dome.width
+  is_painted = [(400.0, 130.0), (400.0, 710.0), (400.0, 40.0), (150.0, 710.0)].map(((x, y)) => {
+    tab.color_at(target, x * scale, y * scale).a > 128
+  })
+
+  is_painted == [true, true, false, false]
+}
+
+// The stage's canvas is resized each time, and those in the dialogs are new.
+test "every cake is drawn whole, on a phone of any width and sharpness" {
+  set_time_limit(240s)
+  ratio = each(1.0, 2.0, 3.0)
+  tab = open_first_cake()
+  pour_words(tab, "stem")
+  for width in 312..=432 by 6 {
+    tab.resize(width, 800, pixel_ratio: ratio)
+    tab.click("No. 1")
+    tab.click("My cakes")
+    wait(100ms)
+    expect is_drawn_whole(tab, canvas()) and is_drawn_whole(tab, css(".shelf canvas"))
+    tab.press("escape")
+    tab.click("How to play")
+    wait(100ms)
+    expect is_drawn_whole(tab, css(".help canvas"))
+    tab.press("escape")
+  }
 }
