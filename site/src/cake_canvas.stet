@@ -23,9 +23,10 @@ pub view CakeCanvas(shown: Scene, ...canvas) {
 
 fn paint(canvas: HTMLCanvasElement, shown: Scene, pixels_wide: F64) {
   scale = pixels_wide / dome.width
-  if F64(canvas.width) != pixels_wide {
+  pixels_high = (dome.height * scale).round()
+  if F64(canvas.width) != pixels_wide or F64(canvas.height) != pixels_high {
     canvas.width = pixels_wide
-    canvas.height = (dome.height * scale).round()
+    canvas.height = pixels_high
   }
 
   pen = canvas.get_context("2d") else return
