@@ -102,6 +102,19 @@ test "midnight doesn't take away the cake that's being played" {
   expect tab.address() == "/?tin=classic&cake=61" and tab.texts(css("h2")) == ["In the garden"]
 }
 
+test "a tab that's left open overnight stops calling its cake today's, and Back returns to it" {
+  tab = open_tab("/")
+  tab.hide()
+  wait(24h)
+  tab.show()
+  expect tab.texts(css("#cakes, h2")) == ["No. 60", "Making music"]
+  tab.click("No. 60")
+  tab.click("Today's cake")
+  expect tab.texts(css("#cakes, h2")) == ["Today", "In the garden"]
+  tab.back()
+  expect tab.texts(css("#cakes, h2")) == ["No. 60", "Making music"]
+}
+
 // The clock starts at 09:00 UTC, when it's still the day before in Honolulu.
 test "the day's cake follows the player's own calendar" {
   tab = open_blank_tab()
