@@ -4,10 +4,20 @@ import router
 import ./baker { CakeNumber, Order }
 import ./calendar
 
-// This is only read again when it's asked for, so that midnight doesn't take away a cake in play.
-pub var today = todays_number()
+// An address with no number names this cake. It stays, so midnight doesn't take away one in play.
+var opened_on = todays_number()
 
-pub live order = calendar.read_order(router.query("tin"), router.query("cake"), @today)
+pub live order = calendar.read_order(router.query("tin"), router.query("cake"), @opened_on)
+
+pub var today = @opened_on
+
+// One long wait for midnight would run late on a device that had been asleep.
+task follow_the_calendar {
+  loop {
+    await sleep(1m)
+    @today = todays_number()
+  }
+}
 
 pub fn link(order: Order) -> Href { "?tin={order.tin.name}&cake={order.number}" }
 

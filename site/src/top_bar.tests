@@ -97,7 +97,7 @@ test "midnight doesn't take away the cake that's being played" {
   expect tab.texts(css("h2")) == ["Making music"]
   wait(24h)
   expect tab.texts(css("h2")) == ["Making music"]
-  tab.click("Today")
+  tab.click("No. 60")
   tab.click("Today's cake")
   expect tab.address() == "/?tin=classic&cake=61" and tab.texts(css("h2")) == ["In the garden"]
 }
