@@ -84,6 +84,18 @@ test "Start over asks first" {
   expect score(tab) == "0 5 30" and tab.is_focused("Word")
 }
 
+test "Start over asks first on a finished cake too" {
+  tab = open_first_cake()
+  pour_words(tab, "me stem dahlia plant border lily")
+  tab.click("Start over")
+  expect score(tab) == "6 5 6 0"
+  tab.click("Cancel")
+  expect score(tab) == "6 5 6 0" and tab.is_enabled("Picture")
+  tab.click("Start over")
+  tab.click("Scrape it off")
+  expect score(tab) == "0 5 6 30" and tab.is_focused("Word")
+}
+
 test "Start over never scrapes a cake other than the one that it asked about" {
   tab = open_first_cake()
   pour_words(tab, "stem")
