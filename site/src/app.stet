@@ -20,6 +20,9 @@ with Outbox = BrowserOutbox {}
 // A saved game only changes by a move, so the claims in notebook.stet hold for the whole page.
 claim never uses Storage.set except [session.play, sound.toggle]
 
+// Undo can't bring back glaze that has been scraped off, so the player has to agree to it.
+claim before session.play(move) { move is not :start_over or dialog.confirm returned true }
+
 view Page() {
   <div class="page" on.keydown={controls.catch_letter(event)}>
     <TopBar/>
