@@ -108,9 +108,7 @@ pub view Tools() {
 }
 
 fn start_over() {
-  is_sure = session.played.is_finished()
-    or await dialog.confirm("Scrape off all the glaze?", accept: "Scrape it off")
-
+  is_sure = await dialog.confirm("Scrape off all the glaze?", accept: "Scrape it off")
   if is_sure { session.start_over() }
   focus_field()
 }

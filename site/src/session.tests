@@ -46,6 +46,7 @@ test "two tabs agree with a model through pours, Undo, hints, Start over and rel
       2 => tab.reload()
       _ if is_finished => {
         tab.click("Start over")
+        tab.click("Scrape it off")
         model.games.truncate(1)
       }
       else => {

@@ -21,6 +21,7 @@ test "the shelf has each cake at its best, newest first, and leads back to it" {
   tab = open_first_cake()
   pour_words(tab, "me stem dahlia plant border lily")
   tab.click("Start over")
+  tab.click("Scrape it off")
   pour_words(tab, "stem")
   tab.click("Petite")
   pour_words(tab, "whale")

@@ -52,10 +52,12 @@ test "the best finish is kept through a worse one, and gives way to a better one
   tab = open_first_cake()
   pour_words(tab, "me {bakers_words}")
   tab.click("Start over")
+  tab.click("Scrape it off")
   expect score(tab) == "0 5 6 30"
   pour_words(tab, "me mad {bakers_words}")
   expect score(tab) == "7 5 6 0"
   tab.click("Start over")
+  tab.click("Scrape it off")
   pour_words(tab, bakers_words)
   expect score(tab) == "5 5 5 0"
 }
