@@ -94,3 +94,9 @@ test "a screen reader is given the rows, with the glaze and the preview" {
   expect rows[..2] == ["S, T, E glazed, M glazed", "M, E, M marked, A marked, D marked"]
   expect rows.size == 5 and rows[4] == "O, R, D, E, R, L, Y, Y"
 }
+
+test "a screen reader isn't told that a refused word marks any tile" {
+  tab = open_tab(first_address)
+  tab.type("Word", "stew")
+  expect tab.texts(css("#rows li"))[0] == "S outlined, T outlined, E outlined, M"
+}
