@@ -1,6 +1,7 @@
 import test_tabs { BrowserTab, css, open_blank_tab, open_tab }
 import ./helpers {
-  first_address, canvas, canvas_scale, first_cake, position, pour_words, pours, remark,
+  first_address, canvas, canvas_scale, first_cake, open_first_cake, position, pour_words, pours,
+  remark,
 }
 
 with test_tabs
@@ -99,4 +100,26 @@ test "a screen reader isn't told that a refused word marks any tile" {
   tab = open_tab(first_address)
   tab.type("Word", "stew")
   expect tab.texts(css("#rows li"))[0] == "S outlined, T outlined, E outlined, M"
+}
+
+// The places of the tiles that a screen reader describes with this word.
+fn described_as(tab: BrowserTab, state: Str) -> List<Int> {
+  tiles = tab.texts(css("#rows li")).join(", ").split_text(", ").list().map(tile => Text(tile))
+  List.filled_by(tiles.size, at => at).filter(at => tiles[at].ends_with(state))
+}
+
+// Among these are half words, words that stall or cover nothing new, and words that count.
+test "the tiles that a screen reader calls marked are just those that Enter then glazes" {
+  set_time_limit(120s)
+  tab = open_first_cake()
+  for word in "stew meats met dahlias plant border".words() {
+    for size in 1..=word.size {
+      tab.type("Word", word[..size])
+      (marked, glazed) = (described_as(tab, "marked"), described_as(tab, "glazed"))
+      tab.press("enter")
+      expect described_as(tab, "glazed") == (glazed + marked).sorted()
+    }
+  }
+
+  expect described_as(tab, "glazed").size > 20
 }
