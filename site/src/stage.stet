@@ -75,5 +75,9 @@ view Rows() {
 
 fn describe(tile: Tile) -> Text {
   if session.played.glazed.has(tile) { return "{tile.capital()} glazed" }
-  if session.preview.fresh.has(tile) { "{tile.capital()} marked" } else { tile.capital() }
+  if not session.preview.fresh.has(tile) { return tile.capital() }
+
+  // As on the canvas, a word that wouldn't count only outlines its tiles.
+  state = if session.preview.refusal() is none { "marked" } else { "outlined" }
+  "{tile.capital()} {state}"
 }
