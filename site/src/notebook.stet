@@ -54,6 +54,12 @@ fn Attempt.after(self, cake: [Tile], move: Move) -> Attempt {
   claim if move is :start_over { result.words.is_empty() }
   claim if move is :hint(_) { result.words == @words }
 
+  // A hint gives away one more letter of its own word, and no other move gives away any.
+  claim every word: Text {
+    asked = if move == :hint(word) { 1 } else { 0 }
+    (result.hints.get(word) else 0) == min((@hints.get(word) else 0) + asked, 255)
+  }
+
   // A finish becomes the best unless there's a shorter one, and nothing else does.
   claim if move is :pour(_) and result.words != @words and is_covering(cake, result.words) {
     result.best == result.words
