@@ -16,6 +16,28 @@ as a picture.
 
 It's written in Stet, whose pages are experimental. It has only been tried in Chromium.
 
+## Questions for the owner
+
+The brief doesn't settle these.
+
+1. **Should saves outlast a crash?** A browser that's killed can lose its last minute of moves, even
+   a finished cake. And two tabs that save within a few milliseconds can lose one. `storage.records`
+   would mend the first, and the second between different cakes, but every player's saves would have
+   to be moved there.
+2. **Should a best finish open again?** After Start over it's only a number and a thumbnail. Its words
+   are saved, but it can't be read or shared, and a later finish in as few pours replaces it. The
+   other way is a button that puts it back on the cake.
+3. **Should the colors suit color-blind players?** With simulated red-green blindness, pours 2 and 5,
+   or 4 and 6, look the same. Glazed tiles still have white letters, so the game can be played. Other
+   colors would repaint every saved cake.
+4. **Is the word list good enough?** It lacks some real words, such as STOMACHS, PANICKED and AMONGST,
+   and takes some made-up ones, such as ATES, RANS and ANDED. Adding words needs a second list, and
+   removing any would take pours out of saved games.
+5. **Should the baker's recipe count as a hint?** A player can read it after any finish, start over,
+   and share three stars with no hints.
+6. **May a shared result repeat its colors?** It has twelve emoji, so it does after twelve pours. More
+   would have to differ by shape.
+
 ## The rules
 
 - A word starts in the top row, or on, beside or below any glaze.
@@ -34,7 +56,10 @@ The brief leaves these open, and they're decided this way:
   Hints cost no stars, but the result counts them, even after Start over.
 - If a tab has missed pours that another tab made, its next move only shows them, and can then be
   made again.
-- There are only twelve emoji for a shared result, so there the colors repeat after twelve pours.
+- The tiles of a word that wouldn't count are only outlined, and a screen reader is told the same.
+- Start over always asks first.
+- Midnight leaves the cake in play, which is then called by its number. The plain address gives the
+  cake of the day on which the page was loaded.
 
 ## What's proved
 
@@ -54,8 +79,11 @@ a call that panics or never ends.
   previewed, Undo gives the game before the last pour, and Start over leaves no words.
 - No move loses the best finish or puts a longer one in its place, takes back a hint, or changes the
   notes on another cake. A finish becomes the best unless there's a shorter one. The compiler checks
-  that only `session.play` and the sound's switch write to storage. That `session.play` is given the
-  right cake and the right move is only tested.
+  that only `session.play` and the sound's switch write to storage. That `session.play` saves just
+  the right move on the right cake is only tested.
+- A hint notes one more letter of its word, and no other move notes any. Showing those letters, and
+  adding them up for the result, are only tested.
+- The page makes the move Start over only after the player has said yes to a question.
 - Words are accepted as a recipe exactly when they cover the whole cake by those rules. The baker's
   work is checked against this and against its size's par on every bake, and thrown away if it fails.
   That the baker succeeds in the end is only tested: at least 20 of 50 tries have to, for each theme
@@ -72,15 +100,17 @@ a call that panics or never ends.
 - **Each pour has its own color.** Any two of the 45 are at least 0.1 apart in Oklab, which is about
   five times what can just be seen with full color vision. Color blindness isn't tested.
 - **The canvas shows the preview and the glaze.** Every tile is read back from its pixels at each pour
-  of a game in each size, and of a game of 44 pours, which is the longest possible.
+  of a game in each size, and of a game of 44 pours, which is the longest possible. On 63 phone
+  screens, the stage, the shelf and the help each show a whole cake. The tiles that a screen reader
+  calls marked are compared with what Enter then glazes.
 - **The saved picture** has the cake as it's shown, a title, and each word in its color. The writing is
   checked by its place and width, and not letter by letter.
 - **Everything else that the page does:** typing, tapping and dragging, Undo, hints, saving, two tabs,
-  the verdicts, the shelf and sharing. The messages for a failed copy or picture are tested with a
-  stand-in for the browser, so the lines that notice a real browser's refusal aren't.
+  the change of day, the verdicts, the shelf and sharing. The messages for a failed copy or picture
+  are tested with a stand-in for the browser, so the lines that notice a real browser's refusal aren't.
 
-No test listens to the sound. A browser has no lock on its storage, so if two tabs save within a few
-milliseconds, one move may be lost.
+No test listens to the sound. If any part of the saved text can't be read, the page starts with no
+cakes and doesn't say so, and the next move copies that text to the key `glaze.unread`.
 
 ## The code
 
