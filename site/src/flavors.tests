@@ -95,3 +95,14 @@ test "a color-blind player can tell pour 2 from 5, and 4 from 6" {
   expect Blindness.protanopia.difference(of_pour(1).css(), of_pour(4).css()) >= 0.06
   expect Blindness.deuteranopia.difference(of_pour(3).css(), of_pour(5).css()) >= 0.06
 }
+
+test "a color-blind player can tell any two of the first ten pours apart" {
+  eyes = each(Blindness.all)
+  for later in 0..10 {
+    alike = List
+      .filled_by(later, earlier => earlier)
+      .filter(earlier => eyes.difference(of_pour(earlier).css(), of_pour(later).css()) < 0.06)
+
+    expect (later, alike) == (later, [])
+  }
+}

@@ -84,3 +84,23 @@ test "the picture grows to hold every word of the longest game" {
   picture = saved_picture(finish(Order { tin: :grand, number: 144 }, longest_game))
   for number in 0..44 { expect ink_of_word(picture, number) is not none }
 }
+
+table hue_of(emoji: Str) -> Int {
+  "🔴" or "🟥" => 0
+  "🟤"         => 20
+  "🟠" or "🟧" => 30
+  "🟨"         => 50
+  "🟢" or "🟩" => 120
+  "🔵" or "🟦" => 210
+  "🟣" or "🟪" => 280
+  else         => panic("that isn't a colored circle or square")
+}
+
+// Emoji come in only six hues, and brown, so near means under a sixth of the way round.
+test "each of the first twelve pours has its own emoji, which is near its color" {
+  expect Set.of(swatches).size == 12
+  for number, emoji in swatches {
+    apart = ((hue_of(emoji) - flavors.of_pour(number).hue + 180).floor_mod(360) - 180).abs()
+    expect (emoji, apart < 60) == (emoji, true)
+  }
+}
