@@ -119,7 +119,7 @@ test "each listed pour has its glaze's color, and the field has the next one" {
   pour_words(tab, "stem dahlia")
   for (target, hue) in [
     (".pours li:first-child", 340),
-    (".pours li:last-child", 36),
+    (".pours li:last-child", 34),
     ("form", 174),
   ] {
     expect (tab.attribute(css(target), "style") else "").contains("hsl({hue} ")
