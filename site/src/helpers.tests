@@ -19,6 +19,10 @@ pub const first_cake = tiles.from_rows(["stem", "memad", "plahli", "btntial", "o
 
 pub const first_address = "/?tin=classic&cake=1"
 
+// Two ways to cover the first cake. The short one is the baker's.
+pub const short_game = "stem dahlia plant border lily"
+pub const long_game = "me {short_game}"
+
 // No game is longer than this one, since Grand 144 has 45 tiles and a first word covers at least
 // two.
 pub const longest_game = """
@@ -102,6 +106,11 @@ pub fn pour_words(tab: BrowserTab, words: Str) {
     tab.type("Word", word)
     tab.press("enter")
   }
+}
+
+pub fn start_over(tab: BrowserTab) {
+  tab.click("Start over")
+  tab.click("Scrape it off")
 }
 
 // The pours, the par, the best so far if there is one, and the bare tiles.

@@ -1,5 +1,7 @@
 import test_tabs { BrowserTab, css, open_tab, role }
-import ./helpers { canvas, first_address, open_first_cake, pour_words, score }
+import ./helpers {
+  canvas, first_address, long_game, open_first_cake, pour_words, pours, score, start_over,
+}
 import ./sharing { Outbox }
 import ./tiles { Tile }
 
@@ -60,6 +62,39 @@ test "the best finish is kept through a worse one, and gives way to a better one
   tab.click("Scrape it off")
   pour_words(tab, bakers_words)
   expect score(tab) == "5 5 5 0"
+}
+
+const long_pours = "me +2, stem +5, dahlia +7, plant +6, border +6, lily +4"
+
+test "Show best puts the best finish back on a bare cake, without asking" {
+  tab = open_first_cake()
+  pour_words(tab, long_game)
+  expect not tab.is_visible("Show best")
+  start_over(tab)
+  tab.type("Word", "st")
+  tab.click("Show best")
+  expect pours(tab) == long_pours and not tab.is_visible("Show best")
+  expect tab.is_focused(role(:region, "Result")) and tab.is_enabled("Picture")
+  tab.reload()
+  expect pours(tab) == long_pours
+  expect verdict(tab) == "★★☆ A fine marble! It took 6 pours. Do it in 5 for three stars."
+  tab.click("Share")
+  expect (tab.copied() else "").lines()[1] == "★★☆ 6 pours, par 5"
+  tab.click("Undo")
+  expect score(tab) == "5 5 6 4" and tab.is_visible("Show best")
+}
+
+test "an equal finish doesn't replace the best, and Show best asks before it replaces that one" {
+  tab = open_first_cake()
+  pour_words(tab, long_game)
+  start_over(tab)
+  pour_words(tab, "me stem plant dahlia border lily")
+  tab.click("Show best")
+  tab.click("Cancel")
+  expect pours(tab) == "me +2, stem +5, plant +5, dahlia +8, border +6, lily +4"
+  tab.click("Show best")
+  tab.click("Replace it")
+  expect pours(tab) == long_pours and tab.is_focused(role(:region, "Result"))
 }
 
 test "a finished cake takes no letters, and Undo opens it again" {
