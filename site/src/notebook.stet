@@ -69,8 +69,10 @@ fn Attempt.after(self, cake: [Tile], move: Move) -> Attempt {
   claim result.best == @best
     or (move is :pour(_) and result.best == result.words and is_covering(cake, result.words))
 
-  // No move loses the best finish, puts a longer one in its place, or takes back a hint.
-  claim if is_covering(cake, @best) { is_as_good(cake, result.best, @best) }
+  // No move loses or changes the best finish, except a finish in fewer pours.
+  claim if is_covering(cake, @best) { result.best == @best or is_better(cake, result.best, @best) }
+
+  // No move takes back a hint.
   claim every word, shown in @hints { (result.hints.get(word) else 0) >= shown }
 
   var played = @game(cake)
@@ -98,10 +100,10 @@ fn Attempt.after(self, cake: [Tile], move: Move) -> Attempt {
   }
 }
 
-// Whether these words cover the cake, in no more pours than the others make.
-spec fn is_as_good(cake: [Tile], words: [Text], others: [Text]) -> Bool {
+// Whether these words cover the cake, in fewer pours than the others make.
+spec fn is_better(cake: [Tile], words: [Text], others: [Text]) -> Bool {
   is_covering(cake, words)
-    and words_that_count(cake, words).size <= words_that_count(cake, others).size
+    and words_that_count(cake, words).size < words_that_count(cake, others).size
 }
 
 // The cake that was played last is at the end.

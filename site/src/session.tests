@@ -11,26 +11,30 @@ const offered = [
   "stem", "dahlia", "plant", "border", "lily", "me", "mad", "meal", "red", "mem", "stew", "zoo",
 ]
 
-data Model { games: List<Game>, best: Size? = none }
+// `best` is the stack as it was at the best finish.
+data Model { games: List<Game>, best: List<Game>? = none }
 
 fn Model.now(self) -> Game { @games[@games.size - 1] }
 
 fn Model.pour(edit self, word: Str) {
   var next = @now()
   if not next.pour(word) { return }
-  if next.is_finished() { @best = min(next.pours.size, @best else next.pours.size) }
   @games.push(next)
+  if next.is_finished() and (@best is none or @games.size < (@best?.size else 0)) { @best = @games }
 }
+
+fn Model.offers_best(self) -> Bool { @best is some(best) and best != @games }
 
 fn Model.expect_shown(self, tab: BrowserTab) {
   now = @now()
-  record = if @best is some(fewest) { " {fewest}" } else { "" }
+  record = if @best is some(best) { " {best.size - 1}" } else { "" }
   expect score(tab) == "{now.pours.size} 5{record} {30 - now.glazed.size}"
   expect pours(tab) == now.pours.map(pour => "{pour.word} +{pour.fresh.size}").join(", ")
   expect tab.count(css(".verdict")) == Int(now.glazed.size == 30)
+  expect tab.is_visible("Show best") == @offers_best()
 }
 
-test "two tabs agree with a model through pours, Undo, hints, Start over and reloads" {
+test "two tabs agree with a model through pours, Undo, hints, Start over, Show best and reloads" {
   set_time_limit(240s)
   var rng = random.new(each(1, 2)), model = Model { games: [Game(first_cake)] }
   tabs = [open_first_cake(), open_first_cake()]
@@ -44,6 +48,11 @@ test "two tabs agree with a model through pours, Undo, hints, Start over and rel
       }
       1 => if tab.is_enabled("Hint") { tab.click("Hint") }
       2 => tab.reload()
+      3 if model.offers_best() => {
+        tab.click("Show best")
+        if not is_bare { tab.click("Replace it") }
+        model.games = model.best else panic("it was offered")
+      }
       _ if is_finished => {
         tab.click("Start over")
         tab.click("Scrape it off")
