@@ -106,6 +106,7 @@ main .word-form.ready .pour, .pours li {
 
 .tools { display: flex; flex-wrap: wrap; column-gap: 8px }
 .tools button { flex: 1; height: 42px }
+.tools .best { flex-basis: 100%; margin-top: 8px }
 
 .hint { width: 100%; color: var(--soft) }
 .hint:has(b) { margin-top: 14px }

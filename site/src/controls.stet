@@ -75,7 +75,7 @@ pub view WordForm() {
 }
 
 pub view Tools() {
-  is_bare = session.played.pours.is_empty()
+  is_bare = session.is_bare()
 
   <div class="tools">
     <button
@@ -99,6 +99,9 @@ pub view Tools() {
     >
       <Icon name={icons.lightbulb}/>"Hint"
     </button>
+    if session.can_show_best {
+      <button class="best" on.click={await show_best()}><Icon name={icons.trophy}/>"Show best"</button>
+    }
     <p class="hint" role="status">
       if session.hint is some(hint) and hint.shown > 0 {
         "The baker would pour " <b>{hint.text()}</b>
@@ -111,6 +114,12 @@ fn start_over() {
   is_sure = await dialog.confirm("Scrape off all the glaze?", accept: "Scrape it off")
   if is_sure { session.start_over() }
   focus_field()
+}
+
+fn show_best() {
+  question = "Replace this glaze with your best finish?"
+  if session.is_bare() or await dialog.confirm(question, accept: "Replace it") { session.show_best() }
+  if session.played.is_finished() { Window.focus("result") } else { focus_field() }
 }
 
 pub view PourList(pours: [Pour], ...ol) {

@@ -9,7 +9,7 @@ import ./tiles { Tile }
 pub data Attempt {
   order: Order,
   words: List<Text> = [],
-  // The fewest words that have finished this cake.
+  // The fewest words that have finished this cake. Of two equals, it has the first.
   best: List<Text> = [],
   // How many letters of each of the baker's words have been given away.
   hints: Map<Text, u8> = Map(),
@@ -32,7 +32,7 @@ pub fn Attempt.best_game(self, cake: [Tile]) -> Game? {
 }
 
 // All that a player can do to a cake. A hint gives away one more letter of its word.
-pub type Move = pour(Text) | undo | start_over | hint(Text)
+pub type Move = pour(Text) | undo | start_over | show_best | hint(Text)
 
 fn Attempt.after(self, cake: [Tile], move: Move) -> Attempt {
   spec before = @game(cake)
@@ -52,6 +52,10 @@ fn Attempt.after(self, cake: [Tile], move: Move) -> Attempt {
   }
 
   claim if move is :start_over { result.words.is_empty() }
+  claim if move is :show_best {
+    result.words == if is_covering(cake, @best) { @best } else { @words }
+  }
+
   claim if move is :hint(_) { result.words == @words }
 
   // A hint gives away one more letter of its own word, and no other move gives away any.
@@ -60,10 +64,10 @@ fn Attempt.after(self, cake: [Tile], move: Move) -> Attempt {
     (result.hints.get(word) else 0) == min((@hints.get(word) else 0) + asked, 255)
   }
 
-  // A finish becomes the best unless there's a shorter one, and nothing else does.
+  // A finish becomes the best unless there's one as short, and nothing else does.
   claim if move is :pour(_) and result.words != @words and is_covering(cake, result.words) {
     result.best == result.words
-      or (is_covering(cake, @best) and words_that_count(cake, @best).size < result.words.size)
+      or (is_covering(cake, @best) and words_that_count(cake, @best).size <= result.words.size)
   }
 
   claim result.best == @best
@@ -79,8 +83,8 @@ fn Attempt.after(self, cake: [Tile], move: Move) -> Attempt {
   match move {
     :pour(word) => {
       if not played.pour(word) { return self }
-      fewest = @best_game(cake)?.pours.size else played.pours.size
-      is_best = played.is_finished() and played.pours.size <= fewest
+      is_shorter = @best_game(cake).map(best => played.pours.size < best.pours.size) else true
+      is_best = played.is_finished() and is_shorter
       words = played.words()
       proof same_words_same_game(replay(cake, words), played)
       Attempt { ..self, words, best: if is_best { words } else { @best } }
@@ -92,6 +96,7 @@ fn Attempt.after(self, cake: [Tile], move: Move) -> Attempt {
       Attempt { ..self, words }
     }
     :start_over => Attempt { ..self, words: [] }
+    :show_best => if @best_game(cake) is none { self } else { Attempt { ..self, words: @best } }
     :hint(word) => {
       var hints = @hints
       hints[word] = (hints.get(word) else 0).saturating_add(1)

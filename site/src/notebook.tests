@@ -15,11 +15,15 @@ test "a refused word isn't saved, and Undo on a bare cake does nothing" {
   expect attempt_after([:undo, :pour("tam"), :pour("jam"), :pour("jam")]).words == ["jam"]
 }
 
-test "the best finish outlasts Undo and Start over, and the newer of two equals is kept" {
+test "the best finish outlasts Undo and Start over, and the first of two equals is kept" {
   first: List<Move> = [:pour("jam"), :pour("mat"), :undo]
   expect attempt_after(first) == Attempt { order, words: ["jam"], best: ["jam", "mat"] }
   expect attempt_after(first + [:start_over]) == Attempt { order, best: ["jam", "mat"] }
-  expect attempt_after(first + [:pour("at")]).best == ["jam", "at"]
+  expect attempt_after(first + [:pour("at")]).best == ["jam", "mat"]
+}
+
+test "Show best does nothing until there is one" {
+  expect attempt_after([:pour("jam"), :show_best]).words == ["jam"]
 }
 
 test "each hint counts once, even after Start over" {

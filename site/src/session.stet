@@ -14,6 +14,7 @@ pub live attempt = @saved.value.attempt(address.order)
 pub live recipe = baker.bake(address.order)
 pub live played = @attempt.game(@recipe.solution.cake)
 pub live best = @attempt.best_game(@recipe.solution.cake)
+pub live can_show_best = @best is some(game) and game != @played
 
 pub var entry = ""
 var was_tried = false
@@ -73,6 +74,15 @@ pub fn start_over() {
   play(:start_over)
   enter("")
 }
+
+pub fn show_best() {
+  if not catch_up() { return }
+  flowing.settle()
+  play(:show_best)
+  enter("")
+}
+
+pub fn is_bare() -> Bool { @played.pours.is_empty() }
 
 pub fn take_hint() {
   if not catch_up() { return }

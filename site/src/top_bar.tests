@@ -1,5 +1,7 @@
 import test_tabs { css, open_blank_tab, open_tab, wait }
-import ./helpers { first_address, open_first_cake, pour_words, pours, score }
+import ./helpers {
+  first_address, open_first_cake, pour_words, pours, score, short_game, start_over,
+}
 
 with test_tabs
 
@@ -72,6 +74,16 @@ test "a tab that missed another's pours shows them, and doesn't write over them"
   expect score(tab) == "2 5 5 16" and tab.stored(:local, "glaze") == newer
   tab.click("Pour")
   expect pours(tab) == "stem +7, dahlia +7, plant +6" and score(tab) == "3 5 5 10"
+}
+
+test "Show best doesn't replace glaze that this tab hasn't seen" {
+  tab = open_first_cake()
+  pour_words(tab, short_game)
+  start_over(tab)
+  newer = (tab.stored(:local, "glaze") else "").replace(`"words":[]`, `"words":["me"]`)
+  tab.store(:local, "glaze", newer, is_heard: false)
+  tab.click("Show best")
+  expect pours(tab) == "me +2" and tab.stored(:local, "glaze") == newer
 }
 
 test "saved words that break the rules are dropped" {

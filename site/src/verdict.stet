@@ -12,7 +12,7 @@ pub view Verdict() {
   par = session.recipe.par()
   grade = Rating.of(pours, par)
 
-  <section class="verdict" aria-label="Result" tabindex="-1" autofocus>
+  <section id="result" class="verdict" aria-label="Result" tabindex="-1" autofocus>
     <p class="stars" role="img" aria-label="{grade.stars} of 3 stars">{grade.star_text()}</p>
     <h3>{grade.title}</h3>
     <p class="summary">{summary(grade, pours, par, session.attempt.hint_count())}</p>

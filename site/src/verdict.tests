@@ -91,7 +91,7 @@ test "an equal finish doesn't replace the best, and Show best asks before it rep
   pour_words(tab, "me stem plant dahlia border lily")
   tab.click("Show best")
   tab.click("Cancel")
-  expect pours(tab) == "me +2, stem +5, plant +5, dahlia +8, border +6, lily +4"
+  expect pours(tab) == "me +2, stem +5, plant +6, dahlia +8, border +5, lily +4"
   tab.click("Show best")
   tab.click("Replace it")
   expect pours(tab) == long_pours and tab.is_focused(role(:region, "Result"))
