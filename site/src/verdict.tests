@@ -1,19 +1,27 @@
 import test_tabs { BrowserTab, css, open_tab, role }
 import ./helpers {
-  canvas, first_address, long_game, open_first_cake, pour_words, pours, score, start_over,
+  canvas, first_address, long_game, open_first_cake, pour_words, pours, score, short_game,
+  start_over,
 }
 import ./sharing { Outbox }
 import ./tiles { Tile }
 
 with test_tabs
 
-const bakers_words = "stem dahlia plant border lily"
-
 fn verdict(tab: BrowserTab) -> Text { tab.texts(css(".stars, .verdict h3, .summary")).join(" ") }
+
+fn said(tab: BrowserTab) -> Text { tab.texts(css(".summary")).join("") }
+
+fn shared(tab: BrowserTab) -> Text {
+  tab.click("Share")
+  (tab.copied() else "").lines()[1]
+}
+
+const recipe = "See the baker's recipe"
 
 test "the baker's words earn three stars, and the next cake is bare" {
   tab = open_first_cake()
-  pour_words(tab, bakers_words)
+  pour_words(tab, short_game)
   expect verdict(tab) == "★★★ Perfectly glazed! It took 5 pours."
   expect score(tab) == "5 5 5 0" and tab.is_disabled("Hint")
   expect tab.is_focused(role(:region, "Result"))
@@ -30,8 +38,8 @@ test "a longer way earns fewer stars, counts its hints, and can be compared with
   pour_words(tab, "plant border lily")
   expect verdict(tab)
     == "★★☆ A fine marble! It took 6 pours and 3 hints. Do it in 5 for three stars."
-  tab.click("See the baker's recipe")
-  expect tab.texts(css("details li b")).join(" ").lower_ascii() == bakers_words
+  tab.click(recipe)
+  expect tab.texts(css("details li b")).join(" ").lower_ascii() == short_game
 }
 
 test "fewer pours than par beats the baker" {
@@ -40,8 +48,7 @@ test "fewer pours than par beats the baker" {
   pour_words(tab, "blender platter tables merino stove lira")
   expect verdict(tab) == "★★★ You beat the baker! It took 6 pours."
   expect score(tab) == "6 7 6 0" and tab.is_visible(role(:img, "3 of 3 stars"))
-  tab.click("Share")
-  expect (tab.copied() else "").lines()[1] == "★★★ 6 pours, par 7"
+  expect shared(tab) == "★★★ 6 pours, par 7"
 }
 
 test "twice par earns one star, and says what would earn two" {
@@ -52,15 +59,13 @@ test "twice par earns one star, and says what would earn two" {
 
 test "the best finish is kept through a worse one, and gives way to a better one" {
   tab = open_first_cake()
-  pour_words(tab, "me {bakers_words}")
-  tab.click("Start over")
-  tab.click("Scrape it off")
+  pour_words(tab, long_game)
+  start_over(tab)
   expect score(tab) == "0 5 6 30"
-  pour_words(tab, "me mad {bakers_words}")
+  pour_words(tab, "me mad {short_game}")
   expect score(tab) == "7 5 6 0"
-  tab.click("Start over")
-  tab.click("Scrape it off")
-  pour_words(tab, bakers_words)
+  start_over(tab)
+  pour_words(tab, short_game)
   expect score(tab) == "5 5 5 0"
 }
 
@@ -78,8 +83,7 @@ test "Show best puts the best finish back on a bare cake, without asking" {
   tab.reload()
   expect pours(tab) == long_pours
   expect verdict(tab) == "★★☆ A fine marble! It took 6 pours. Do it in 5 for three stars."
-  tab.click("Share")
-  expect (tab.copied() else "").lines()[1] == "★★☆ 6 pours, par 5"
+  expect shared(tab) == "★★☆ 6 pours, par 5"
   tab.click("Undo")
   expect score(tab) == "5 5 6 4" and tab.is_visible("Show best")
 }
@@ -97,9 +101,87 @@ test "an equal finish doesn't replace the best, and Show best asks before it rep
   expect pours(tab) == long_pours and tab.is_focused(role(:region, "Result"))
 }
 
+test "opening the recipe marks the later finishes of that cake, and no others" {
+  tab = open_first_cake()
+  pour_words(tab, long_game)
+  tab.click(recipe)
+  tab.reload()
+  expect said(tab) == "It took 6 pours. Do it in 5 for three stars."
+  expect shared(tab) == "★★☆ 6 pours, par 5"
+  start_over(tab)
+  pour_words(tab, short_game)
+  expect verdict(tab) == "★★★ Perfectly glazed! It took 5 pours, after seeing the recipe."
+  expect shared(tab) == "★★★ 5 pours, par 5, after seeing the recipe"
+  tab.visit("/?tin=classic&cake=8")
+  pour_words(tab, "pier anchor whale island tide")
+  expect said(tab) == "It took 5 pours."
+}
+
+test "a finish keeps the help that it was made with, and making it again counts all the help" {
+  tab = open_first_cake()
+  pour_words(tab, short_game)
+  tab.click(recipe)
+  start_over(tab)
+  for _ in 0..2 { tab.click("Hint") }
+  pour_words(tab, short_game)
+  expect said(tab) == "It took 5 pours and 2 hints, after seeing the recipe."
+  tab.click("Show best")
+  tab.click("Replace it")
+  expect said(tab) == "It took 5 pours." and shared(tab) == "★★★ 5 pours, par 5"
+  tab.click("Undo")
+  pour_words(tab, "lily")
+  expect said(tab) == "It took 5 pours and 2 hints, after seeing the recipe."
+  expect shared(tab) == "★★★ 5 pours and 2 hints, par 5, after seeing the recipe"
+}
+
+test "a finish that was saved without its help keeps its cake's saved hints, and has no mark" {
+  tab = open_first_cake()
+  words = `["me","stem","dahlia","plant","border","lily"]`
+  attempt = `{"order":{"tin":"classic","number":1},"hints":{"plant":2},`
+    + "\"words\":{words},\"best\":{words}}"
+
+  tab.store(:local, "glaze", "\{\"attempts\":[{attempt}]}")
+  tab.click(recipe)
+  expect said(tab) == "It took 6 pours and 2 hints. Do it in 5 for three stars."
+  expect not tab.is_visible("Show best")
+  start_over(tab)
+  tab.click("Hint")
+  pour_words(tab, long_game)
+  expect said(tab)
+    == "It took 6 pours and 3 hints, after seeing the recipe. Do it in 5 for three stars."
+  tab.click("Show best")
+  tab.click("Replace it")
+  expect said(tab) == "It took 6 pours and 2 hints. Do it in 5 for three stars."
+}
+
+test "an open recipe doesn't give away that of the next finished cake" {
+  tab = open_tab("/?tin=grand&cake=1")
+  tab.set_reduced_motion(true)
+  pour_words(tab, "blender platter tables merino stove lira")
+  tab.click("Classic")
+  pour_words(tab, short_game)
+  tab.click(recipe)
+  expect tab.texts(css("details li")).size == 5
+  tab.click("Grand")
+  expect tab.texts(css("details li")) == []
+  tab.click("Undo")
+  tab.click("Pour")
+  expect said(tab) == "It took 6 pours."
+}
+
+test "a recipe is remembered even by a tab that has missed another's moves" {
+  tab = open_first_cake()
+  pour_words(tab, short_game)
+  newer = (tab.stored(:local, "glaze") else "").replace(`,"lily"],"best"`, `],"best"`)
+  tab.store(:local, "glaze", newer, is_heard: false)
+  tab.click(recipe)
+  pour_words(tab, "lily")
+  expect said(tab) == "It took 5 pours, after seeing the recipe."
+}
+
 test "a finished cake takes no letters, and Undo opens it again" {
   tab = open_first_cake()
-  pour_words(tab, bakers_words)
+  pour_words(tab, short_game)
   tab.press("a")
   tab.click(canvas())
   expect score(tab) == "5 5 5 0"
@@ -110,7 +192,7 @@ test "a finished cake takes no letters, and Undo opens it again" {
 test "Share copies the marbling and a link, and none of the words" {
   tab = open_first_cake()
   tab.click("Hint")
-  pour_words(tab, bakers_words)
+  pour_words(tab, short_game)
   tab.click("Share")
   expect tab.is_visible("Your result is copied, with a link to this cake.")
   lines = (tab.copied() else "").lines()
@@ -143,7 +225,7 @@ RefusingOutbox is Outbox {
 
 test "a failed copy or picture says so" with Outbox = RefusingOutbox {} {
   tab = open_first_cake()
-  pour_words(tab, bakers_words)
+  pour_words(tab, short_game)
   tab.click("Share")
   expect tab.is_visible("This browser wouldn't copy your result.")
   expect not tab.is_visible("Your result is copied, with a link to this cake.")
@@ -155,7 +237,7 @@ test "a failed copy or picture says so" with Outbox = RefusingOutbox {} {
 test "Picture downloads a PNG" {
   set_time_limit(120s)
   tab = open_first_cake()
-  pour_words(tab, bakers_words)
+  pour_words(tab, short_game)
   tab.click("Picture")
 
   // Chromium encodes it in real time, which the test's clock can't skip, so this keeps asking.
