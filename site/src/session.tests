@@ -11,52 +11,67 @@ const offered = [
   "stem", "dahlia", "plant", "border", "lily", "me", "mad", "meal", "red", "mem", "stew", "zoo",
 ]
 
-// `best` is the stack as it was at the best finish.
-data Model { games: List<Game>, best: List<Game>? = none }
+// What's on the cake. Once that's finished, `said` is how its verdict begins.
+data Stack { games: List<Game>, said: Text = "" }
 
-fn Model.now(self) -> Game { @games[@games.size - 1] }
+data Model { shown: Stack, best: Stack? = none, hints: Int = 0, has_seen_recipe: Bool = false }
+
+fn Model.now(self) -> Game { @shown.games[@shown.games.size - 1] }
 
 fn Model.pour(edit self, word: Str) {
   var next = @now()
   if not next.pour(word) { return }
-  @games.push(next)
-  if next.is_finished() and (@best is none or @games.size < (@best?.size else 0)) { @best = @games }
+  @shown.games.push(next)
+  if not next.is_finished() { return }
+  hints = if @hints == 0 { "" } else { " and {@hints.with_noun("hint", "hints")}" }
+  mark = if @has_seen_recipe { ", after seeing the recipe" } else { "" }
+  @shown.said = "It took {next.pours.size} pours{hints}{mark}"
+  if @best is some(best) and best.games.size <= @shown.games.size { return }
+  @best = @shown
 }
 
-fn Model.offers_best(self) -> Bool { @best is some(best) and best != @games }
+fn Model.offers_best(self) -> Bool { @best is some(best) and best != @shown }
 
 fn Model.expect_shown(self, tab: BrowserTab) {
   now = @now()
-  record = if @best is some(best) { " {best.size - 1}" } else { "" }
+  record = if @best is some(best) { " {best.games.size - 1}" } else { "" }
   expect score(tab) == "{now.pours.size} 5{record} {30 - now.glazed.size}"
   expect pours(tab) == now.pours.map(pour => "{pour.word} +{pour.fresh.size}").join(", ")
   expect tab.count(css(".verdict")) == Int(now.glazed.size == 30)
+  said = if now.is_finished() { @shown.said } else { "" }
+  expect tab.texts(css(".summary")).join("").cut('.').0 == said
   expect tab.is_visible("Show best") == @offers_best()
 }
 
-test "two tabs agree with a model through pours, Undo, hints, Start over, Show best and reloads" {
+test "two tabs agree with a model through every kind of move, and reloads" {
   set_time_limit(240s)
-  var rng = random.new(each(1, 2)), model = Model { games: [Game(first_cake)] }
+  var rng = random.new(each(1, 2)), model = Model { shown: Stack { games: [Game(first_cake)] } }
   tabs = [open_first_cake(), open_first_cake()]
   for _ in 0..70 {
     tab = tabs[rng.below(2)]
-    (is_bare, is_finished) = (model.games.size == 1, model.now().is_finished())
+    (is_bare, is_finished) = (model.shown.games.size == 1, model.now().is_finished())
     match rng.below(12) {
       0 if not is_bare => {
         tab.click("Undo")
-        _ = model.games.pop()
+        _ = model.shown.games.pop()
       }
-      1 => if tab.is_enabled("Hint") { tab.click("Hint") }
+      1 => if tab.is_enabled("Hint") {
+        tab.click("Hint")
+        model.hints += 1
+      }
       2 => tab.reload()
       3 if model.offers_best() => {
         tab.click("Show best")
         if not is_bare { tab.click("Replace it") }
-        model.games = model.best else panic("it was offered")
+        model.shown = model.best else panic("it was offered")
+      }
+      4..=8 if is_finished => {
+        tab.click("See the baker's recipe")
+        model.has_seen_recipe = true
       }
       _ if is_finished => {
-        tab.click("Start over")
-        tab.click("Scrape it off")
-        model.games.truncate(1)
+        helpers.start_over(tab)
+        model.shown.games.truncate(1)
       }
       else => {
         word = offered[rng.below(if rng.chance(0.6) { 5 } else { offered.size })]
