@@ -1,10 +1,13 @@
-// What's saved between visits. It only has words, and the rules pour them again when they're read.
+// What's saved between visits. A game is only its words, which are poured again when they're read.
 import json { Json }
 import ./baker { Order }
 import ./game { Game, counts, replay, words_that_count }
 import ./recipe { Recipe, is_covering }
 import ./replaying { same_first_pours, same_words_same_game }
 import ./tiles { Tile }
+
+// What a result owns up to.
+pub data Help { hints: Int, has_seen_recipe: Bool = false }
 
 pub data Attempt {
   order: Order,
@@ -13,9 +16,21 @@ pub data Attempt {
   best: List<Text> = [],
   // How many letters of each of the baker's words have been given away.
   hints: Map<Text, u8> = Map(),
+  has_seen_recipe: Bool = false,
+  // The help that had been taken when `words` and `best` were poured. Older saves have neither.
+  words_made_with: Help? = none,
+  best_made_with: Help? = none,
 }
 
-pub fn Attempt.hint_count(self) -> Int { @hints.values().sum(letters => Int(letters)) }
+fn Attempt.hint_count(self) -> Int { @hints.values().sum(letters => Int(letters)) }
+
+fn Attempt.help_so_far(self) -> Help {
+  Help { hints: @hint_count(), has_seen_recipe: @has_seen_recipe }
+}
+
+// The help in the result, if the game is finished, and in that of the best finish.
+pub fn Attempt.help(self) -> Help { @words_made_with else Help { hints: @hint_count() } }
+pub fn Attempt.best_help(self) -> Help { @best_made_with else Help { hints: @hint_count() } }
 
 // The game as it stands, which is what the page shows.
 pub fn Attempt.game(self, cake: [Tile]) -> Game {
@@ -32,7 +47,7 @@ pub fn Attempt.best_game(self, cake: [Tile]) -> Game? {
 }
 
 // All that a player can do to a cake. A hint gives away one more letter of its word.
-pub type Move = pour(Text) | undo | start_over | show_best | hint(Text)
+pub type Move = pour(Text) | undo | start_over | show_best | hint(Text) | see_recipe
 
 fn Attempt.after(self, cake: [Tile], move: Move) -> Attempt {
   spec before = @game(cake)
@@ -41,7 +56,7 @@ fn Attempt.after(self, cake: [Tile], move: Move) -> Attempt {
   // After a pour, the game that's read back has one more, which is the one that was previewed.
   claim if move is :pour(word) and replay(cake, result.words) returns now {
     if counts(cake, before.glazed, word) {
-      now.pours == before.pours + [before.preview(word)]
+      now.pours == before.pours + [before.preview(word)] and result.help() == @help_so_far()
     } else {
       identical(result, self)
     }
@@ -53,10 +68,15 @@ fn Attempt.after(self, cake: [Tile], move: Move) -> Attempt {
 
   claim if move is :start_over { result.words.is_empty() }
   claim if move is :show_best {
-    result.words == if is_covering(cake, @best) { @best } else { @words }
+    if is_covering(cake, @best) {
+      result.words == @best and result.help() == @best_help()
+    } else {
+      identical(result, self)
+    }
   }
 
-  claim if move is :hint(_) { result.words == @words }
+  claim if move is :hint(_) | :see_recipe { result.words == @words and result.help() == @help() }
+  claim result.has_seen_recipe == (@has_seen_recipe or move is :see_recipe)
 
   // A hint gives away one more letter of its own word, and no other move gives away any.
   claim every word: Text {
@@ -70,11 +90,23 @@ fn Attempt.after(self, cake: [Tile], move: Move) -> Attempt {
       or (is_covering(cake, @best) and words_that_count(cake, @best).size <= result.words.size)
   }
 
-  claim result.best == @best
-    or (move is :pour(_) and result.best == result.words and is_covering(cake, result.words))
+  spec keeps_best = result.best == @best and result.best_help() == @best_help()
+  claim keeps_best
+    or (move is :pour(_)
+      and result.best == result.words
+      and is_covering(cake, result.words)
+      and result.best_help() == @help_so_far())
 
-  // No move loses or changes the best finish, except a finish in fewer pours.
-  claim if is_covering(cake, @best) { result.best == @best or is_better(cake, result.best, @best) }
+  // No move loses the best finish or changes its result, except a finish in fewer pours.
+  claim if is_covering(cake, @best) { keeps_best or is_better(cake, result.best, @best) }
+
+  // No move makes a result that hides any help. It's either one that was there, or owns up to all.
+  claim if not cake.is_empty() and is_covering(cake, result.words) {
+    (result.words == @words and result.help() == @help())
+      or (result.words == @best and result.help() == @best_help())
+      or (result.help().hints == @hints.values().sum(letters => Int(letters))
+        and result.help().has_seen_recipe == @has_seen_recipe)
+  }
 
   // No move takes back a hint.
   claim every word, shown in @hints { (result.hints.get(word) else 0) >= shown }
@@ -87,7 +119,12 @@ fn Attempt.after(self, cake: [Tile], move: Move) -> Attempt {
       is_best = played.is_finished() and is_shorter
       words = played.words()
       proof same_words_same_game(replay(cake, words), played)
-      Attempt { ..self, words, best: if is_best { words } else { @best } }
+      poured = Attempt { ..self, words, words_made_with: @help_so_far() }
+      if is_best {
+        Attempt { ..poured, best: words, best_made_with: @help_so_far() }
+      } else {
+        poured
+      }
     }
     :undo => {
       var words = played.words()
@@ -96,12 +133,18 @@ fn Attempt.after(self, cake: [Tile], move: Move) -> Attempt {
       Attempt { ..self, words }
     }
     :start_over => Attempt { ..self, words: [] }
-    :show_best => if @best_game(cake) is none { self } else { Attempt { ..self, words: @best } }
+    :show_best => {
+      if @best_game(cake) is none { return self }
+      Attempt { ..self, words: @best, words_made_with: @best_help() }
+    }
     :hint(word) => {
       var hints = @hints
       hints[word] = (hints.get(word) else 0).saturating_add(1)
-      Attempt { ..self, hints }
+
+      // A finish in an older save would otherwise count this hint too.
+      Attempt { ..self, hints, words_made_with: @help(), best_made_with: @best_help() }
     }
+    :see_recipe => Attempt { ..self, has_seen_recipe: true }
   }
 }
 

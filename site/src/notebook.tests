@@ -17,8 +17,10 @@ test "a refused word isn't saved, and Undo on a bare cake does nothing" {
 
 test "the best finish outlasts Undo and Start over, and the first of two equals is kept" {
   first: List<Move> = [:pour("jam"), :pour("mat"), :undo]
-  expect attempt_after(first) == Attempt { order, words: ["jam"], best: ["jam", "mat"] }
-  expect attempt_after(first + [:start_over]) == Attempt { order, best: ["jam", "mat"] }
+  unaided = Help { hints: 0 }
+  kept = Attempt { order, best: ["jam", "mat"], words_made_with: unaided, best_made_with: unaided }
+  expect attempt_after(first) == Attempt { ..kept, words: ["jam"] }
+  expect attempt_after(first + [:start_over]) == kept
   expect attempt_after(first + [:pour("at")]).best == ["jam", "mat"]
 }
 

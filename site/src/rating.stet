@@ -27,6 +27,10 @@ pub fn effort(pours: Size, hints: Int) -> Text {
   pours.with_noun("pour", "pours") + help
 }
 
+pub fn recipe_mark(has_seen_recipe: Bool) -> Text {
+  if has_seen_recipe { ", after seeing the recipe" } else { "" }
+}
+
 pub proof fn fewer_pours_never_lose_a_star(fewer: Size, more: Size, par: Size) {
   claim if fewer <= more { Rating.of(fewer, par).stars >= Rating.of(more, par).stars }
 }

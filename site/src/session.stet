@@ -14,7 +14,9 @@ pub live attempt = @saved.value.attempt(address.order)
 pub live recipe = baker.bake(address.order)
 pub live played = @attempt.game(@recipe.solution.cake)
 pub live best = @attempt.best_game(@recipe.solution.cake)
-pub live can_show_best = @best is some(game) and game != @played
+
+pub live can_show_best =
+  @best is some(game) and (game != @played or @attempt.best_help() != @attempt.help())
 
 pub var entry = ""
 var was_tried = false
@@ -88,6 +90,9 @@ pub fn take_hint() {
   if not catch_up() { return }
   if @hint is some(next) and not next.is_complete() { play(:hint(next.word)) }
 }
+
+// This needn't catch up, since it leaves the glaze alone, and it counts whatever another tab did.
+pub fn see_recipe() { play(:see_recipe) }
 
 // A tab that was asleep can miss what another one saved. This returns false if the glaze turns out
 // to have changed, so that nobody moves on a cake that they haven't seen.

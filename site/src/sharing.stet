@@ -45,11 +45,12 @@ fn heading() -> Text { "Pour a Word of Glaze: {address.order.name()}" }
 // The result gives away none of the words.
 pub fn copy_result() {
   (pours, par) = (session.played.pours.size, session.recipe.par())
-  effort = rating.effort(pours, session.attempt.hint_count())
+  help = session.attempt.help()
+  (effort, mark) = (rating.effort(pours, help.hints), rating.recipe_mark(help.has_seen_recipe))
   page = window.location.origin + window.location.pathname
   lines = [
     heading(),
-    "{Rating.of(pours, par).star_text()} {effort}, par {par}",
+    "{Rating.of(pours, par).star_text()} {effort}, par {par}{mark}",
     mosaic(session.played),
     "{page}{address.link(address.order)}",
   ]

@@ -3,6 +3,7 @@ import icons { Icon }
 import ./address
 import ./calendar
 import ./controls { PourList }
+import ./notebook { Help }
 import ./rating { Rating }
 import ./session
 import ./sharing
@@ -15,7 +16,7 @@ pub view Verdict() {
   <section id="result" class="verdict" aria-label="Result" tabindex="-1" autofocus>
     <p class="stars" role="img" aria-label="{grade.stars} of 3 stars">{grade.star_text()}</p>
     <h3>{grade.title}</h3>
-    <p class="summary">{summary(grade, pours, par, session.attempt.hint_count())}</p>
+    <p class="summary">{summary(grade, pours, par, session.attempt.help())}</p>
     <div class="row">
       <button on.click={await sharing.copy_result()}><Icon name={icons.share_2}/>"Share"</button>
       <button on.click={await sharing.save_picture()}>
@@ -28,19 +29,22 @@ pub view Verdict() {
         "Next cake"<Icon name={icons.arrow_right}/>
       </button>
     </div>
-    <details>
+    // The key closes it for the next cake. Its words aren't drawn until it's been noted as seen.
+    <details key={address.order.name()} on.toggle={session.see_recipe()}>
       <summary>"See the baker's recipe"</summary>
-      <PourList pours={session.recipe.solution.pours} aria-label="The baker's pours"/>
+      if session.attempt.has_seen_recipe {
+        <PourList pours={session.recipe.solution.pours} aria-label="The baker's pours"/>
+      }
     </details>
   </section>
 }
 
-fn summary(grade: Rating, pours: Size, par: Size, hints: Int) -> Text {
+fn summary(grade: Rating, pours: Size, par: Size, help: Help) -> Text {
   goal = match grade {
     :under_par | :at_par => ""
     :near_par => " Do it in {par} for three stars."
     :finished => " Do it in {rating.two_star_limit(par)} for two stars."
   }
 
-  "It took {rating.effort(pours, hints)}.{goal}"
+  "It took {rating.effort(pours, help.hints)}{rating.recipe_mark(help.has_seen_recipe)}.{goal}"
 }
