@@ -1,5 +1,5 @@
 // Loads the page with saved text that has been damaged.
-import test_tabs { BrowserTab, open_blank_tab }
+import test_tabs { BrowserTab, css, open_blank_tab, wait }
 import ./helpers { first_address, open_first_cake, pour_words, pours, score }
 
 with test_tabs
@@ -37,4 +37,83 @@ test "the page says so when no cake can be read" {
   expect score(tab) == "0 5 30" and tab.is_visible(message)
   pour_words(tab, "stem")
   expect pours(tab) == "stem +7" and tab.stored(:local, "glaze.unread") == damaged
+}
+
+const classic = `{"order":{"tin":"classic","number":1},"words":["stem"],"hints":{"dahlia":2}}`
+const petite = `{"order":{"tin":"petite","number":1},"words":["whale"]}`
+const grand = `{"order":{"tin":"grand","number":1},"words":["blender"]}`
+
+fn saved_text(cakes: [Str]) -> Text { "\{\"attempts\":[{cakes.join(",")}]}" }
+
+// Some of these are still JSON, and some break the whole text.
+const damaged_cakes = [
+  "null",
+  grand.replace(`"grand"`, `"huge"`),
+  grand.replace(`1}`, `0}`),
+  grand.replace(`]}`, `],"hints":{"stove":256}}`),
+  grand.replace(`"blender"`, `"blender`),
+  grand.replace(`]}`, `]`),
+  grand.replace(`1}`, `1}}]}`),
+]
+
+fn expect_both_cakes(tab: BrowserTab, classic_pours: Str) {
+  expect pours(tab) == classic_pours
+  tab.click("Petite")
+  expect pours(tab) == "whale +8"
+  tab.click("Classic")
+}
+
+test "the other cakes are kept, however a cake is damaged and wherever it is" {
+  set_time_limit(120s)
+  var cakes: List<Text> = [classic, petite]
+  cakes.insert(each(0..=2), each(damaged_cakes))
+  tab = open_with(saved_text(cakes))
+  expect tab.is_visible(message)
+  expect_both_cakes(tab, "stem +7")
+  expect tab.texts(css(".hint b")) == ["DA____"]
+  pour_words(tab, "dahlia")
+  tab.reload()
+  expect_both_cakes(tab, "stem +7, dahlia +7")
+  expect not tab.is_visible(message) and tab.stored(:local, "glaze.unread") == saved_text(cakes)
+}
+
+test "an open tab keeps the other cakes and says so, whether or not it hears of the damage" {
+  tab = open_with(saved_text([classic]))
+  damaged = saved_text([classic, "7", petite])
+  tab.store(:local, "glaze", damaged, is_heard: each(true, false))
+  pour_words(tab, "dahlia")
+  expect tab.is_visible(message) and tab.stored(:local, "glaze.unread") == damaged
+  tab.reload()
+  expect_both_cakes(tab, "stem +7, dahlia +7")
+}
+
+test "two tabs that open damaged text keep each other's moves" {
+  damaged = saved_text([classic, "7", petite])
+  (tab, other) = (open_with(damaged), open_first_cake())
+  pour_words(tab, "dahlia")
+  wait(100ms)
+  pour_words(other, "plant")
+  wait(100ms)
+  for either in [tab, other] { expect_both_cakes(either, "stem +7, dahlia +7, plant +6") }
+  expect tab.stored(:local, "glaze.unread") == damaged
+}
+
+test "while there's no room to set damaged text aside, it stays, and the game goes on" {
+  damaged = saved_text([classic, "7", petite])
+  tab = open_with(damaged)
+  tab.set_storage_full(true)
+  pour_words(tab, "dahlia plant")
+  expect pours(tab) == "stem +7, dahlia +7, plant +6" and tab.stored(:local, "glaze") == damaged
+  tab.set_storage_full(false)
+  pour_words(tab, "border")
+  tab.reload()
+  expect_both_cakes(tab, "stem +7, dahlia +7, plant +6, border +6")
+  expect tab.stored(:local, "glaze.unread") == damaged
+}
+
+test "the cakes are kept when the damage is in the text around them" {
+  whole = saved_text([classic, petite])
+  tab = open_with(each(whole[1..], whole[..whole.size - 2], whole.replace("attempts", "attemptz")))
+  expect tab.is_visible(message)
+  expect_both_cakes(tab, "stem +7")
 }
