@@ -20,8 +20,10 @@ with Outbox = BrowserOutbox {}
 // A saved game only changes by a move, so the claims in notebook.stet hold for the whole page.
 claim never uses Storage.set except [session.play, sound.toggle]
 
-// Undo can't bring back glaze that has been scraped off or replaced, so the player has to agree to it.
+// Undo can't bring back glaze that has been scraped off or replaced, so the player has to agree to
+// it.
 claim before session.play(move) { move is not :start_over or dialog.confirm returned true }
+
 claim before session.play(move) {
   move is not :show_best or dialog.confirm returned true or session.is_bare returned true
 }

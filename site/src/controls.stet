@@ -100,7 +100,9 @@ pub view Tools() {
       <Icon name={icons.lightbulb}/>"Hint"
     </button>
     if session.can_show_best {
-      <button class="best" on.click={await show_best()}><Icon name={icons.trophy}/>"Show best"</button>
+      <button class="best" on.click={await show_best()}>
+        <Icon name={icons.trophy}/>"Show best"
+      </button>
     }
     <p class="hint" role="status">
       if session.hint is some(hint) and hint.shown > 0 {
@@ -118,7 +120,10 @@ fn start_over() {
 
 fn show_best() {
   question = "Replace this glaze with your best finish?"
-  if session.is_bare() or await dialog.confirm(question, accept: "Replace it") { session.show_best() }
+  if session.is_bare() or await dialog.confirm(question, accept: "Replace it") {
+    session.show_best()
+  }
+
   if session.played.is_finished() { Window.focus("result") } else { focus_field() }
 }
 

@@ -22,6 +22,8 @@ pub data Attempt {
   best_made_with: Help? = none,
 }
 
+pub Attempt is Json
+
 fn Attempt.hint_count(self) -> Int { @hints.values().sum(letters => Int(letters)) }
 
 fn Attempt.help_so_far(self) -> Help {

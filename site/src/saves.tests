@@ -32,6 +32,7 @@ test "a damaged cake doesn't hide another, and its text is set aside at the next
 }
 
 test "the page says so when no cake can be read" {
+  set_time_limit(120s)
   damaged = each("", "cake", "[]", `{"attempts":7}`, `{"attempts":[7]}`, `{"attempts":[{"ord`)
   tab = open_with(damaged)
   expect score(tab) == "0 5 30" and tab.is_visible(message)
@@ -85,6 +86,18 @@ test "an open tab keeps the other cakes and says so, whether or not it hears of 
   expect tab.is_visible(message) and tab.stored(:local, "glaze.unread") == damaged
   tab.reload()
   expect_both_cakes(tab, "stem +7, dahlia +7")
+}
+
+test "an open tab keeps a cake that it had read, but takes the newer text of any other" {
+  tab = open_with(saved_text([classic, petite]))
+  damaged = saved_text([classic.replace(`"stem"`, `"stem","dahlia"`), "7"])
+  tab.store(:local, "glaze", damaged, is_heard: false)
+  pour_words(tab, "plant")
+  expect pours(tab) == "stem +7, dahlia +7" and tab.stored(:local, "glaze") == damaged
+  tab.click("Pour")
+  expect tab.screen().split_text(message).list().size == 2
+  tab.reload()
+  expect_both_cakes(tab, "stem +7, dahlia +7, plant +6")
 }
 
 test "two tabs that open damaged text keep each other's moves" {

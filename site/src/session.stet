@@ -1,15 +1,37 @@
 // The cake that's being played, and the word that's being entered.
 import storage
+import widgets/toasts
 import ./address
 import ./advice { Hint }
 import ./baker
 import ./flowing
 import ./notebook { Move, Notebook }
+import ./rescue
 import ./sound
 import ./tiles { Tile }
 
-pub live saved = storage.slot("glaze", Notebook {}, on.outside_change: flowing.settle())
-pub live attempt = @saved.value.attempt(address.order)
+// While its text is damaged, this keeps the last value that it had. It sets that text aside, under
+// "glaze.unread", before it saves.
+live saved = storage.slot(
+  "glaze",
+  Notebook {},
+  from_text: rescue.read_whole,
+  on.outside_change: flowing.settle(),
+)
+
+live saved_text = storage.slot("glaze", "", from_text: as_written)
+
+// The damaged text whose cakes the slot has taken in. It's still there if that save failed.
+var rescued_text: Text? = none
+live needs_rescue = @saved.is_unreadable and @rescued_text != @saved_text.value
+
+pub live kept = if @needs_rescue {
+  rescue.merged(@saved.value, @saved_text.value)
+} else {
+  @saved.value
+}
+
+pub live attempt = @kept.attempt(address.order)
 
 pub live recipe = baker.bake(address.order)
 pub live played = @attempt.game(@recipe.solution.cake)
@@ -25,6 +47,15 @@ pub live remark = advice.about(@preview, @was_tried)
 
 pub live hint = @recipe.next_word(@played.glazed)
   .map(word => { Hint { word, shown: @attempt.hints.get(word) else 0 } })
+
+fn as_written(text: Str) -> Text? { text }
+
+// One move can both find the damage and write over it, before this task has looked.
+task report_damage {
+  run while @saved.is_unreadable or @rescued_text is not none
+
+  toasts.show("Some saved cakes couldn't be read.", kind: :warning, duration: 0s)
+}
 
 task leave_the_last_cake {
   restart on address.order
@@ -91,18 +122,31 @@ pub fn take_hint() {
   if @hint is some(next) and not next.is_complete() { play(:hint(next.word)) }
 }
 
-// This needn't catch up, since it leaves the glaze alone, and it counts whatever another tab did.
-pub fn see_recipe() { play(:see_recipe) }
+// The player has seen it, so this counts even if another tab has changed the glaze.
+pub fn see_recipe() {
+  read_again()
+  play(:see_recipe)
+}
 
 // A tab that was asleep can miss what another one saved. This returns false if the glaze turns out
 // to have changed, so that nobody moves on a cake that they haven't seen.
 fn catch_up() -> Bool {
   seen = @attempt.words
-  @saved.read_again()
+  read_again()
   @attempt.words == seen
+}
+
+fn read_again() {
+  @saved.read_again()
+  @saved_text.read_again()
 }
 
 fn play(move: Move) {
   (order, cake) = (address.order, @recipe.solution.cake)
-  @saved.change(it => it.play(order, cake, move))
+  rescued = if @needs_rescue { some(@kept) } else { none }
+  if @needs_rescue { @rescued_text = @saved_text.value }
+  @saved.change(it => {
+    if rescued is some(cakes) { it = cakes }
+    it.play(order, cake, move)
+  })
 }

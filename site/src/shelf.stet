@@ -11,7 +11,7 @@ import ./session
 const shelf_size = 12
 
 pub view Shelf(on.close) {
-  live attempts = session.saved.value.started()
+  live attempts = session.kept.started()
   var wanted = shelf_size
   var shown = 1
 
