@@ -138,3 +138,19 @@ test "every cake is drawn whole, on a phone of any width and sharpness" {
     tab.press("escape")
   }
 }
+
+// The width and height in the canvas's own pixels, of each one that matches.
+fn pixels(tab: BrowserTab, targets: [Text]) -> Text {
+  wait(100ms)
+  targets
+    .map(it => "{tab.attribute(it, "width") else ""}x{tab.attribute(it, "height") else ""}")
+    .join(" ")
+}
+
+test "the cake gets sharper when only the pixel ratio changes" {
+  tab = open_first_cake()
+  tab.resize(1280, 800)
+  expect pixels(tab, [canvas()]) == "748x711"
+  tab.resize(1280, 800, pixel_ratio: 2.0)
+  expect pixels(tab, [canvas()]) == "1496x1421" and is_drawn_whole(tab, canvas())
+}
