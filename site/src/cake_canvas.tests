@@ -154,3 +154,25 @@ test "the cake gets sharper when only the pixel ratio changes" {
   tab.resize(1280, 800, pixel_ratio: 2.0)
   expect pixels(tab, [canvas()]) == "1496x1421" and is_drawn_whole(tab, canvas())
 }
+
+fn open_dialog(tab: BrowserTab, name: Str) {
+  if name == "My cakes" { tab.click("No. 1") }
+  tab.click(name)
+}
+
+test "after any changes of size and sharpness, every canvas has the pixels that a reload gives" {
+  set_time_limit(240s)
+  dialog = each("How to play", "My cakes")
+  canvases: List<Text> = [canvas(), css("dialog canvas")]
+  (tab, fresh) = (open_first_cake(), open_first_cake())
+  pour_words(tab, "stem")
+  open_dialog(tab, dialog)
+  for (width, ratio) in [
+    (1280, 2.0), (1280, 1.1), (1280, 3.0), (390, 3.0), (390, 0.75), (390, 1.0),
+  ] {
+    for either in [tab, fresh] { either.resize(width, 800, pixel_ratio: ratio) }
+    fresh.reload()
+    open_dialog(fresh, dialog)
+    expect (width, ratio, pixels(tab, canvases)) == (width, ratio, pixels(fresh, canvases))
+  }
+}
