@@ -12,13 +12,22 @@ pub view CakeCanvas(shown: Scene, ...canvas) {
     @pixels_wide = (F64(element.client_width) * window.device_pixel_ratio).round()
   }
 
+  // A move to another screen needn't resize anything, so only a media query hears of it.
+  fn keep_measured(element: HTMLCanvasElement) {
+    ResizeObserver(_ => measure(element)).observe(element)
+    loop {
+      _ = await window.match_media("(resolution: {window.device_pixel_ratio}dppx)").next_change()
+      measure(element)
+    }
+  }
+
   task repaint {
     restart on shown, @pixels_wide
 
     if @surface is some(element) and @pixels_wide > 0.0 { paint(element, shown, @pixels_wide) }
   }
 
-  <canvas role="img" on.mount={ResizeObserver(_ => measure(element)).observe(element)} ...></canvas>
+  <canvas role="img" on.mount={await keep_measured(element)} ...></canvas>
 }
 
 fn paint(canvas: HTMLCanvasElement, shown: Scene, pixels_wide: F64) {
