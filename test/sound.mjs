@@ -1,7 +1,7 @@
 #!/usr/bin/env node
 // Counts the notes that the page starts, in browsers whose audio works and doesn't.
 import { test } from "node:test"
-import { openFirstCake, pours, shows } from "./lib/chromium.mjs"
+import { openFirstCake, pours, shortGame, shows } from "./lib/chromium.mjs"
 
 const listen = `
   window.notes = 0
@@ -29,3 +29,28 @@ test("the next pour wakes audio that the browser has suspended", async context =
   await tab.expect("audio.state", "running")
   await tab.expect("notes", 6)
 })
+
+const startSuspended = `Object.defineProperty(AudioContext.prototype, "state", { value: "suspended" })`
+
+const refusals = [
+  "delete window.AudioContext",
+  "window.AudioContext = refuse",
+  "window.OscillatorNode = refuse",
+  "window.GainNode = refuse",
+  "AudioParam.prototype.setValueAtTime = refuse",
+  "AudioNode.prototype.connect = refuse",
+  "OscillatorNode.prototype.start = refuse",
+  `${startSuspended}; AudioContext.prototype.resume = async () => refuse()`,
+  `${startSuspended}; AudioContext.prototype.resume = () => new Promise(() => {})`,
+]
+
+for (const refusal of refusals) {
+  test(`a whole game is played and saved in silence, after ${refusal}`, async context => {
+    const tab = await openFirstCake(context, listen, refusal)
+    for (const word of shortGame) await tab.pour(word)
+    await tab.expect(shows("It took 5 pours."), true)
+    await tab.expect(shows("Something went wrong"), false)
+    await tab.expect("notes", 0)
+    await tab.expect("JSON.parse(localStorage.glaze).attempts[0].best.join()", shortGame.join())
+  })
+}

@@ -110,6 +110,8 @@ export async function openFirstCake(context, ...scripts) {
   return tab
 }
 
+export const shortGame = ["stem", "dahlia", "plant", "border", "lily"]
+
 export const pours =
   "[...document.querySelectorAll('main > .pours li')].map(it => it.textContent).join(', ')"
 
