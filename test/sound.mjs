@@ -27,7 +27,9 @@ test("the next pour wakes audio that the browser has suspended", async context =
   await tab.run("notes = 0; audio.suspend()")
   await tab.pour("dahlia")
   await tab.expect("audio.state", "running")
-  await tab.expect("notes", 6)
+
+  // There's one for each letter, and two for the I, which is in two rows.
+  await tab.expect("notes", 7)
 })
 
 const startSuspended = `Object.defineProperty(AudioContext.prototype, "state", { value: "suspended" })`
@@ -54,3 +56,19 @@ for (const refusal of refusals) {
     await tab.expect("JSON.parse(localStorage.glaze).attempts[0].best.join()", shortGame.join())
   })
 }
+
+test("audio that's slow to wake plays only the newest pour", async context => {
+  const tab = await openFirstCake(context, listen)
+  await tab.pour("stem")
+  await tab.expect("window.audio?.state", "running")
+  await tab.run(`
+    const allowed = new Promise(resolve => { window.allow = resolve })
+    audio.resume = () => allowed.then(() => AudioContext.prototype.resume.call(audio))
+    notes = 0
+    audio.suspend()`)
+  await tab.pour("plant")
+  await tab.pour("border")
+  await tab.run("allow()")
+  await tab.expect("audio.state", "running")
+  await tab.expect("notes", 6)
+})

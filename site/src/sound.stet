@@ -1,6 +1,7 @@
 // A drop of sound for each letter, which falls in pitch as the glaze runs downhill.
 import browser
 import storage
+import tasks
 import ./game { Pour }
 
 // Semitones above middle C for each row. Any notes of this scale sound well together.
@@ -15,23 +16,32 @@ var audio: AudioContext? = none
 
 pub fn toggle() { @muted.set(@is_on) }
 
+// The game doesn't wait for this, and goes on in silence if the browser refuses any part of it.
+// Audio may take any time to wake, and only the newest pour is played when it does.
+pub action play_pour(pour: Pour, seconds_per_letter: F64, is_last: Bool) {
+  restart if running
+
+  await tasks.isolated(() => await play_notes(pour, seconds_per_letter, is_last)) catch _ {}
+}
+
 // A word that has split across rows plays a chord.
-pub fn play_pour(pour: Pour, seconds_per_letter: F64, is_last: Bool) {
+fn play_notes(pour: Pour, seconds_per_letter: F64, is_last: Bool) {
   for step, wave in pour.waves {
     for row in Set.of(wave.map(tile => tile.row)) {
-      drop(row_notes[row % row_notes.size], F64(step) * seconds_per_letter)
+      await drop(row_notes[row % row_notes.size], F64(step) * seconds_per_letter)
     }
   }
 
   if not is_last { return }
   ending = F64(pour.word.size + 1) * seconds_per_letter
-  for i, note in fanfare { drop(note, ending + 0.1 * F64(i)) }
+  for i, note in fanfare { await drop(note, ending + 0.1 * F64(i)) }
 }
 
 fn drop(semitones: Int, delay: F64) {
   if not @is_on or not window.supports("AudioContext") { return }
   if @audio is none { @audio = AudioContext() }
   context = @audio else return
+  if context.state is not :running { await context.resume() }
   start = context.current_time + delay
   frequency = 261.63 * (F64(semitones) / 12.0).exp2()
 
