@@ -72,3 +72,25 @@ test("audio that's slow to wake plays only the newest pour", async context => {
   await tab.expect("audio.state", "running")
   await tab.expect("notes", 6)
 })
+
+async function toggleSound(tab) {
+  await tab.run("document.querySelector('#cakes[aria-expanded=false]')?.click()")
+  await tab.click("Sound")
+}
+
+test("with Sound off, a pour makes no sound, and doesn't start the audio", async context => {
+  const countStarts = `
+    window.starts = 0
+    window.AudioContext = class extends AudioContext { constructor() { super(); starts += 1 } }`
+  const tab = await openFirstCake(context, listen, countStarts)
+  await toggleSound(tab)
+  await tab.pour("stem")
+  await tab.expect("`${starts} ${notes}`", "0 0")
+  await toggleSound(tab)
+  await tab.pour("dahlia")
+  await tab.expect("`${starts} ${notes}`", "1 7")
+  await toggleSound(tab)
+  for (const word of shortGame.slice(2)) await tab.pour(word)
+  await tab.expect(shows("It took 5 pours."), true)
+  await tab.expect("`${starts} ${notes}`", "1 7")
+})
