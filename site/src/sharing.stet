@@ -11,7 +11,7 @@ import ./tiles { Tile }
 // These are as near to the flavors as emoji come.
 const swatches = ["🔴", "🟠", "🟢", "🟣", "🟩", "🔵", "🟧", "🟥", "🟤", "🟦", "🟪", "🟨"]
 
-// A browser may refuse either of these, and a test can't make it. So they're behind a port.
+// A browser may refuse either of these, and a page test can't make it. So they're behind a port.
 pub port Outbox {
   copy_text(text: Str) within forever -> done | refused
   save_postcard(file_name: Str, title: Str, cake: [Tile], words: [Text]) within forever
@@ -22,6 +22,8 @@ pub data BrowserOutbox {}
 
 pub BrowserOutbox is Outbox {
   fn copy_text(self, text: Str) -> Outbox.copy_text {
+    claim if result is :done { Clipboard.write(text) returned true }
+
     if await Clipboard.write(text) { :done } else { :refused }
   }
 
