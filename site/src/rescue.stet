@@ -20,32 +20,33 @@ pub fn merged(known: Notebook, text: Str) -> Notebook {
   Notebook { attempts: others + found }
 }
 
-// The damage may have left text that isn't JSON, so this tries to read a cake at every brace.
+// The damage may have left text that isn't JSON, so this tries to read a cake at every brace. It
+// works backward, so that no object has to be searched again for those that are around it.
 fn cakes_in(text: Str) -> List<Attempt> {
-  var attempts = List<Attempt>()
-  for at, byte in text.bytes {
+  var attempts = List<Attempt>(), closers = Map<Int, Int>()
+  for start, byte in reverse text.bytes {
     if byte != '{' { continue }
-    object = first_object(text[at..]) else continue
-    if json.try_decode<Attempt>(object) is some(attempt) { attempts.push(attempt) }
+    end = closing_brace(text, start, closers) else continue
+    closers[start] = end
+    if json.try_decode<Attempt>(text[start..=end]) is some(attempt) { attempts.push(attempt) }
   }
 
-  attempts
+  attempts.reversed()
 }
 
-// The text as far as the brace that closes its first one.
-fn first_object(text: Str) -> Str? {
-  var depth = 0, is_quoted = false, is_escaped = false
-  for at, byte in text.bytes {
-    match byte {
-      _ if is_escaped => is_escaped = false
-      '\\' => is_escaped = true
+// `closers` says where each later brace is closed, if it ever is.
+fn closing_brace(text: Str, start: Int, closers: Map<Int, Int>) -> Int? {
+  var at = start + 1, is_quoted = false
+  while at < text.size {
+    match text[at] {
+      '\\' => at += 1
       '"' => is_quoted = not is_quoted
-      '{' if not is_quoted => depth += 1
-      '}' if not is_quoted => depth -= 1
+      '{' if not is_quoted => at = try closers.get(at)
+      '}' if not is_quoted => return at
       else => {}
     }
 
-    if depth == 0 { return text[..=at] }
+    at += 1
   }
 
   none

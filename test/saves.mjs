@@ -1,0 +1,25 @@
+#!/usr/bin/env node
+// Loads damaged saves that all but fill the 5 MB that a browser allows.
+import { test } from "node:test"
+import { openFirstCake, pours, shortGame, shows } from "./lib/chromium.mjs"
+
+const cake = (number, words, best) => JSON.stringify({ order: { tin: "classic", number }, words, best })
+const others = Array.from({ length: 34_000 }, (_, i) => cake(i + 2, shortGame, shortGame)).join()
+
+const damages = {
+  "one cake is damaged": others.replace('"stem"', "7"),
+  "every closing brace is lost": others.replaceAll("}", ""),
+  "every cake has lost a quote": others.replaceAll('"best"', '"best'),
+}
+
+for (const [name, damaged] of Object.entries(damages)) {
+  test(`the last cake can still be played when ${name}`, { timeout: 60_000 }, async context => {
+    const tab = await openFirstCake(context)
+    const saved = `{"attempts":[${damaged},${cake(1, ["stem"], [])}]}`
+    await tab.run(`void (localStorage.glaze = ${JSON.stringify(saved)})`)
+    await tab.load()
+    await tab.expect(shows("Some saved cakes couldn't be read."), true)
+    await tab.pour("dahlia")
+    await tab.expect(pours, "stem +7, dahlia +7")
+  })
+}
