@@ -10,33 +10,22 @@ the baker's next word, your cakes are kept in the browser, and a finished one ca
 as a picture.
 
     stet run --watch    # serves it at http://127.0.0.1:8080, with Node 22.15 or later
-    stet test           # runs the tests, some of them in Chromium
+    stet test           # runs the tests, some of them in Chromium. --scripts adds those in test/
     stet prove          # proves the claims
     stet release        # writes the site to site/dist
 
 It's written in Stet, whose pages are experimental. It has only been tried in Chromium.
 
-## Questions for the owner
+## Limits
 
-The brief doesn't settle these.
-
-1. **Should saves outlast a crash?** A browser that's killed can lose its last minute of moves, even
-   a finished cake. And two tabs that save within a few milliseconds can lose one. `storage.records`
-   would mend the first, and the second between different cakes, but every player's saves would have
-   to be moved there.
-2. **Should a best finish open again?** After Start over it's only a number and a thumbnail. Its words
-   are saved, but it can't be read or shared, and a later finish in as few pours replaces it. The
-   other way is a button that puts it back on the cake.
-3. **Should the colors suit color-blind players?** With simulated red-green blindness, pours 2 and 5,
-   or 4 and 6, look the same. Glazed tiles still have white letters, so the game can be played. Other
-   colors would repaint every saved cake.
-4. **Is the word list good enough?** It lacks some real words, such as STOMACHS, PANICKED and AMONGST,
-   and takes some made-up ones, such as ATES, RANS and ANDED. Adding words needs a second list, and
-   removing any would take pours out of saved games.
-5. **Should the baker's recipe count as a hint?** A player can read it after any finish, start over,
-   and share three stars with no hints.
-6. **May a shared result repeat its colors?** It has twelve emoji, so it does after twelve pours. More
-   would have to differ by shape.
+- A browser that's killed may lose its last minute of moves.
+- Two tabs that save at the same instant may lose one of the two moves.
+- Shared emoji repeat after twelve pours.
+- The word list lacks some real words, such as STOMACHS, PANICKED and AMONGST, and takes some made-up
+  ones, such as ATES, RANS and ANDED.
+- Only the first ten colors are chosen to differ with red-green blindness.
+- A tab that's still running a build from before Show best drops the recipe marks, and each finish's
+  own hint count, when it saves.
 
 ## The rules
 
@@ -54,6 +43,17 @@ The brief leaves these open, and they're decided this way:
 - A word that would cover no bare tile is refused, and a refused word costs nothing.
 - Par or better earns three stars, and anything under twice par earns two. A hint is one letter.
   Hints cost no stars, but the result counts them, even after Start over.
+- Opening a cake's recipe is remembered for good, and each later finish of that cake says "after
+  seeing the recipe". That costs no stars. Like a hint, it moves the cake to the front of My cakes.
+- A finish keeps the hint count and the mark that it was made with. They're in its verdict and its
+  shared text, but not in its picture or My cakes. A finish that was saved without them has its
+  cake's saved hint count, and no mark.
+- Only a finish in fewer pours replaces the best. Show best puts that back, and is offered unless the
+  cake has the same pours with the same help. It asks first unless the cake is bare.
+- If the saved text is damaged, every cake whose own text can be read is kept, and the page says
+  "Some saved cakes couldn't be read." The next move copies that text to the key `glaze.unread`
+  before it saves. A field whose name is damaged is skipped as unknown, with no message.
+- If the browser refuses to play sound, a pour counts in silence. Each pour wakes suspended audio.
 - If a tab has missed pours that another tab made, its next move only shows them, and can then be
   made again.
 - The tiles of a word that wouldn't count are only outlined, and a screen reader is told the same.
@@ -77,13 +77,21 @@ a call that panics or never ends.
 - The preview says that a word can go on to a tile exactly when its glaze would then enter that tile.
 - A game's saved words give that very game back. Saving one more word adds just the pour that was
   previewed, Undo gives the game before the last pour, and Start over leaves no words.
-- No move loses the best finish or puts a longer one in its place, takes back a hint, or changes the
-  notes on another cake. A finish becomes the best unless there's a shorter one. The compiler checks
-  that only `session.play` and the sound's switch write to storage. That `session.play` saves just
-  the right move on the right cake is only tested.
-- A hint notes one more letter of its word, and no other move notes any. Showing those letters, and
-  adding them up for the result, are only tested.
-- The page makes the move Start over only after the player has said yes to a question.
+- No move loses the best finish or changes its words or its help, except a finish in fewer pours. A
+  finish becomes the best unless there's one as short, and Show best brings back its words and help.
+- A finish is noted with all the hints so far, and with the mark exactly when the recipe has been
+  noted as seen. No move makes a result with less. That opening the recipe makes that note, and that
+  the verdict and Share show a finish's help, are only tested.
+- No move takes back a hint, forgets that the recipe was seen, or changes the notes on another cake.
+  The compiler checks that only `session.play` and the sound's switch write to storage. That
+  `session.play` saves just the right move on the right cake is only tested.
+- A hint notes one more letter of its word, and no other move notes any. Showing those letters is
+  only tested.
+- The page makes the move Start over only after the player has said yes to a question, and Show best
+  only after a yes, or after finding the cake bare.
+- Every cake that's found in damaged text is kept, along with any other that the tab had already read.
+  Finding them and saving them are only tested.
+- Share's copy is reported as done only if the browser took the text. The message is only tested.
 - Words are accepted as a recipe exactly when they cover the whole cake by those rules. The baker's
   work is checked against this and against its size's par on every bake, and thrown away if it fails.
   That the baker succeeds in the end is only tested: at least 20 of 50 tries have to, for each theme
@@ -98,19 +106,23 @@ a call that panics or never ends.
 - **A number always gives the same cake.** Cakes 1 to 365 and 30 surprises are pinned in each size,
   with their recipes, and so are all the words and themes that cakes are baked from.
 - **Each pour has its own color.** Any two of the 45 are at least 0.1 apart in Oklab, which is about
-  five times what can just be seen with full color vision. Color blindness isn't tested.
+  five times what can just be seen with full color vision. Any two of the first ten are at least 0.06
+  apart under full protanopia and full deuteranopia (Machado 2009). Each of the first twelve has its
+  own emoji, of a nearby hue.
 - **The canvas shows the preview and the glaze.** Every tile is read back from its pixels at each pour
   of a game in each size, and of a game of 44 pours, which is the longest possible. On 63 phone
-  screens, the stage, the shelf and the help each show a whole cake. The tiles that a screen reader
-  calls marked are compared with what Enter then glazes.
+  screens, the stage, the shelf and the help each show a whole cake, and after a change of size or
+  pixel ratio they have the pixels that a reload gives. The tiles that a screen reader calls marked
+  are compared with what Enter then glazes.
 - **The saved picture** has the cake as it's shown, a title, and each word in its color. The writing is
   checked by its place and width, and not letter by letter.
-- **Everything else that the page does:** typing, tapping and dragging, Undo, hints, saving, two tabs,
-  the change of day, the verdicts, the shelf and sharing. The messages for a failed copy or picture
-  are tested with a stand-in for the browser, so the lines that notice a real browser's refusal aren't.
-
-No test listens to the sound. If any part of the saved text can't be read, the page starts with no
-cakes and doesn't say so, and the next move copies that text to the key `glaze.unread`.
+- **Damaged saves.** Three cakes' text is changed and cut at every byte. The page meets several kinds
+  of damage, in one tab and in two, with no room to save, and in 5 MB of cakes.
+- **A browser that refuses.** Scripts in test/ have Chromium refuse the copy, the picture and the audio,
+  and suspend the audio. They count the notes that are started, with Sound on and off. No test checks
+  a note's pitch or timing.
+- **Everything else that the page does:** typing, tapping and dragging, Undo, hints, when Show best is
+  offered, saving, older saves, two tabs, the change of day, the verdicts, the shelf and sharing.
 
 ## The code
 
@@ -121,6 +133,7 @@ It's in site/src.
 | tiles, flow, game, replaying, recipe | The rules, and their claims |
 | dictionary, themes, baker, calendar | The words, and how cakes are made and numbered |
 | advice, rating, flavors, notebook | The messages, the stars, the colors, and what each move saves |
+| rescue | Reading saved text that may be damaged |
 | session, address, flowing, sound | The page's state |
 | picture/ | The painting, starting from scene.stet |
 | The rest | The views, starting from app.stet |
