@@ -80,8 +80,8 @@ a call that panics or never ends.
 - No move loses the best finish or changes its words or its help, except a finish in fewer pours. A
   finish becomes the best unless there's one as short, and Show best brings back its words and help.
 - A finish is noted with all the hints so far, and with the mark exactly when the recipe has been
-  noted as seen. No move makes a result with less. That opening the recipe makes that note, and that
-  the verdict and Share show a finish's help, are only tested.
+  noted as seen. No move makes a new result with less. That opening the recipe makes that note, and
+  that the verdict and Share show a finish's help, are only tested.
 - No move takes back a hint, forgets that the recipe was seen, or changes the notes on another cake.
   The compiler checks that only `session.play` and the sound's switch write to storage. That
   `session.play` saves just the right move on the right cake is only tested.
