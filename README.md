@@ -5,9 +5,9 @@ path that spells it. Cover the cake in as few pours as you can. Each pour has it
 finished cake is a marbled record of how you did it.
 
 There's a new cake each day in three sizes, and more whenever you like. The baker has covered each one
-with words from a theme, and par is how many that took. It can sometimes be beaten. Hints spell out
-the baker's next word, your cakes are kept in the browser, and a finished one can be shared or saved
-as a picture.
+with words from a theme, and par is how many that took. It can sometimes be beaten, and the game knows
+the fewest pours that will do. Hints lead to a shortest finish, your cakes are kept in the browser, and
+a finished one can be shared or saved as a picture.
 
     stet run --watch    # serves it at http://127.0.0.1:8080, with Node 22.15 or later
     stet test           # runs the tests, some of them in Chromium. --scripts adds those in test/
@@ -23,6 +23,7 @@ It's written in Stet, whose pages are experimental. It has only been tried in Ch
 - Shared emoji repeat after twelve pours.
 - The word list lacks some real words, such as STOMACHS, PANICKED and AMONGST, and takes some made-up
   ones, such as ATES, RANS and ANDED.
+- The fewest may need an odd word from the list, even a made-up one, and a hint may spell that word.
 - Only the first ten colors are chosen to differ with red-green blindness.
 - A tab that's still running a build from before Show best drops the recipe marks, and each finish's
   own hint count, when it saves.
@@ -34,6 +35,32 @@ It's written in Stet, whose pages are experimental. It has only been tried in Ch
 - A pour counts if it's a built-in word, and at least one stream spells all of it.
 - The preview marks exactly the tiles that the pour will cover.
 - Every cake has a known complete covering.
+
+A cake's *fewest* is the smallest number of pours that covers it from bare, with any built-in words,
+repeats included.
+
+- A verdict at the fewest says that no one can do it in fewer. Any other with three stars gives the
+  fewest, and at par its title is "Level with the baker!" Reading that isn't help.
+- A finish at the fewest, with no hints and no recipe mark, has a medal after its stars: in the verdict,
+  the shared text and My cakes. An older finish earns it by its saved help.
+- Where the fewest is under par, a finished cake offers "See the shortest way". That lists the pours
+  that hints would lead to from bare, with no letters given. Opening it counts as seeing the recipe.
+- The hint's word begins a shortest finish from the glaze as it stands. Of such words, it's the one with
+  most letters given, then the earliest in the baker's recipe, then the one that glazes most bare
+  tiles, then the first alphabetically. Letters that have been given stay given.
+- Once that word has a letter given, the hint's line says how many pours the cake can be done in,
+  counting those that have been made. If that's over the fewest, it adds the smallest number of Undos
+  that brings the fewest back. The cake rings each tile that the word's first letter would enter, and
+  a screen reader calls those "hinted".
+
+These must always hold:
+
+- No way of covering a cake is shorter than the page says is possible, from bare or from the glaze as
+  it stands.
+- From any glaze, pouring the hint's word each time finishes the cake in exactly the number that the
+  hint gave.
+- Only a finish at the fewest with no help has a medal, and no move takes a medal from a cake's best
+  finish.
 
 The brief leaves these open, and they're decided this way:
 
