@@ -16,6 +16,8 @@ pub fn has_prefix(letters: Str) -> Bool {
   first_from(words, letters) is some(word) and word.starts_with(letters)
 }
 
+pub fn all_where(is_wanted: fn(Str) -> Bool) -> List<Text> { words.filter(word => is_wanted(word)) }
+
 // This takes the list as a parameter, since the built-in one is too large for a proof to look at.
 fn is_listed(sorted: [Text], word: Str) -> Bool {
   claim if is_sorted(sorted) {
