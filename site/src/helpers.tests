@@ -31,11 +31,13 @@ pub const longest_game = """
   """
 
 // Painting every frame of every pour is slow, so most tests ask for reduced motion.
-pub fn open_first_cake() -> BrowserTab {
-  tab = open_tab(first_address)
+pub fn open_cake(tin: Str, number: Int) -> BrowserTab {
+  tab = open_tab("/?tin={tin}&cake={number}")
   tab.set_reduced_motion(true)
   tab
 }
+
+pub fn open_first_cake() -> BrowserTab { open_cake("classic", 1) }
 
 pub fn canvas() -> Text { css("main canvas") }
 

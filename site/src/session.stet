@@ -6,6 +6,7 @@ import ./advice { Hint }
 import ./baker
 import ./flowing
 import ./notebook { Move, Notebook }
+import ./puzzle { Puzzle }
 import ./rescue
 import ./sound
 import ./tiles { Tile }
@@ -34,6 +35,7 @@ pub live kept = if @needs_rescue {
 pub live attempt = @kept.attempt(address.order)
 
 pub live recipe = baker.bake(address.order)
+pub live solved = Puzzle.of(@recipe)
 pub live played = @attempt.game(@recipe.solution.cake)
 pub live best = @attempt.best_game(@recipe.solution.cake)
 

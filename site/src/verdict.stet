@@ -11,12 +11,15 @@ import ./sharing
 pub view Verdict() {
   pours = session.played.pours.size
   par = session.recipe.par()
+  fewest = session.solved.fewest
   grade = Rating.of(pours, par)
 
   <section id="result" class="verdict" aria-label="Result" tabindex="-1" autofocus>
     <p class="stars" role="img" aria-label="{grade.stars} of 3 stars">{grade.star_text()}</p>
-    <h3>{grade.title}</h3>
-    <p class="summary">{summary(grade, pours, par, session.attempt.help())}</p>
+    <h3>
+      {if pours == par and fewest < par { "Level with the baker!" } else { grade.title }}
+    </h3>
+    <p class="summary">{summary(grade, pours, par, fewest, session.attempt.help())}</p>
     <div class="row">
       <button on.click={await sharing.copy_result()}><Icon name={icons.share_2}/>"Share"</button>
       <button on.click={await sharing.save_picture()}>
@@ -39,9 +42,10 @@ pub view Verdict() {
   </section>
 }
 
-fn summary(grade: Rating, pours: Size, par: Size, help: Help) -> Text {
+fn summary(grade: Rating, pours: Size, par: Size, fewest: Size, help: Help) -> Text {
   goal = match grade {
-    :under_par | :at_par => ""
+    :under_par | :at_par if pours == fewest => " No one can do it in fewer."
+    :under_par | :at_par => " It can be done in {fewest}."
     :near_par => " Do it in {par} for three stars."
     :finished => " Do it in {rating.two_star_limit(par)} for two stars."
   }

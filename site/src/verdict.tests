@@ -1,7 +1,7 @@
-import test_tabs { BrowserTab, css, open_tab, role }
+import test_tabs { BrowserTab, css, role }
 import ./helpers {
-  canvas, first_address, long_game, open_first_cake, pour_words, pours, score, short_game,
-  start_over,
+  canvas, first_address, long_game, open_cake, open_first_cake, pour_words, pours, score,
+  short_game, start_over,
 }
 import ./sharing { Outbox }
 import ./tiles { Tile }
@@ -22,7 +22,7 @@ const recipe = "See the baker's recipe"
 test "the baker's words earn three stars, and the next cake is bare" {
   tab = open_first_cake()
   pour_words(tab, short_game)
-  expect verdict(tab) == "★★★ Perfectly glazed! It took 5 pours."
+  expect verdict(tab) == "★★★ Perfectly glazed! It took 5 pours. No one can do it in fewer."
   expect score(tab) == "5 5 5 0" and tab.is_disabled("Hint")
   expect tab.is_focused(role(:region, "Result"))
   tab.click("Next cake")
@@ -43,12 +43,23 @@ test "a longer way earns fewer stars, counts its hints, and can be compared with
 }
 
 test "fewer pours than par beats the baker" {
-  tab = open_tab("/?tin=grand&cake=1")
-  tab.set_reduced_motion(true)
+  tab = open_cake("grand", 1)
   pour_words(tab, "blender platter tables merino stove lira")
-  expect verdict(tab) == "★★★ You beat the baker! It took 6 pours."
+  expect verdict(tab) == "★★★ You beat the baker! It took 6 pours. No one can do it in fewer."
   expect score(tab) == "6 7 6 0" and tab.is_visible(role(:img, "3 of 3 stars"))
   expect shared(tab) == "★★★ 6 pours, par 7"
+}
+
+test "three stars come with the fewest, until it's reached" {
+  tab = open_cake("classic", 34)
+  pour_words(tab, "pestle teapot plate toaster platter")
+  expect verdict(tab) == "★★★ Level with the baker! It took 5 pours. It can be done in 3."
+  start_over(tab)
+  pour_words(tab, "plate platter pestle toaster")
+  expect verdict(tab) == "★★★ You beat the baker! It took 4 pours. It can be done in 3."
+  start_over(tab)
+  pour_words(tab, "platter pestle toaster")
+  expect verdict(tab) == "★★★ You beat the baker! It took 3 pours. No one can do it in fewer."
 }
 
 test "twice par earns one star, and says what would earn two" {
@@ -110,11 +121,12 @@ test "opening the recipe marks the later finishes of that cake, and no others" {
   expect shared(tab) == "★★☆ 6 pours, par 5"
   start_over(tab)
   pour_words(tab, short_game)
-  expect verdict(tab) == "★★★ Perfectly glazed! It took 5 pours, after seeing the recipe."
+  expect verdict(tab)
+    == "★★★ Perfectly glazed! It took 5 pours, after seeing the recipe. No one can do it in fewer."
   expect shared(tab) == "★★★ 5 pours, par 5, after seeing the recipe"
   tab.visit("/?tin=classic&cake=8")
   pour_words(tab, "pier anchor whale island tide")
-  expect said(tab) == "It took 5 pours."
+  expect said(tab) == "It took 5 pours. No one can do it in fewer."
 }
 
 test "a finish keeps the help that it was made with, and making it again counts all the help" {
@@ -124,13 +136,16 @@ test "a finish keeps the help that it was made with, and making it again counts 
   start_over(tab)
   for _ in 0..2 { tab.click("Hint") }
   pour_words(tab, short_game)
-  expect said(tab) == "It took 5 pours and 2 hints, after seeing the recipe."
+  expect said(tab)
+    == "It took 5 pours and 2 hints, after seeing the recipe. No one can do it in fewer."
   tab.click("Show best")
   tab.click("Replace it")
-  expect said(tab) == "It took 5 pours." and shared(tab) == "★★★ 5 pours, par 5"
+  expect said(tab) == "It took 5 pours. No one can do it in fewer."
+    and shared(tab) == "★★★ 5 pours, par 5"
   tab.click("Undo")
   pour_words(tab, "lily")
-  expect said(tab) == "It took 5 pours and 2 hints, after seeing the recipe."
+  expect said(tab)
+    == "It took 5 pours and 2 hints, after seeing the recipe. No one can do it in fewer."
   expect shared(tab) == "★★★ 5 pours and 2 hints, par 5, after seeing the recipe"
 }
 
@@ -155,8 +170,7 @@ test "a finish that was saved without its help keeps its cake's saved hints, and
 }
 
 test "an open recipe doesn't give away that of the next finished cake" {
-  tab = open_tab("/?tin=grand&cake=1")
-  tab.set_reduced_motion(true)
+  tab = open_cake("grand", 1)
   pour_words(tab, "blender platter tables merino stove lira")
   tab.click("Classic")
   pour_words(tab, short_game)
@@ -166,7 +180,7 @@ test "an open recipe doesn't give away that of the next finished cake" {
   expect tab.texts(css("details li")) == []
   tab.click("Undo")
   tab.click("Pour")
-  expect said(tab) == "It took 6 pours."
+  expect said(tab) == "It took 6 pours. No one can do it in fewer."
 }
 
 test "a recipe is remembered even by a tab that has missed another's moves" {
@@ -176,7 +190,7 @@ test "a recipe is remembered even by a tab that has missed another's moves" {
   tab.store(:local, "glaze", newer, is_heard: false)
   tab.click(recipe)
   pour_words(tab, "lily")
-  expect said(tab) == "It took 5 pours, after seeing the recipe."
+  expect said(tab) == "It took 5 pours, after seeing the recipe. No one can do it in fewer."
 }
 
 test "a finished cake takes no letters, and Undo opens it again" {
