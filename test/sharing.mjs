@@ -21,7 +21,7 @@ test("the page says that a result is copied only once it is", async context => {
   await tab.run("navigator.clipboard.writeText = async text => { window.clip = text }")
   await tab.click("Share")
   await tab.expect(copied, true)
-  await tab.expect("clip.split('\\n')[1]", "★★★ 5 pours, par 5")
+  await tab.expect("clip.split('\\n')[1]", "★★★🥇 5 pours, par 5")
 })
 
 for (const refusal of ["getContext = () => null", "toBlob = give => give(null)"]) {

@@ -124,6 +124,28 @@ pub fn pours(tab: BrowserTab) -> Text {
 
 pub fn remark(tab: BrowserTab) -> Text { tab.texts(css("#remark")).join("") }
 
+pub fn verdict(tab: BrowserTab) -> Text { tab.texts(css(".stars, .verdict h3, .summary")).join(" ") }
+
+// The line of the shared text that has the result.
+pub fn shared(tab: BrowserTab) -> Text {
+  tab.click("Share")
+  (tab.copied() else "").lines()[1]
+}
+
+pub fn open_shelf(tab: BrowserTab) {
+  tab.click(css("#cakes"))
+  tab.click("My cakes")
+  wait(1s)
+}
+
+// What My cakes says under each cake.
+pub fn shelved(tab: BrowserTab) -> List<Text> {
+  open_shelf(tab)
+  results = tab.texts(css(".shelf small"))
+  tab.press("escape")
+  results
+}
+
 // Stands for a list that's too long to write out in a test.
 pub fn fingerprint(lines: [Text]) -> Text { codec.hex(sha256.sha256(lines.join("\n"))[..8]) }
 

@@ -5,6 +5,7 @@ import ./address
 import ./advice { Hint }
 import ./baker
 import ./flowing
+import ./medal
 import ./notebook { Move, Notebook }
 import ./puzzle { Puzzle }
 import ./rescue
@@ -38,6 +39,7 @@ pub live recipe = baker.bake(address.order)
 pub live solved = Puzzle.of(@recipe)
 pub live played = @attempt.game(@recipe.solution.cake)
 pub live best = @attempt.best_game(@recipe.solution.cake)
+pub live has_medal = medal.is_earned(@solved, @played, @attempt.help())
 
 pub live can_show_best =
   @best is some(game) and (game != @played or @attempt.best_help() != @attempt.help())

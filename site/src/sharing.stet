@@ -3,6 +3,7 @@ import browser
 import widgets/toasts
 import ./address
 import ./game { Game }
+import ./medal
 import ./picture/postcard
 import ./rating { Rating }
 import ./session
@@ -49,10 +50,11 @@ pub fn copy_result() {
   (pours, par) = (session.played.pours.size, session.recipe.par())
   help = session.attempt.help()
   (effort, mark) = (rating.effort(pours, help.hints), rating.recipe_mark(help.has_seen_recipe))
+  prize = if session.has_medal { medal.emoji } else { "" }
   page = window.location.origin + window.location.pathname
   lines = [
     heading(),
-    "{Rating.of(pours, par).star_text()} {effort}, par {par}{mark}",
+    "{Rating.of(pours, par).star_text()}{prize} {effort}, par {par}{mark}",
     mosaic(session.played),
     "{page}{address.link(address.order)}",
   ]

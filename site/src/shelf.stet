@@ -3,10 +3,13 @@ import widgets/dialog { Dialog }
 import ./address
 import ./baker
 import ./cake_canvas { CakeCanvas }
+import ./medal
 import ./notebook { Attempt }
 import ./picture/scene { Scene }
+import ./puzzle { Puzzle }
 import ./rating { Rating }
 import ./session
+import ./verdict { Medal }
 
 const shelf_size = 12
 
@@ -45,7 +48,10 @@ pub view Shelf(on.close) {
 // A cake that has ever been finished is shown at its best.
 view ShelfCake(attempt: Attempt, on.pick) {
   live baked = baker.bake(attempt.order)
-  live shown = attempt.best_game(@baked.solution.cake) else attempt.game(@baked.solution.cake)
+  live best = attempt.best_game(@baked.solution.cake)
+  live shown = @best else attempt.game(@baked.solution.cake)
+  live help = if @best is none { attempt.help() } else { attempt.best_help() }
+  live solved = Puzzle.of(@baked)
 
   <a href={address.link(attempt.order)} on.click={on.pick()}>
     <CakeCanvas shown={Scene { game: @shown }} aria-label={attempt.order.theme().clue}/>
@@ -53,7 +59,9 @@ view ShelfCake(attempt: Attempt, on.pick) {
     <small>
       if @shown.is_finished() {
         pours = @shown.pours.size
-        "{Rating.of(pours, @baked.par()).star_text()} {pours.with_noun("pour", "pours")}"
+        {Rating.of(pours, @baked.par()).star_text()}
+        if medal.is_earned(@solved, @shown, @help) { <Medal/> }
+        " {pours.with_noun("pour", "pours")}"
       } else {
         "{@shown.bare_count().with_noun("tile", "tiles")} to go"
       }

@@ -1,13 +1,7 @@
-import test_tabs { BrowserTab, css, wait }
-import ./helpers { open_first_cake, pour_words, pours }
+import test_tabs { css, wait }
+import ./helpers { open_first_cake, open_shelf, pour_words, pours }
 
 with test_tabs
-
-fn open_shelf(tab: BrowserTab) {
-  tab.click(css("#cakes"))
-  tab.click("My cakes")
-  wait(1s)
-}
 
 test "an empty shelf says how to fill it" {
   tab = open_first_cake()

@@ -3,6 +3,7 @@ import icons { Icon }
 import ./address
 import ./calendar
 import ./controls { PourList }
+import ./medal
 import ./notebook { Help }
 import ./rating { Rating }
 import ./session
@@ -15,7 +16,10 @@ pub view Verdict() {
   grade = Rating.of(pours, par)
 
   <section id="result" class="verdict" aria-label="Result" tabindex="-1" autofocus>
-    <p class="stars" role="img" aria-label="{grade.stars} of 3 stars">{grade.star_text()}</p>
+    <p class="stars">
+      <span role="img" aria-label="{grade.stars} of 3 stars">{grade.star_text()}</span>
+      if session.has_medal { <Medal/> }
+    </p>
     <h3>
       {if pours == par and fewest < par { "Level with the baker!" } else { grade.title }}
     </h3>
@@ -40,6 +44,10 @@ pub view Verdict() {
       }
     </details>
   </section>
+}
+
+pub view Medal() {
+  <span role="img" aria-label="Medal for the fewest pours with no help">{medal.emoji}</span>
 }
 
 fn summary(grade: Rating, pours: Size, par: Size, fewest: Size, help: Help) -> Text {

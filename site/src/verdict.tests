@@ -1,28 +1,21 @@
 import test_tabs { BrowserTab, css, role }
 import ./helpers {
   canvas, first_address, long_game, open_cake, open_first_cake, pour_words, pours, score,
-  short_game, start_over,
+  short_game, shared, start_over, verdict,
 }
 import ./sharing { Outbox }
 import ./tiles { Tile }
 
 with test_tabs
 
-fn verdict(tab: BrowserTab) -> Text { tab.texts(css(".stars, .verdict h3, .summary")).join(" ") }
-
 fn said(tab: BrowserTab) -> Text { tab.texts(css(".summary")).join("") }
-
-fn shared(tab: BrowserTab) -> Text {
-  tab.click("Share")
-  (tab.copied() else "").lines()[1]
-}
 
 const recipe = "See the baker's recipe"
 
 test "the baker's words earn three stars, and the next cake is bare" {
   tab = open_first_cake()
   pour_words(tab, short_game)
-  expect verdict(tab) == "★★★ Perfectly glazed! It took 5 pours. No one can do it in fewer."
+  expect verdict(tab) == "★★★🥇 Perfectly glazed! It took 5 pours. No one can do it in fewer."
   expect score(tab) == "5 5 5 0" and tab.is_disabled("Hint")
   expect tab.is_focused(role(:region, "Result"))
   tab.click("Next cake")
@@ -45,9 +38,9 @@ test "a longer way earns fewer stars, counts its hints, and can be compared with
 test "fewer pours than par beats the baker" {
   tab = open_cake("grand", 1)
   pour_words(tab, "blender platter tables merino stove lira")
-  expect verdict(tab) == "★★★ You beat the baker! It took 6 pours. No one can do it in fewer."
+  expect verdict(tab) == "★★★🥇 You beat the baker! It took 6 pours. No one can do it in fewer."
   expect score(tab) == "6 7 6 0" and tab.is_visible(role(:img, "3 of 3 stars"))
-  expect shared(tab) == "★★★ 6 pours, par 7"
+  expect shared(tab) == "★★★🥇 6 pours, par 7"
 }
 
 test "three stars come with the fewest, until it's reached" {
@@ -59,7 +52,8 @@ test "three stars come with the fewest, until it's reached" {
   expect verdict(tab) == "★★★ You beat the baker! It took 4 pours. It can be done in 3."
   start_over(tab)
   pour_words(tab, "platter pestle toaster")
-  expect verdict(tab) == "★★★ You beat the baker! It took 3 pours. No one can do it in fewer."
+  expect verdict(tab) == "★★★🥇 You beat the baker! It took 3 pours. No one can do it in fewer."
+  expect shared(tab) == "★★★🥇 3 pours, par 5"
 }
 
 test "twice par earns one star, and says what would earn two" {
@@ -141,7 +135,7 @@ test "a finish keeps the help that it was made with, and making it again counts 
   tab.click("Show best")
   tab.click("Replace it")
   expect said(tab) == "It took 5 pours. No one can do it in fewer."
-    and shared(tab) == "★★★ 5 pours, par 5"
+    and shared(tab) == "★★★🥇 5 pours, par 5"
   tab.click("Undo")
   pour_words(tab, "lily")
   expect said(tab)
