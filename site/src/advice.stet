@@ -29,15 +29,6 @@ pub fn about(pour: Pour, was_tried: Bool) -> Advice {
   Advice { tone, text }
 }
 
-// One of the baker's words, of which the player has asked to see the first few letters.
-pub data Hint { word: Text, shown: Size }
-
-pub fn Hint.is_complete(self) -> Bool { @shown >= @word.size }
-
-pub fn Hint.text(self) -> Text {
-  @word.first_bytes(@shown).upper_ascii().pad_end(@word.size, fill: '_')
-}
-
 fn where_to_start(pour: Pour) -> Text {
   if pour.source.is_empty() {
     "Start in the top row, then spell sideways or downhill."

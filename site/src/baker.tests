@@ -59,7 +59,7 @@ fn fingerprint_of_cakes(tin: Tin, numbers: [CakeNumber]) -> Text {
   }))
 }
 
-// The same goes for these, which have the baker's words too, since par and hints come from them.
+// The same goes for these, which have the baker's words too, since par and hints go by them.
 test "the first year's cakes and a spread of surprises stay as they are" {
   set_time_limit(120s)
   (tin, pinned) = each(
@@ -75,18 +75,4 @@ test "the first year's cakes and a spread of surprises stay as they are" {
 // One changed word may alter only a few cakes, which the test above could miss.
 test "the themes that cakes are baked from stay as they are" {
   expect fingerprint(Theme.all.map(theme => theme.words().join(" "))) == "429b1bb4d98d1470"
-}
-
-test "after any short words, the hints finish the cake, and its words replay it" (order: Order) {
-  recipe = bake(order)
-  cake = recipe.solution.cake
-  var rng = random.new(order.number), played = game.Game(cake)
-  for _ in 0..300 {
-    _ = played.pour(rng.sample(cake, 2 + rng.below(2)).map(tile => tile.letter).utf8_lossy())
-  }
-
-  before = played.pours.size
-  while recipe.next_word(played.glazed) is some(word) { expect played.pour(word) }
-  expect played.is_finished() and played.pours.size - before <= recipe.par()
-  expect game.replay(cake, played.words()) == played
 }

@@ -91,7 +91,7 @@ pub view Tools() {
       <Icon name={icons.rotate_ccw}/>"Start over"
     </button>
     <button
-      disabled={session.hint?.is_complete() else true}
+      disabled={session.played.is_finished() or (session.hint?.is_complete() else false)}
       on.click={
         session.take_hint()
         focus_field()
@@ -105,8 +105,13 @@ pub view Tools() {
       </button>
     }
     <p class="hint" role="status">
-      if session.hint is some(hint) and hint.shown > 0 {
-        "The baker would pour " <b>{hint.text()}</b>
+      if session.hint is some(hint) {
+        fewest = session.solved.fewest
+        "Try " <b>{hint.text()}</b>
+        ". From here it can be done in {hint.pours_in_all.with_noun("pour", "pours")} in all."
+        if hint.pours_in_all > fewest {
+          " Undo {session.undos_needed.with_noun("pour", "pours")} to do it in {fewest}."
+        }
       }
     </p>
   </div>

@@ -58,7 +58,7 @@ test "Undo takes back the last pour, and returns its word" {
   expect pours(tab) == "stem +7" and score(tab) == "1 5 23" and tab.value("Word") == "dahlia"
 }
 
-test "each hint shows one more letter of the baker's next word" {
+test "each hint shows one more letter of its word" {
   tab = open_first_cake()
   expect tab.count(css(".hint b")) == 0
   tab.click("Hint")

@@ -124,6 +124,8 @@ pub fn pours(tab: BrowserTab) -> Text {
 
 pub fn remark(tab: BrowserTab) -> Text { tab.texts(css("#remark")).join("") }
 
+pub fn hint_line(tab: BrowserTab) -> Text { tab.texts(css(".hint")).join("") }
+
 pub fn verdict(tab: BrowserTab) -> Text { tab.texts(css(".stars, .verdict h3, .summary")).join(" ") }
 
 // The line of the shared text that has the result.

@@ -41,3 +41,27 @@ pub fn after(played: Game, word: Str) -> Game {
   expect next.pour(word)
   next
 }
+
+// The hint's word, by the rule in README.md.
+pub fn hint_word(played: Game, words: [Text], bakers: [Text], given: Map<Text, u8>) -> Text? {
+  left = try pours_left(played, words)
+  var best = words.filter(word => {
+    played.preview(word).refusal() is none and pours_left(after(played, word), words) == left - 1
+  })
+
+  best = with_most(best, word => given.get(word) else 0)
+  if bakers.first_where(word => best.has(word)) is some(word) { return word }
+  with_most(best, word => played.preview(word).fresh.size).min()
+}
+
+fn with_most(words: [Text], count: fn(Str) -> Int) -> List<Text> {
+  most = words.map(word => count(word)).max()
+  words.filter(word => count(word) == most)
+}
+
+pub fn undos_needed(played: Game, words: [Text]) -> Int {
+  fewest = pours_left(Game(played.cake), words) else panic("the cake can be covered")
+  var kept = played.words()
+  while pours_left(game.replay(played.cake, kept), words) != fewest - kept.size { _ = kept.pop() }
+  played.pours.size - kept.size
+}

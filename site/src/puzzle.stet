@@ -1,6 +1,8 @@
-// How few pours a cake can be done in.
+// How few pours a cake can be done in, and which word leads there.
 import ./dictionary
-import ./mask { Spelling }
+import ./game { Game }
+import ./hint { Hint }
+import ./mask { Mask, Spelling }
 import ./recipe { Recipe }
 import ./search { Search }
 import ./tiles { Tile }
@@ -55,4 +57,44 @@ fn has_only(pairs: [Bool], word: Str) -> Bool {
   }
 
   true
+}
+
+// `given` says how many letters of each word hints have given. Returns none if the cake is
+// finished.
+pub fn Puzzle.hint(self, played: Game, given: Map<Text, u8>) -> Hint? {
+  if played.is_finished() { return none }
+  glaze = mask.of(played.glazed)
+  var search = copy @search
+  left = search.fewest(glaze, @recipe.par()) else panic("the baker's words finish any glaze")
+  for choice in @by_preference(glaze, given) {
+    if search.can_finish(glaze | mask.flow(glaze, choice.spelling), left - 1) {
+      shown = given.get(choice.word) else 0
+      return Hint { word: choice.word, shown, pours_in_all: played.pours.size + left }
+    }
+  }
+
+  panic("some word begins the shortest finish")
+}
+
+// The choices are in alphabetical order, which a sort keeps among equals.
+fn Puzzle.by_preference(self, glaze: Mask, given: Map<Text, u8>) -> List<Choice> {
+  bakers = @recipe.solution.words()
+  @choices.sorted_by(choice => {
+    fresh = mask.flow(glaze, choice.spelling) & ~glaze
+    letters = Int(given.get(choice.word) else 0)
+    (-letters, bakers.find(choice.word) else bakers.size, -fresh.count_ones())
+  })
+}
+
+// The smallest number of Undos that brings the fewest back within reach.
+pub fn Puzzle.undos_needed(self, played: Game) -> Size {
+  var search = copy @search
+  for kept in reverse 1..played.pours.size + 1 {
+    glazed = played.pours[..kept].flat_map(pour => pour.fresh)
+    if kept <= @fewest and search.can_finish(mask.of(glazed), @fewest - kept) {
+      return played.pours.size - kept
+    }
+  }
+
+  played.pours.size
 }

@@ -1,3 +1,4 @@
+import random { Rng }
 import ./baker { Order, Tin }
 import ./model
 
@@ -24,4 +25,63 @@ test "the choices are just the words that could be poured on a cake" (order: Ord
   set_time_limit(120s)
   puzzle = Puzzle.of(baker.bake(order))
   expect puzzle.choices.map(choice => choice.word) == model.words_on(puzzle.recipe.solution.cake)
+}
+
+// Tries this many of the cake's words, and pours those that count.
+fn part_played(puzzle: Puzzle, tries: Int, edit rng: Rng) -> Game {
+  words = List.filled_by(tries, _ => puzzle.choices[rng.below(puzzle.choices.size)].word)
+  game.replay(puzzle.recipe.solution.cake, words)
+}
+
+fn some_letters(puzzle: Puzzle, edit rng: Rng) -> Map<Text, u8> {
+  hinted = rng.sample(puzzle.choices, rng.below(puzzle.choices.size))
+  Map.of(hinted, choice => (choice.word, u8(1 + rng.below(2))))
+}
+
+fn expect_like_model(puzzle: Puzzle, played: Game, given: Map<Text, u8>) {
+  words = model.words_on(played.cake)
+  hint = puzzle.hint(played, given)
+  expect hint?.word == model.hint_word(played, words, puzzle.recipe.solution.words(), given)
+  in_all = hint?.pours_in_all else played.pours.size
+  expect model.pours_left(played, words) == in_all - played.pours.size
+}
+
+test "a Petite's hints and Undos agree with a plain search, from any glaze" {
+  set_time_limit(120s)
+  number = each(1..=30)
+  var rng = random.new(number)
+  puzzle = puzzle_of(:petite, number)
+  played = part_played(puzzle, rng.below(12), edit rng)
+  for given in [Map(), some_letters(puzzle, edit rng)] { expect_like_model(puzzle, played, given) }
+  expect puzzle.undos_needed(played) == model.undos_needed(played, model.words_on(played.cake))
+}
+
+// The plain search is too slow for these cakes until much of them is glazed.
+test "the hints on a larger cake agree with a plain search, once nine tiles are left" {
+  set_time_limit(120s)
+  (tin, number) = (each(Tin.classic, Tin.grand), each(1..=4))
+  var rng = random.new(number)
+  puzzle = puzzle_of(tin, number)
+  var played = Game(puzzle.recipe.solution.cake)
+  while played.bare_count() > 9 {
+    _ = played.pour(puzzle.choices[rng.below(puzzle.choices.size)].word)
+  }
+
+  for given in [Map(), some_letters(puzzle, edit rng)] { expect_like_model(puzzle, played, given) }
+}
+
+test "from any glaze, the hints finish the cake in just the number that they gave" (order: Order) {
+  set_time_limit(120s)
+  var rng = random.new(order.number)
+  puzzle = Puzzle.of(baker.bake(order))
+  var played = part_played(puzzle, rng.below(30), edit rng)
+  before = played.pours.size
+  promised = puzzle.hint(played, Map())?.pours_in_all else before
+  while puzzle.hint(played, some_letters(puzzle, edit rng)) is some(hint) {
+    expect hint.pours_in_all == promised and played.pour(hint.word)
+  }
+
+  expect played.is_finished() and played.pours.size == promised
+  expect promised - before <= puzzle.recipe.par()
+  expect game.replay(played.cake, played.words()) == played
 }

@@ -2,7 +2,7 @@
 import storage
 import widgets/toasts
 import ./address
-import ./advice { Hint }
+import ./advice
 import ./baker
 import ./flowing
 import ./medal
@@ -49,8 +49,16 @@ var was_tried = false
 pub live preview = @played.preview(@entry)
 pub live remark = advice.about(@preview, @was_tried)
 
-pub live hint = @recipe.next_word(@played.glazed)
-  .map(word => { Hint { word, shown: @attempt.hints.get(word) else 0 } })
+live next_hint = @solved.hint(@played, @attempt.hints)
+
+// The hint, once its word has a letter given. A player who has taken none never waits for a search.
+pub live hint = if not @attempt.hints.is_empty() and @next_hint is some(next) and next.shown > 0 {
+  some(next)
+} else {
+  none
+}
+
+pub live undos_needed = @solved.undos_needed(@played)
 
 fn as_written(text: Str) -> Text? { text }
 
@@ -123,7 +131,7 @@ pub fn is_bare() -> Bool { @played.pours.is_empty() }
 
 pub fn take_hint() {
   if not catch_up() { return }
-  if @hint is some(next) and not next.is_complete() { play(:hint(next.word)) }
+  if @next_hint is some(next) and not next.is_complete() { play(:hint(next.word)) }
 }
 
 // The player has seen it, so this counts even if another tab has changed the glaze.
