@@ -98,3 +98,10 @@ pub fn Puzzle.undos_needed(self, played: Game) -> Size {
 
   played.pours.size
 }
+
+// The game that hints lead to from bare, with no letters given.
+pub fn Puzzle.shortest_way(self) -> Game {
+  var played = Game(@recipe.solution.cake)
+  while @hint(played, Map()) is some(next) { _ = played.pour(next.word) }
+  played
+}

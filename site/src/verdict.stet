@@ -43,7 +43,26 @@ pub view Verdict() {
         <PourList pours={session.recipe.solution.pours} aria-label="The baker's pours"/>
       }
     </details>
+    if fewest < par { <ShortestWay key={address.order.name()}/> }
   </section>
+}
+
+// It takes a search for each pour, so it isn't worked out until it's opened.
+view ShortestWay() {
+  var was_opened = false
+  live way = session.solved.shortest_way()
+
+  <details
+    on.toggle={
+      session.see_recipe()
+      @was_opened = true
+    }
+  >
+    <summary>"See the shortest way"</summary>
+    if @was_opened {
+      <PourList pours={@way.pours} aria-label="The shortest way"/>
+    }
+  </details>
 }
 
 pub view Medal() {

@@ -1,7 +1,8 @@
 import test_tabs { BrowserTab, css, role }
+import ./baker { Order }
 import ./helpers {
   canvas, first_address, long_game, open_cake, open_first_cake, pour_words, pours, score,
-  short_game, shared, start_over, verdict,
+  short_game, shared, shelved, start_over, verdict,
 }
 import ./sharing { Outbox }
 import ./tiles { Tile }
@@ -11,13 +12,14 @@ with test_tabs
 fn said(tab: BrowserTab) -> Text { tab.texts(css(".summary")).join("") }
 
 const recipe = "See the baker's recipe"
+const shortest = "See the shortest way"
 
 test "the baker's words earn three stars, and the next cake is bare" {
   tab = open_first_cake()
   pour_words(tab, short_game)
   expect verdict(tab) == "★★★🥇 Perfectly glazed! It took 5 pours. No one can do it in fewer."
   expect score(tab) == "5 5 5 0" and tab.is_disabled("Hint")
-  expect tab.is_focused(role(:region, "Result"))
+  expect tab.is_focused(role(:region, "Result")) and not tab.is_visible(shortest)
   tab.click("Next cake")
   expect tab.address() == "/?tin=classic&cake=2" and score(tab) == "0 5 30"
 }
@@ -175,6 +177,47 @@ test "an open recipe doesn't give away that of the next finished cake" {
   tab.click("Undo")
   tab.click("Pour")
   expect said(tab) == "It took 6 pours. No one can do it in fewer."
+}
+
+fn listed(tab: BrowserTab) -> Text { tab.texts(css("details li")).join(", ").lower_ascii() }
+
+test "opening the shortest way counts as seeing the recipe" {
+  set_time_limit(120s)
+  tab = open_cake("classic", 34)
+  pour_words(tab, "pestle teapot plate toaster platter")
+  tab.click(shortest)
+  expect listed(tab) == "platter +12, pestle +11, toaster +7"
+  start_over(tab)
+  pour_words(tab, "platter pestle toaster")
+  expect verdict(tab)
+    == "★★★ You beat the baker! "
+      + "It took 3 pours, after seeing the recipe. No one can do it in fewer."
+  expect shelved(tab) == ["★★★ 3 pours"]
+}
+
+test "the shortest way ignores any letters that were given, and can repeat a word" {
+  tab = open_cake("grand", 1)
+  attempt = `{"order":{"tin":"grand","number":1},"hints":{"platter":3,"tables":1},`
+    + `"words":["blender","platter","tables","merino","stove","lira"]}`
+
+  tab.store(:local, "glaze", "\{\"attempts\":[{attempt}]}")
+  tab.click(shortest)
+  expect listed(tab) == "blender +7, blender +6, timer +8, basin +8, stove +6, platter +10"
+}
+
+test "an open shortest way doesn't give away that of the next finished cake" {
+  set_time_limit(120s)
+  tab = open_cake("grand", 34)
+  pour_words(tab, baker.bake(Order { tin: :grand, number: 34 }).solution.words().join(" "))
+  tab.click("Classic")
+  pour_words(tab, "platter pestle toaster")
+  tab.click(shortest)
+  expect listed(tab) != ""
+  tab.click("Grand")
+  expect tab.is_visible(shortest) and listed(tab) == ""
+  tab.click("Undo")
+  tab.click("Pour")
+  expect said(tab) == "It took 7 pours. It can be done in 6."
 }
 
 test "a recipe is remembered even by a tab that has missed another's moves" {
