@@ -1,4 +1,4 @@
-// An easier puzzle, in which each word covers all that it ever could, as if the order didn't matter.
+// An easier puzzle, in which each word covers all that it ever could, whatever has been poured.
 // If that can't be done in some number of pours, neither can the real one.
 import ./mask { Mask }
 

@@ -126,7 +126,9 @@ pub fn remark(tab: BrowserTab) -> Text { tab.texts(css("#remark")).join("") }
 
 pub fn hint_line(tab: BrowserTab) -> Text { tab.texts(css(".hint")).join("") }
 
-pub fn verdict(tab: BrowserTab) -> Text { tab.texts(css(".stars, .verdict h3, .summary")).join(" ") }
+pub fn verdict(tab: BrowserTab) -> Text {
+  tab.texts(css(".stars, .verdict h3, .summary")).join(" ")
+}
 
 // The line of the shared text that has the result.
 pub fn shared(tab: BrowserTab) -> Text {

@@ -1,4 +1,4 @@
-// Sets of tiles as the bits of one number, which makes a pour quick enough to try millions of times.
+// Sets of tiles as the bits of one number, which makes a pour quick enough for a search.
 import ./tiles { Tile }
 
 // Each row has ten bits. Only the last row may use its tenth, so no row runs into the next.

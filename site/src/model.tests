@@ -1,4 +1,4 @@
-// A slow, plain solver to compare with. It pours every word by the game's own rules, and skips none.
+// A slow, plain solver to compare with. It pours every word by the game's own rules.
 import ./dictionary
 import ./flow
 import ./game { Game }

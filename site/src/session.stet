@@ -58,6 +58,13 @@ pub live hint = if not @attempt.hints.is_empty() and @next_hint is some(next) an
   none
 }
 
+// Where the first letter of its word would enter.
+pub live hinted: List<Tile> = if @hint is some(next) {
+  @played.preview(next.word).waves[0]
+} else {
+  []
+}
+
 pub live undos_needed = @solved.undos_needed(@played)
 
 fn as_written(text: Str) -> Text? { text }

@@ -44,7 +44,7 @@ pub view Stage() {
 
   <div class="stage" class.over-tile={@is_over_tile}>
     <CakeCanvas
-      shown={Scene { game: session.played, preview, time: flowing.time }}
+      shown={Scene { game: session.played, preview, hinted: session.hinted, time: flowing.time }}
       aria-label="The cake"
       aria-describedby="rows"
       on.pointerdown={press(event)}
@@ -68,7 +68,7 @@ view Rows() {
   <ol id="rows" class="sr-only">
     for first in played.cake if first.column == 0 key first.row {
       row = played.cake.filter(tile => tile.row == first.row)
-      <li>{row.map(tile => describe(tile)).join(", ")}</li>
+      <li>{row.map(tile => describe(tile) + hint_note(tile)).join(", ")}</li>
     }
   </ol>
 }
@@ -80,4 +80,8 @@ fn describe(tile: Tile) -> Text {
   // As on the canvas, a word that wouldn't count only outlines its tiles.
   state = if session.preview.refusal() is none { "marked" } else { "outlined" }
   "{tile.capital()} {state}"
+}
+
+fn hint_note(tile: Tile) -> Str {
+  if session.hinted.has(tile) { " hinted" } else { "" }
 }

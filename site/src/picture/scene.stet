@@ -2,11 +2,13 @@
 import browser
 import ../flavors
 import ../game { Game, Pour }
+import ../tiles { Tile }
 import ./brush { Brush }
 import ./crown
 import ./dome { Dome }
 import ./garnish
 import ./glaze
+import ./hinted
 import ./layer { Layer }
 import ./light
 import ./preview
@@ -14,7 +16,7 @@ import ./stand
 import ./sugar
 
 // All that a picture shows. While the newest pour is running, `time` says how far it has got.
-pub data Scene { game: Game, preview: Pour? = none, time: F64? = none }
+pub data Scene { game: Game, preview: Pour? = none, hinted: List<Tile> = [], time: F64? = none }
 
 pub fn paint(pen: CanvasRenderingContext2D, scene: Scene) {
   cake = scene.game.cake
@@ -37,6 +39,7 @@ pub fn paint(pen: CanvasRenderingContext2D, scene: Scene) {
   crown.paint_refill(brush, scene.rings())
   if scene.game.is_finished() { garnish.paint(brush, scene.settled()) }
   if scene.preview is some(pour) { preview.paint(brush, pour, flavors.of_pour(layers.size)) }
+  hinted.paint(brush, scene.hinted)
   for tile in cake { sugar.paint_letter(brush, tile, covered.has(tile)) }
 }
 

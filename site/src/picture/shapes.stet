@@ -16,6 +16,11 @@ pub fn hexagon(center: Point, scale: F64) -> List<Point> {
   smoothed(cut_corners(cut_corners(corners.map(corner => center + corner * scale), 0.14), 0.2))
 }
 
+pub fn circle(center: Point, radius: F64) -> List<Point> {
+  angles = List.filled_by(40, i => tau * F64(i) / 40.0)
+  angles.map(angle => center + Point { x: angle.cos(), y: angle.sin() } * radius)
+}
+
 pub fn smoothed(outline: [Point]) -> List<Point> { cut_corners(outline, 0.25) }
 
 // Cuts this fraction off both ends of each edge.
