@@ -110,7 +110,7 @@ main .word-form.ready .pour, .pours li {
 
 .hint { width: 100%; color: var(--soft) }
 .hint:has(b) { margin-top: 14px }
-.hint b { margin-left: 4px; color: var(--gold); font-size: 1.2rem; letter-spacing: 0.25em }
+.hint b { margin-left: 4px; color: var(--gold); font-size: 1.2rem; letter-spacing: 0.25em; line-height: 1 }
 
 .pours { display: flex; flex-wrap: wrap; align-content: start; gap: 8px; padding: 0; list-style: none }
 .pours li { margin: 0; padding: 5px 14px; border-radius: 99px }
@@ -169,8 +169,32 @@ dialog.shelf { width: 800px; max-width: calc(100vw - 24px) }
   .stage { align-self: center; width: min(110vw, 100% + 64px); margin-top: -10px }
   .clue { align-self: center; text-align: center }
   .clue h2 { font-size: 1.6rem }
+  .hint:has(b) { margin-top: 8px }
   .score { order: 1 }
   .pours, .introduction { order: 2 }
   dialog.help { grid-template-columns: 1fr }
   .help canvas { width: 230px; margin: 0 auto }
+}
+
+/* A phone held sideways has the controls beside the cake, which stays in view as they scroll. */
+@media (min-width: 560px) and (max-height: 500px) {
+  body { background: radial-gradient(ellipse 50% 90dvh at 27% 55dvh, #683159, #3a1a35 58%, #24101f) }
+  .page { padding: 0 12px 12px }
+  .page > header { position: relative; z-index: 1; flex-wrap: nowrap; height: 44px; padding: 0 }
+  [role=tablist] { order: 0; width: auto; margin: 0 12px 0 0 }
+  h1 { font-size: 1.2rem }
+  main {
+    display: grid;
+    grid-template-columns: minmax(0, 1fr) 350px;
+    grid-template-rows: repeat(4, auto) 1fr;
+    gap: 6px 12px;
+    max-width: none;
+  }
+  /* The empty top of the picture goes behind the header, and the stand runs off the bottom. */
+  .stage { position: sticky; top: -20px; align-self: start; width: min(100%, 120dvh); margin-top: -30px }
+  .clue { display: flex; align-items: baseline; gap: 10px; text-align: start }
+  .clue h2 { font-size: 1.3rem }
+  .word-form input, .word-form .erase, .word-form .pour { height: 44px }
+  .score { order: 1 }
+  .pours, .introduction { order: 2 }
 }

@@ -99,11 +99,6 @@ pub view Tools() {
     >
       <Icon name={icons.lightbulb}/>"Hint"
     </button>
-    if session.can_show_best {
-      <button class="best" on.click={await show_best()}>
-        <Icon name={icons.trophy}/>"Show best"
-      </button>
-    }
     <p class="hint" role="status">
       if session.hint is some(hint) {
         fewest = session.solved.fewest
@@ -114,6 +109,11 @@ pub view Tools() {
         }
       }
     </p>
+    if session.can_show_best {
+      <button class="best" on.click={await show_best()}>
+        <Icon name={icons.trophy}/>"Show best"
+      </button>
+    }
   </div>
 }
 
