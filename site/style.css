@@ -127,7 +127,7 @@ dialog button:not(.primary), header button[aria-expanded=true] { background: var
 dialog h2 { font-size: 1.6rem }
 
 dialog.help { display: grid; grid-template-columns: 2fr 3fr; gap: 12px 24px; width: 800px; max-width: calc(100vw - 24px) }
-.help h2 { grid-column: 1 / -1 }
+.help h2 { grid-column: 1 / -1; outline: none }
 .help figure { grid-row: span 2; align-self: center; margin: 0 }
 .help figcaption { color: var(--soft); text-align: center }
 .help ul { display: grid; gap: 10px; margin: 0; padding: 0; color: var(--soft); list-style: none }

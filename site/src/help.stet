@@ -20,7 +20,8 @@ pub view Introduction() {
 
 pub view Help(on.close) {
   <Dialog class="help" aria-label="How to play" on.close={on.close()}>
-    <h2>"How to play"</h2>
+    // With the focus on its button, it would open at its end on a phone.
+    <h2 tabindex="-1" autofocus>"How to play"</h2>
     <figure>
       <CakeCanvas
         shown={example}
@@ -44,6 +45,14 @@ pub view Help(on.close) {
       <li>
         <b>"You can't get stuck."</b>
         " The baker has covered every cake with words from its theme, and par is how many that took. You may use any word in the list."
+      </li>
+      <li>
+        <b>"Find the fewest."</b>
+        " That's the smallest number of pours that covers the cake, and it can be under par. Reach it with no hints, and without seeing the recipe or the shortest way, to earn a medal."
+      </li>
+      <li>
+        <b>"Hints lead to a shortest finish."</b>
+        " Each gives one letter of a word to pour next, and rings the tiles where it starts. It also says how many pours you can still do it in, and how many to undo for the fewest."
       </li>
     </ul>
     <button class="primary" on.click={on.close()}>"Back to the cake"</button>

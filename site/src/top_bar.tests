@@ -146,6 +146,16 @@ test "the help keeps the keys from the word, and leaves it as it was" {
   expect tab.count(css("dialog.help")) == 0 and tab.value("Word") == "st"
 }
 
+test "the help explains the fewest, the medal and the hints, and opens at its top" {
+  tab = open_first_cake()
+  tab.resize(800, 360)
+  tab.click("How to play")
+  expect tab.bounding_box(css(".help h2")).y > 0.0
+  for words in ["the smallest number of pours", "to earn a medal", "rings the tiles"] {
+    expect tab.has_text(css("dialog.help"), words)
+  }
+}
+
 test "the page fits a small phone" {
   tab = open_tab("/?tin=grand&cake=123456")
   tab.resize(340, 700)
