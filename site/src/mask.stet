@@ -7,6 +7,7 @@ pub type Mask = u64
 // For each letter of a word, the tiles that have it.
 pub type Spelling = List<Mask>
 
+pub const everywhere = Mask.max_value()
 const top_row: Mask = 0x3ff
 
 // Whether each tile has a bit of its own. That's so for a cake up to the size of a Grand.
@@ -32,10 +33,26 @@ fn downstream(wet: Mask) -> Mask { (wet <<% 1) | (wet >> 1) | (wet <<% 10) | (we
 
 // The tiles that a word runs over, or none of them if no stream finishes it.
 pub fn flow(glaze: Mask, word: [Mask]) -> Mask {
+  claim result == flow_of(glaze, word)
+
   var in_reach = top_row | downstream(glaze), wet: Mask = 0
-  for tiles in word {
+  for step, tiles in word {
+    invariant wet == wet_by(glaze, word, step)
+    invariant in_reach
+      == if step == 0 {
+        top_row | downstream(glaze)
+      } else {
+        downstream(wave_at(glaze, word, step - 1))
+      }
+
+    invariant step == 0 or wave_at(glaze, word, step - 1) != 0
+
     wave = tiles & in_reach
-    if wave == 0 { return 0 }
+    if wave == 0 {
+      proof a_stall_lasts(glaze, word, step, word.size - 1)
+      return 0
+    }
+
     wet |= wave
     in_reach = downstream(wave)
   }
@@ -44,14 +61,95 @@ pub fn flow(glaze: Mask, word: [Mask]) -> Mask {
 }
 
 // All that a word could run over, whatever the glaze.
-pub fn widest_flow(word: [Mask]) -> Mask { flow(Mask.max_value(), word) }
+pub fn widest_flow(word: [Mask]) -> Mask { flow(everywhere, word) }
 
 // Leaves out each mask that's within another, and puts the largest first.
 pub fn widest(masks: [Mask]) -> List<Mask> {
+  claim every mask in masks {
+    any wider in result { is_within(mask, wider) }
+  }
+
+  claim every mask in result { masks.has(mask) }
+
   var kept = List<Mask>()
   for mask in masks.sorted_by(it => -it.count_ones()) {
     if not kept.any(other => is_within(mask, other)) { kept.push(mask) }
   }
 
   kept
+}
+
+pub spec fn flow_of(glaze: Mask, word: [Mask]) -> Mask {
+  if wave_at(glaze, word, word.size - 1) == 0 { 0 } else { wet_by(glaze, word, word.size) }
+}
+
+// The tiles that glaze enters on the letter at `step`.
+pub spec fn wave_at(glaze: Mask, word: [Mask], step: Int) -> Mask {
+  if step < 0 or step >= word.size { return 0 }
+  if step == 0 { return word[0] & (top_row | downstream(glaze)) }
+  word[step] & downstream(wave_at(glaze, word, step - 1))
+}
+
+// The tiles that it enters on this many of the letters.
+pub spec fn wet_by(glaze: Mask, word: [Mask], letters: Int) -> Mask {
+  if letters <= 0 { return 0 }
+  wet_by(glaze, word, letters - 1) | wave_at(glaze, word, letters - 1)
+}
+
+proof fn a_stall_lasts(glaze: Mask, word: [Mask], step: Int, later: Int) {
+  require 0 <= step <= later and wave_at(glaze, word, step) == 0
+  claim wave_at(glaze, word, later) == 0
+
+  if later > step { a_stall_lasts(glaze, word, step, later - 1) }
+}
+
+pub proof fn more_glaze_flows_wider(less: Mask, more: Mask, word: [Mask]) {
+  require is_within(less, more)
+  claim is_within(flow_of(less, word), flow_of(more, word))
+
+  more_glaze_wets_more(less, more, word, word.size)
+}
+
+proof fn more_glaze_wets_more(less: Mask, more: Mask, word: [Mask], letters: Int) {
+  require is_within(less, more)
+  claim is_within(wave_at(less, word, letters - 1), wave_at(more, word, letters - 1))
+  claim is_within(wet_by(less, word, letters), wet_by(more, word, letters))
+
+  if letters > 0 {
+    more_glaze_wets_more(less, more, word, letters - 1)
+    more_runs_further(less, more)
+    more_runs_further(wave_at(less, word, letters - 2), wave_at(more, word, letters - 2))
+    both_stay_within(top_row, downstream(less), downstream(more))
+    if letters <= word.size {
+      both_stay_within(word[0], top_row | downstream(less), top_row | downstream(more))
+      both_stay_within(word[letters - 1], downstream(wave_at(less, word, letters - 2)), downstream(wave_at(more, word, letters - 2)))
+    }
+  }
+}
+
+proof fn more_runs_further(less: Mask, more: Mask) {
+  require is_within(less, more)
+  claim is_within(downstream(less), downstream(more))
+
+  within_by_bits(less, more)
+  within_by_bits(downstream(less), downstream(more))
+  prove every at in 0..64 { if has_bit(downstream(less), at) { has_bit(downstream(more), at) } } by {
+    downstream_by_bits(less, at)
+    downstream_by_bits(more, at)
+  }
+}
+
+proof fn both_stay_within(tiles: Mask, less: Mask, more: Mask) {
+  require is_within(less, more)
+  claim is_within(tiles & less, tiles & more) and is_within(tiles | less, tiles | more)
+}
+
+pub proof fn within_by_bits(part: Mask, whole: Mask) {
+  claim is_within(part, whole) == every at in 0..64 { if has_bit(part, at) { has_bit(whole, at) } }
+}
+
+pub proof fn downstream_by_bits(wet: Mask, at: Int) {
+  require 0 <= at < 64
+  claim has_bit(downstream(wet), at)
+    == (has_bit(wet, at - 1) or has_bit(wet, at + 1) or has_bit(wet, at - 10) or has_bit(wet, at - 11))
 }
