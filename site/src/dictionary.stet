@@ -16,7 +16,20 @@ pub fn has_prefix(letters: Str) -> Bool {
   first_from(words, letters) is some(word) and word.starts_with(letters)
 }
 
-pub fn all_where(is_wanted: fn(Str) -> Bool) -> List<Text> { words.filter(word => is_wanted(word)) }
+pub fn all_where(is_wanted: fn(Str) -> Bool) -> List<Text> {
+  claim every word: Text { result.has(word) == (has(word) and is_wanted(word)) }
+
+  listed_where(words, is_wanted)
+}
+
+// A proof can't see that the built-in list is sorted, so this looks up each word that it returns.
+fn listed_where(sorted: [Text], is_wanted: fn(Str) -> Bool) -> List<Text> {
+  claim every word: Text {
+    result.has(word) == (is_listed(sorted, word) and is_wanted(word))
+  }
+
+  sorted.filter(word => is_wanted(word) and is_listed(sorted, word))
+}
 
 // This takes the list as a parameter, since the built-in one is too large for a proof to look at.
 fn is_listed(sorted: [Text], word: Str) -> Bool {

@@ -8,28 +8,46 @@ pub type Mask = u64
 pub type Spelling = List<Mask>
 
 pub const everywhere = Mask.max_value()
-const top_row: Mask = 0x3ff
+pub const top_row: Mask = 0x3ff
 
 // Whether each tile has a bit of its own. That's so for a cake up to the size of a Grand.
 pub fn fits(cake: [Tile]) -> Bool {
+  claim result == has_places(cake)
+
   cake.all(tile => tile.row < 6 and tile.column < 5 + tile.row)
     and cake.all(a => cake.all(b => a.row != b.row or a.column != b.column or a == b))
 }
 
-pub fn of(tiles: [Tile]) -> Mask {
+// The mask of some of the cake's tiles.
+pub fn of(cake: [Tile], tiles: [Tile]) -> Mask {
+  proved require has_places(cake) and every tile in tiles { cake.has(tile) }
+  claim is_mask_of(cake, result, tiles)
+
   var mask: Mask = 0
-  for tile in tiles { mask |= u64(1) <<% (10 * tile.row + tile.column) }
+  proof zero_has_no_bits()
+  for at, tile in tiles {
+    invariant every place in 0..64 {
+      has_bit(mask, place) == any done in tiles[..at] { place_of(done) == place }
+    }
+
+    proof set_bit_if(mask, place_of(tile), true)
+    mask |= u64(1) <<% (10 * tile.row + tile.column)
+  }
+
   mask
 }
 
 pub fn spelling(cake: [Tile], word: [u8]) -> Spelling {
-  word.map(letter => of(cake.filter(tile => tile.letter == letter)))
+  proved require has_places(cake)
+  claim spells(cake, result, word)
+
+  word.map(letter => of(cake, cake.filter(tile => tile.letter == letter)))
 }
 
 pub fn is_within(part: Mask, whole: Mask) -> Bool { part & ~whole == 0 }
 
 // The places that are beside or below any of these.
-fn downstream(wet: Mask) -> Mask { (wet <<% 1) | (wet >> 1) | (wet <<% 10) | (wet <<% 11) }
+pub fn downstream(wet: Mask) -> Mask { (wet <<% 1) | (wet >> 1) | (wet <<% 10) | (wet <<% 11) }
 
 // The tiles that a word runs over, or none of them if no stream finishes it.
 pub fn flow(glaze: Mask, word: [Mask]) -> Mask {
@@ -79,6 +97,39 @@ pub fn widest(masks: [Mask]) -> List<Mask> {
   kept
 }
 
+pub spec fn place_of(tile: Tile) -> Int { 10 * tile.row + tile.column }
+pub spec fn holds(mask: Mask, tile: Tile) -> Bool { has_bit(mask, place_of(tile)) }
+
+pub spec fn has_places(cake: [Tile]) -> Bool {
+  every tile in cake { tile.row < 6 and tile.column < 5 + tile.row } and every a in cake {
+    every b in cake {
+      if place_of(a) == place_of(b) { a == b }
+    }
+  }
+}
+
+// Whether each of its bits is some tile's.
+pub spec fn lies_on(cake: [Tile], mask: Mask) -> Bool {
+  every at in 0..64 {
+    if has_bit(mask, at) {
+      any tile in cake { place_of(tile) == at }
+    }
+  }
+}
+
+pub spec fn is_mask_of(cake: [Tile], mask: Mask, tiles: [Tile]) -> Bool {
+  lies_on(cake, mask)
+    and every tile in tiles { cake.has(tile) }
+    and every tile in cake { holds(mask, tile) == tiles.has(tile) }
+}
+
+pub spec fn spells(cake: [Tile], masks: [Mask], word: [u8]) -> Bool {
+  masks.size == word.size and every step in 0..word.size {
+    lies_on(cake, masks[step])
+      and every tile in cake { holds(masks[step], tile) == (tile.letter == word[step]) }
+  }
+}
+
 pub spec fn flow_of(glaze: Mask, word: [Mask]) -> Mask {
   if wave_at(glaze, word, word.size - 1) == 0 { 0 } else { wet_by(glaze, word, word.size) }
 }
@@ -122,7 +173,11 @@ proof fn more_glaze_wets_more(less: Mask, more: Mask, word: [Mask], letters: Int
     both_stay_within(top_row, downstream(less), downstream(more))
     if letters <= word.size {
       both_stay_within(word[0], top_row | downstream(less), top_row | downstream(more))
-      both_stay_within(word[letters - 1], downstream(wave_at(less, word, letters - 2)), downstream(wave_at(more, word, letters - 2)))
+      both_stay_within(
+        word[letters - 1],
+        downstream(wave_at(less, word, letters - 2)),
+        downstream(wave_at(more, word, letters - 2)),
+      )
     }
   }
 }
@@ -133,7 +188,9 @@ proof fn more_runs_further(less: Mask, more: Mask) {
 
   within_by_bits(less, more)
   within_by_bits(downstream(less), downstream(more))
-  prove every at in 0..64 { if has_bit(downstream(less), at) { has_bit(downstream(more), at) } } by {
+  prove every at in 0..64 {
+    if has_bit(downstream(less), at) { has_bit(downstream(more), at) }
+  } by {
     downstream_by_bits(less, at)
     downstream_by_bits(more, at)
   }
@@ -145,11 +202,16 @@ proof fn both_stay_within(tiles: Mask, less: Mask, more: Mask) {
 }
 
 pub proof fn within_by_bits(part: Mask, whole: Mask) {
-  claim is_within(part, whole) == every at in 0..64 { if has_bit(part, at) { has_bit(whole, at) } }
+  claim is_within(part, whole) == every at in 0..64 {
+    if has_bit(part, at) { has_bit(whole, at) }
+  }
 }
 
 pub proof fn downstream_by_bits(wet: Mask, at: Int) {
   require 0 <= at < 64
   claim has_bit(downstream(wet), at)
-    == (has_bit(wet, at - 1) or has_bit(wet, at + 1) or has_bit(wet, at - 10) or has_bit(wet, at - 11))
+    == (has_bit(wet, at - 1)
+      or has_bit(wet, at + 1)
+      or has_bit(wet, at - 10)
+      or has_bit(wet, at - 11))
 }

@@ -5,8 +5,8 @@ import ./model
 import ./tiles { Tile }
 
 fn fewest(cake: [Tile], words: [Text], glazed: [Tile], limit: Size) -> Size? {
-  var search = Search(mask.of(cake), words.map(word => mask.spelling(cake, word)))
-  search.fewest(mask.of(glazed), limit)
+  var search = Search(mask.of(cake, cake), words.map(word => mask.spelling(cake, word)))
+  search.fewest(mask.of(cake, glazed), limit)
 }
 
 // With so few letters, streams split and double back, and a word is often worth pouring twice.
@@ -36,7 +36,8 @@ test "glaze doesn't run from the end of a row into the start of the next" {
   cake = baker.bake(Order { tin: :grand, number: 1 }).solution.cake
   for wet in cake {
     for tile in cake {
-      expect (mask.flow(mask.of([wet]), [mask.of([tile])]) != 0) == tile.is_fed_by([wet])
+      expect (mask.flow(mask.of(cake, [wet]), [mask.of(cake, [tile])]) != 0)
+        == tile.is_fed_by([wet])
     }
   }
 }
