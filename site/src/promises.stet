@@ -1,0 +1,70 @@
+// Proves the rules that must always hold, as a player would put them. None of it is ever run.
+import ./baker { Order }
+import ./finishing { a_covering_is_a_finish, can_finish, takes }
+import ./game { Game, glaze_of }
+import ./medal
+import ./notebook { Attempt, Move, Notebook }
+import ./puzzle { Puzzle }
+
+pub proof fn no_finish_beats_the_fewest(solved: Puzzle, finished: Game) {
+  require finished.cake == solved.recipe.solution.cake and finished.is_finished()
+  claim finished.pours.size >= solved.fewest
+
+  a_covering_is_a_finish(finished.cake, finished.words(), 0)
+  prove glaze_of(finished.cake, finished.words()[..0]) == []
+  prove can_finish(solved.recipe.solution.cake, [], finished.pours.size)
+}
+
+// `finished` is any way of going on from the glaze as it stands.
+pub fn no_finish_beats_the_hint(
+  solved: Puzzle,
+  played: Game,
+  given: Map<Text, u8>,
+  finished: Game,
+) -> Bool {
+  require played.cake == solved.recipe.solution.cake and finished.cake == played.cake
+  require finished.is_finished() and played.pours.size <= finished.pours.size
+  require finished.words()[..played.pours.size] == played.words()
+  claim result
+
+  hint = solved.hint(played, given) else return true
+  proof a_covering_is_a_finish(finished.cake, finished.words(), played.pours.size)
+  finished.pours.size >= hint.pours_in_all
+}
+
+// The hint's word counts, and then the next hint gives the same number, whatever letters are given
+// by then. If there's no next hint, the cake is finished in just that number.
+pub fn a_hint_keeps_its_number(
+  solved: Puzzle,
+  played: Game,
+  given: Map<Text, u8>,
+  given_later: Map<Text, u8>,
+) -> Bool {
+  require played.cake == solved.recipe.solution.cake
+  claim result
+
+  hint = solved.hint(played, given) else return played.is_finished()
+  var poured = copy played
+  if not poured.pour(hint.word) { return false }
+  prove takes(poured.cake, poured.glazed, hint.pours_in_all - poured.pours.size)
+  prove poured.is_finished() == can_finish(poured.cake, poured.glazed, 0)
+  match solved.hint(poured, given_later) {
+    some(next) => next.pours_in_all == hint.pours_in_all
+    none => poured.is_finished() and poured.pours.size == hint.pours_in_all
+  }
+}
+
+pub fn no_move_takes_a_medal(solved: Puzzle, before: Notebook, order: Order, move: Move) -> Bool {
+  claim result
+
+  if not best_has_medal(solved, before.attempt(order)) { return true }
+  var after = copy before
+  after.play(order, solved.recipe.solution.cake, move)
+  best_has_medal(solved, after.attempt(order))
+}
+
+fn best_has_medal(solved: Puzzle, attempt: Attempt) -> Bool {
+  best = attempt.best_game(solved.recipe.solution.cake) else return false
+  proof no_finish_beats_the_fewest(solved, best)
+  medal.is_earned(solved, best, attempt.best_help())
+}
