@@ -15,8 +15,6 @@ pub fn Cover.of(flows: [Mask]) -> Cover {
   widest = mask.widest(flows)
   var needs = List<Need>()
   for place in 0..64 {
-    invariant every need in needs { misses_no_flow(flows, need) }
-
     need = need_of(u64(1) <<% place, widest)
     proof wider_flows_will_do(flows, widest, need)
     if not need.flows.is_empty() { needs.push(need) }
@@ -61,6 +59,7 @@ fn Cover.has_a_pour_for_each(self, bare: Mask, pours: Size) -> Bool {
 
   var left = bare, spare: Int = pours
   for need in @needs {
+    // The pours that are spare have to cover all that the counted ones couldn't.
     invariant spare >= 0 and if can_cover(@flows, bare, pours) { can_cover(@flows, left, spare) }
 
     if left == 0 { break }

@@ -33,10 +33,5 @@ pub proof fn a_covering_is_a_finish(cake: [Tile], words: [Text], poured: Int) {
   claim can_finish(cake, glaze_of(cake, words[..poured]), words.size - poured)
   decreases words.size - poured
 
-  if poured < words.size {
-    a_covering_is_a_finish(cake, words, poured + 1)
-    prove words[..poured + 1][..poured] == words[..poured]
-    prove glaze_of(cake, words[..poured + 1])
-      == glaze_after(cake, glaze_of(cake, words[..poured]), words[poured])
-  }
+  if poured < words.size { a_covering_is_a_finish(cake, words, poured + 1) }
 }

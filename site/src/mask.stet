@@ -24,16 +24,7 @@ pub fn of(cake: [Tile], tiles: [Tile]) -> Mask {
   claim is_mask_of(cake, result, tiles)
 
   var mask: Mask = 0
-  proof zero_has_no_bits()
-  for at, tile in tiles {
-    invariant every place in 0..64 {
-      has_bit(mask, place) == any done in tiles[..at] { place_of(done) == place }
-    }
-
-    proof set_bit_if(mask, place_of(tile), true)
-    mask |= u64(1) <<% (10 * tile.row + tile.column)
-  }
-
+  for tile in tiles { mask |= u64(1) <<% (10 * tile.row + tile.column) }
   mask
 }
 
@@ -169,10 +160,7 @@ proof fn more_glaze_wets_more(less: Mask, more: Mask, word: [Mask], letters: Int
   if letters > 0 {
     more_glaze_wets_more(less, more, word, letters - 1)
     more_runs_further(less, more)
-    more_runs_further(wave_at(less, word, letters - 2), wave_at(more, word, letters - 2))
-    both_stay_within(top_row, downstream(less), downstream(more))
     if letters <= word.size {
-      both_stay_within(word[0], top_row | downstream(less), top_row | downstream(more))
       both_stay_within(
         word[letters - 1],
         downstream(wave_at(less, word, letters - 2)),
@@ -187,13 +175,6 @@ proof fn more_runs_further(less: Mask, more: Mask) {
   claim is_within(downstream(less), downstream(more))
 
   within_by_bits(less, more)
-  within_by_bits(downstream(less), downstream(more))
-  prove every at in 0..64 {
-    if has_bit(downstream(less), at) { has_bit(downstream(more), at) }
-  } by {
-    downstream_by_bits(less, at)
-    downstream_by_bits(more, at)
-  }
 }
 
 proof fn both_stay_within(tiles: Mask, less: Mask, more: Mask) {
@@ -201,17 +182,8 @@ proof fn both_stay_within(tiles: Mask, less: Mask, more: Mask) {
   claim is_within(tiles & less, tiles & more) and is_within(tiles | less, tiles | more)
 }
 
-pub proof fn within_by_bits(part: Mask, whole: Mask) {
+proof fn within_by_bits(part: Mask, whole: Mask) {
   claim is_within(part, whole) == every at in 0..64 {
     if has_bit(part, at) { has_bit(whole, at) }
   }
-}
-
-pub proof fn downstream_by_bits(wet: Mask, at: Int) {
-  require 0 <= at < 64
-  claim has_bit(downstream(wet), at)
-    == (has_bit(wet, at - 1)
-      or has_bit(wet, at + 1)
-      or has_bit(wet, at - 10)
-      or has_bit(wet, at - 11))
 }

@@ -4,8 +4,8 @@ import ./finishing { glaze_after, is_covered }
 import ./flow { reaches }
 import ./game { counts, covers }
 import ./mask {
-  Mask, downstream, downstream_by_bits, flow_of, has_places, holds, is_mask_of, is_within, lies_on,
-  place_of, spells, top_row, wave_at, wet_by, within_by_bits,
+  Mask, downstream, flow_of, has_places, holds, is_mask_of, is_within, lies_on, spells, top_row,
+  wave_at, wet_by,
 }
 import ./search { after }
 import ./tiles { Tile }
@@ -38,7 +38,6 @@ pub proof fn flows_agree(cake: [Tile], glazed: [Tile], glaze: Mask, word: [u8], 
   waves_agree(cake, glazed, glaze, word, spelling, word.size - 1)
   wet_tiles_agree(cake, glazed, glaze, word, spelling, word.size)
   within_by_tiles(cake, wave_at(glaze, spelling, word.size - 1), 0)
-  zero_has_no_bits()
 }
 
 proof fn wet_tiles_agree(
@@ -57,15 +56,9 @@ proof fn wet_tiles_agree(
       == any step in 0..letters { reaches(cake, glazed, word, step, tile) }
   }
 
-  zero_has_no_bits()
   if letters > 0 {
     wet_tiles_agree(cake, glazed, glaze, word, spelling, letters - 1)
     waves_agree(cake, glazed, glaze, word, spelling, letters - 1)
-    joined_by_tiles(
-      cake,
-      wet_by(glaze, spelling, letters - 1),
-      wave_at(glaze, spelling, letters - 1),
-    )
   }
 }
 
@@ -84,7 +77,6 @@ proof fn waves_agree(
     holds(wave_at(glaze, spelling, step), tile) == reaches(cake, glazed, word, step, tile)
   }
 
-  zero_has_no_bits()
   if step == 0 {
     downstream_by_tiles(cake, glaze)
     top_row_by_tiles(cake, downstream(glaze))
@@ -99,23 +91,12 @@ proof fn waves_agree(
 pub proof fn finishes_agree(cake: [Tile], whole: Mask, glazed: [Tile], glaze: Mask) {
   require has_places(cake) and is_mask_of(cake, whole, cake) and is_mask_of(cake, glaze, glazed)
   claim is_within(whole, glaze) == is_covered(cake, glazed)
-
-  within_by_tiles(cake, whole, glaze)
 }
 
 proof fn downstream_by_tiles(cake: [Tile], wet: Mask) {
   require has_places(cake) and lies_on(cake, wet)
   claim every tile in cake {
     holds(downstream(wet), tile) == any from in cake { holds(wet, from) and from.runs_into(tile) }
-  }
-
-  prove every tile in cake {
-    holds(downstream(wet), tile) == any from in cake { holds(wet, from) and from.runs_into(tile) }
-  } by {
-    downstream_by_bits(wet, place_of(tile))
-    prove every from in cake {
-      from.runs_into(tile) == (place_of(tile) - place_of(from) is -1 | 1 | 10 | 11)
-    }
   }
 }
 
@@ -124,26 +105,18 @@ proof fn top_row_by_tiles(cake: [Tile], others: Mask) {
   claim every tile in cake {
     holds(top_row | others, tile) == (tile.row == 0 or holds(others, tile))
   }
-
-  prove every at in 0..64 {
-    has_bit(top_row | others, at) == (at < 10 or has_bit(others, at))
-  }
 }
 
 proof fn joined_by_tiles(cake: [Tile], a: Mask, b: Mask) {
   require lies_on(cake, a) and lies_on(cake, b)
   claim lies_on(cake, a | b)
   claim every tile in cake { holds(a | b, tile) == (holds(a, tile) or holds(b, tile)) }
-
-  prove every at in 0..64 { has_bit(a | b, at) == (has_bit(a, at) or has_bit(b, at)) }
 }
 
 proof fn shared_by_tiles(cake: [Tile], a: Mask, b: Mask) {
   require lies_on(cake, a)
   claim lies_on(cake, a & b)
   claim every tile in cake { holds(a & b, tile) == (holds(a, tile) and holds(b, tile)) }
-
-  prove every at in 0..64 { has_bit(a & b, at) == (has_bit(a, at) and has_bit(b, at)) }
 }
 
 pub proof fn within_by_tiles(cake: [Tile], part: Mask, whole: Mask) {
@@ -151,6 +124,4 @@ pub proof fn within_by_tiles(cake: [Tile], part: Mask, whole: Mask) {
   claim is_within(part, whole) == every tile in cake {
     if holds(part, tile) { holds(whole, tile) }
   }
-
-  within_by_bits(part, whole)
 }

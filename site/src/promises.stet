@@ -1,6 +1,6 @@
 // Proves the rules that must always hold, as a player would put them. None of it is ever run.
 import ./baker { Order }
-import ./finishing { a_covering_is_a_finish, can_finish, takes }
+import ./finishing { a_covering_is_a_finish, can_finish }
 import ./game { Game, glaze_of }
 import ./medal
 import ./notebook { Attempt, Move, Notebook }
@@ -46,7 +46,6 @@ pub fn a_hint_keeps_its_number(
   hint = solved.hint(played, given) else return played.is_finished()
   var poured = copy played
   if not poured.pour(hint.word) { return false }
-  prove takes(poured.cake, poured.glazed, hint.pours_in_all - poured.pours.size)
   prove poured.is_finished() == can_finish(poured.cake, poured.glazed, 0)
   match solved.hint(poured, given_later) {
     some(next) => next.pours_in_all == hint.pours_in_all

@@ -70,7 +70,6 @@ pub fn Puzzle.hint(self, played: Game, given: Map<Text, u8>) -> Hint? {
   glaze = mask.of(played.cake, played.glazed)
   ranked = @by_preference(glaze, given)
   for at, choice in ranked {
-    invariant search.cake == @search.cake and search.words == @search.words
     invariant every tried in ranked[..at] {
       not finishes(search.cake, search.words, after(glaze, tried.spelling), left - 1)
     }
@@ -143,7 +142,6 @@ pub fn Puzzle.shortest_way(self) -> Game {
 
   var played = Game(@recipe.solution.cake)
   while @hint(played, Map()) is some(next) {
-    invariant played.cake == @recipe.solution.cake
     invariant takes(played.cake, played.glazed, @fewest - played.pours.size)
 
     _ = played.pour(next.word)
@@ -181,7 +179,6 @@ proof fn the_baker_finishes_any_glaze(
   require is_search_of(recipe.solution.cake, usable, search)
   claim finishes(search.cake, search.words, glaze, recipe.par())
 
-  zero_has_no_bits()
   a_covering_is_a_finish(recipe.solution.cake, recipe.solution.words(), 0)
   searches_agree(recipe.solution.cake, usable, search.cake, [], 0, recipe.par())
   more_only_helps(search.cake, search.words, 0, glaze, recipe.par(), recipe.par())

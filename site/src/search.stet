@@ -35,7 +35,6 @@ pub fn Search.can_finish(edit self, glaze: Mask, pours: Int) -> Bool {
     glazes = next_glazes(@words, glaze)
     proof the_widest_will_do(@cake, @words, glaze, glazes, pours)
     for at, next in glazes {
-      invariant @cake == old @cake and @words == old @words
       invariant every tried in glazes[..at] { not finishes(@cake, @words, tried, pours - 1) }
 
       if @can_finish(next, pours - 1) { return true }
@@ -78,9 +77,6 @@ pub fn Search.fewest(edit self, glaze: Mask, limit: Size) -> Size? {
   }
 
   for pours in 0..limit + 1 {
-    invariant @cake == old @cake and @words == old @words
-    invariant pours == 0 or not finishes(@cake, @words, glaze, pours - 1)
-
     if @can_finish(glaze, pours) {
       proof more_only_helps(@cake, @words, glaze, glaze, pours, limit)
       return pours
