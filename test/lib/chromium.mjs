@@ -18,7 +18,7 @@ const server = createServer((request, response) => {
   response.writeHead(200, { "content-type": types[extname(file)] ?? "" }).end(readFileSync(file))
 })
 await once(server.listen(0, "127.0.0.1"), "listening")
-const firstAddress = `http://127.0.0.1:${server.address().port}/?tin=classic&cake=1`
+const site = `http://127.0.0.1:${server.address().port}/`
 
 const program = process.env.CHROME ?? process.env.CHROME_PATH
   ?? ["chromium", "chromium-browser", "google-chrome", "chrome-headless-shell"]
@@ -81,9 +81,9 @@ export async function openFirstCake(context, ...scripts) {
       assert.equal(await tab.run(expression), expected, expression)
     },
 
-    async load() {
+    async load(tin = "classic", number = 1) {
       await tab.run("window.isOld = true")
-      await call("Page.navigate", { url: firstAddress })
+      await call("Page.navigate", { url: `${site}?tin=${tin}&cake=${number}` })
       await tab.expect("!window.isOld && !!document.querySelector('#word')", true)
     },
 
@@ -94,9 +94,13 @@ export async function openFirstCake(context, ...scripts) {
       await tab.run(`${control}.click()`)
     },
 
-    async pour(word) {
+    async type(word) {
       await tab.run("document.querySelector('#word').focus()")
       await call("Input.insertText", { text: word })
+    },
+
+    async pour(word) {
+      await tab.type(word)
       await tab.click("Pour")
       await tab.expect(`${pours}.includes("${word}")`, true)
     },
