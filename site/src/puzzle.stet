@@ -54,6 +54,16 @@ fn pours_left(recipe: Recipe, usable: [Choice], edit search: Search, glazed: [Ti
   left
 }
 
+// The same puzzle, but it remembers the dead ends from this glaze, so its hints come sooner.
+pub fn Puzzle.explored_from(self, played: Game) -> Puzzle {
+  require played.cake == @recipe.solution.cake
+  claim result.recipe == @recipe and result.fewest == @fewest
+
+  var search = copy @search
+  _ = pours_left(@recipe, @choices, edit search, played.glazed)
+  Puzzle { ..self, search }
+}
+
 // `given` says how many letters of each word hints have given.
 pub fn Puzzle.hint(self, played: Game, given: Map<Text, u8>) -> Hint? {
   require played.cake == @recipe.solution.cake

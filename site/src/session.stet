@@ -49,7 +49,8 @@ var was_tried = false
 pub live preview = @played.preview(@entry)
 pub live remark = advice.about(@preview, @was_tried)
 
-live next_hint = @solved.hint(@played, @attempt.hints)
+live explored = @solved.explored_from(@played)
+live next_hint = @explored.hint(@played, @attempt.hints)
 
 // The hint, once its word has a letter given. A player who has taken none never waits for a search.
 pub live hint = if not @attempt.hints.is_empty() and @next_hint is some(next) and next.shown > 0 {
@@ -65,7 +66,7 @@ pub live hinted: List<Tile> = if @hint is some(next) {
   []
 }
 
-pub live undos_needed = @solved.undos_needed(@played)
+pub live undos_needed = @explored.undos_needed(@played)
 
 fn as_written(text: Str) -> Text? { text }
 
