@@ -2,7 +2,7 @@
 import random
 import test_tabs { BrowserTab, css, wait }
 import ./game { Game }
-import ./helpers { first_cake, open_first_cake, pour_words, pours, score }
+import ./helpers { first_cake, open_first_cake, pour_words, pours, score, verdict }
 
 with test_tabs
 
@@ -11,8 +11,10 @@ const offered = [
   "stem", "dahlia", "plant", "border", "lily", "me", "mad", "meal", "red", "mem", "stew", "zoo",
 ]
 
+const fewest = 5
+
 // What's on the cake. Once that's finished, `said` is how its verdict begins.
-data Stack { games: List<Game>, said: Text = "" }
+data Stack { games: List<Game>, said: Text = "", has_medal: Bool = false }
 
 data Model { shown: Stack, best: Stack? = none, hints: Int = 0, has_seen_recipe: Bool = false }
 
@@ -26,6 +28,7 @@ fn Model.pour(edit self, word: Str) {
   hints = if @hints == 0 { "" } else { " and {@hints.with_noun("hint", "hints")}" }
   mark = if @has_seen_recipe { ", after seeing the recipe" } else { "" }
   @shown.said = "It took {next.pours.size} pours{hints}{mark}"
+  @shown.has_medal = next.pours.size == fewest and @hints == 0 and not @has_seen_recipe
   if @best is some(best) and best.games.size <= @shown.games.size { return }
   @best = @shown
 }
@@ -40,6 +43,8 @@ fn Model.expect_shown(self, tab: BrowserTab) {
   expect tab.count(css(".verdict")) == Int(now.glazed.size == 30)
   said = if now.is_finished() { @shown.said } else { "" }
   expect tab.texts(css(".summary")).join("").cut('.').0 == said
+  expect verdict(tab).contains("🥇") == (now.is_finished() and @shown.has_medal)
+  expect verdict(tab).ends_with("in fewer.") == (now.is_finished() and now.pours.size == fewest)
   expect tab.is_visible("Show best") == @offers_best()
 }
 
