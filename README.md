@@ -107,8 +107,8 @@ a call that panics or never ends.
 - No move loses the best finish or changes its words or its help, except a finish in fewer pours. A
   finish becomes the best unless there's one as short, and Show best brings back its words and help.
 - A finish is noted with all the hints so far, and with the mark exactly when the recipe has been
-  noted as seen. No move makes a new result with less. That opening the recipe makes that note, and
-  that the verdict and Share show a finish's help, are only tested.
+  noted as seen. No move makes a new result with less. That opening the recipe or the shortest way
+  makes that note, and that the verdict and Share show a finish's help, are only tested.
 - No move takes back a hint, forgets that the recipe was seen, or changes the notes on another cake.
   The compiler checks that only `session.play` and the sound's switch write to storage. That
   `session.play` saves just the right move on the right cake is only tested.
@@ -123,7 +123,18 @@ a call that panics or never ends.
   work is checked against this and against its size's par on every bake, and thrown away if it fails.
   That the baker succeeds in the end is only tested: at least 20 of 50 tries have to, for each theme
   in each size.
-- Nobody is ever stuck: whichever tiles are glazed, if one is bare then the hint's word counts.
+- The fewest is exact: some built-in words cover the cake in that many pours, and none do in fewer. So
+  is a hint's number, from the glaze as it stands.
+- Nobody is ever stuck: whatever has been poured, if a tile is bare then the hint's word counts, and
+  the cake can be finished in par more pours or fewer.
+- After the hint's word is poured, the next hint gives the same number, or the cake is finished in just
+  that many. Which of the words that would do is chosen is only tested.
+- The number of Undos is the smallest that brings the fewest back within reach. The shortest way covers
+  the cake in the fewest.
+- A finish earns a medal exactly when it's at the fewest, and its help has no hints and no mark. No move
+  takes the medal from a best finish. That the page asks about the right finish and its help, and shows
+  the answer, is only tested.
+- The search needs a cake no larger than a Grand, which is checked on every call.
 - A number of pours earns the stars that the rules above give, so fewer pours never earn fewer stars.
   Only fewer pours than par beat the baker.
 
@@ -143,13 +154,21 @@ a call that panics or never ends.
   are compared with what Enter then glazes.
 - **The saved picture** has the cake as it's shown, a title, and each word in its color. The writing is
   checked by its place and width, and not letter by letter.
+- **Which word is hinted** is compared with a slow, plain search, on 30 Petites and near the end of 8
+  larger cakes. The rings are read back from the canvas, and from what a screen reader is told.
+- **A hint or a verdict comes within a second.** A script times them in Chromium, on the slowest glazes
+  that turned up in a scan of some 460,000 bare Grands and the first pours on the hardest. The slowest
+  took under 0.2 seconds on a desktop. No phone has been timed.
+- **A phone shows a whole move.** The tiles, the field, Pour, Hint and the hint's line are measured at
+  800 by 360 and 390 by 800, in each size.
 - **Damaged saves.** Three cakes' text is changed and cut at every byte. The page meets several kinds
   of damage, in one tab and in two, with no room to save, and in 5 MB of cakes.
 - **A browser that refuses.** Scripts in test/ have Chromium refuse the copy, the picture and the audio,
   and suspend the audio. They count the notes that are started, with Sound on and off. No test checks
   a note's pitch or timing.
-- **Everything else that the page does:** typing, tapping and dragging, Undo, hints, when Show best is
-  offered, saving, older saves, two tabs, the change of day, the verdicts, the shelf and sharing.
+- **Everything else that the page does:** typing, tapping and dragging, Undo, the hint's line, when Show
+  best is offered, saving, older saves, two tabs, the change of day, the verdicts, the shelf and
+  sharing.
 
 ## The code
 
@@ -158,6 +177,9 @@ It's in site/src.
 | Files | What they have |
 |-|-|
 | tiles, flow, game, replaying, recipe | The rules, and their claims |
+| puzzle, hint, medal | The fewest, the hints and the medal |
+| choices, mask, search, cover | The search behind those, which works on bits |
+| finishing, masking, promises | The proofs that it keeps the rules. Start from promises.stet |
 | dictionary, themes, baker, calendar | The words, and how cakes are made and numbered |
 | advice, rating, flavors, notebook | The messages, the stars, the colors, and what each move saves |
 | rescue | Reading saved text that may be damaged |
