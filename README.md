@@ -16,6 +16,12 @@ a finished one can be shared or saved as a picture.
 
 It's written in Stet, whose pages are experimental. It has only been tried in Chromium.
 
+## A question for the owner
+
+Should a cake with a medal be removable? Removing a cake clears its best finish, but no move may take a
+medal from a best finish. The ticket for Remove doesn't name that rule, so the rule stands, and such a
+cake can't be removed.
+
 ## Limits
 
 - A browser that's killed may lose its last minute of moves.
@@ -53,6 +59,14 @@ repeats included.
   that brings the fewest back. The cake rings each tile that the word's first letter would enter, and
   a screen reader calls those "hinted".
 
+Remove, under a cake's result in My cakes, asks first, and My cakes stays open after either answer.
+
+- A removed cake leaves the list, and is bare, with no Best. If it's in play, its field is emptied. Undo
+  doesn't bring it back, and a pour puts it at the front of the list.
+- It keeps its hints and its recipe mark, as it does after Start over. So removing a cake is no way to
+  a medal.
+- A cake that has a medal in My cakes can't be removed, and says "Kept for its medal" in place of Remove.
+
 These must always hold:
 
 - No way of covering a cake is shorter than the page says is possible, from bare or from the glaze as
@@ -61,6 +75,8 @@ These must always hold:
   hint gave.
 - Only a finish at the fewest with no help has a medal, and no move takes a medal from a cake's best
   finish.
+- No cake is removed unless the player has said yes.
+- Removing a cake changes no other cake.
 
 The brief leaves these open, and they're decided this way:
 
@@ -82,7 +98,7 @@ The brief leaves these open, and they're decided this way:
   before it saves. A field whose name is damaged is skipped as unknown, with no message.
 - If the browser refuses to play sound, a pour counts in silence. Each pour wakes suspended audio.
 - If a tab has missed pours that another tab made, its next move only shows them, and can then be
-  made again.
+  made again. So does removing the cake that they were poured on.
 - The tiles of a word that wouldn't count are only outlined, and a screen reader is told the same.
 - Start over always asks first.
 - Midnight leaves the cake in play, which is then called by its number. The plain address gives the
