@@ -1,7 +1,7 @@
 // The prize for a finish at the fewest, made with no help.
 import ./finishing { takes }
 import ./game { Game }
-import ./notebook { Help }
+import ./notebook { Attempt, Help }
 import ./puzzle { Puzzle }
 
 pub const emoji = "🥇"
@@ -16,4 +16,14 @@ pub fn is_earned(solved: Puzzle, played: Game, help: Help) -> Bool {
 
   is_unaided = help.hints == 0 and not help.has_seen_recipe
   is_unaided and played.is_finished() and played.pours.size == solved.fewest
+}
+
+// Whether My cakes shows this cake with a medal. A finish in the oldest saves isn't noted as a
+// best.
+pub fn is_held(solved: Puzzle, attempt: Attempt) -> Bool {
+  cake = solved.recipe.solution.cake
+  match attempt.best_game(cake) {
+    some(best) => is_earned(solved, best, attempt.best_help())
+    none => is_earned(solved, attempt.game(cake), attempt.help())
+  }
 }

@@ -2,6 +2,8 @@
 import json { Json }
 import ./baker { Order }
 import ./game { Game, counts, replay, words_that_count }
+import ./medal
+import ./puzzle { Puzzle }
 import ./recipe { Recipe, is_covering }
 import ./replaying { same_first_pours, same_words_same_game }
 import ./tiles { Tile }
@@ -48,7 +50,7 @@ pub fn Attempt.best_game(self, cake: [Tile]) -> Game? {
   Recipe.of(cake, @best)?.solution
 }
 
-// All that a player can do to a cake. A hint gives away one more letter of its word.
+// All that a player can do to the cake in play. A hint gives away one more letter of its word.
 pub type Move = pour(Text) | undo | start_over | show_best | hint(Text) | see_recipe
 
 fn Attempt.after(self, cake: [Tile], move: Move) -> Attempt {
@@ -182,4 +184,14 @@ pub fn Notebook.play(edit self, order: Order, cake: [Tile], move: Move) {
   attempt = @attempt(order).after(cake, move)
   @attempts.retain(other => other.order != order)
   @attempts.push(attempt)
+}
+
+// Takes a cake out of My cakes, unless that would lose a medal. `solved` is the one that the order
+// names. Its notes stay, since the player still knows what the hints and the recipe gave away.
+pub fn Notebook.remove(edit self, order: Order, solved: Puzzle) {
+  if medal.is_held(solved, @attempt(order)) { return }
+  last = @attempt(order)
+  bare = Attempt { order, hints: last.hints, has_seen_recipe: last.has_seen_recipe }
+  @attempts.retain(other => other.order != order)
+  @attempts.push(bare)
 }

@@ -48,10 +48,11 @@ pub view Shelf(on.close) {
 // A cake that has ever been finished is shown at its best.
 view ShelfCake(attempt: Attempt, on.pick) {
   live baked = baker.bake(attempt.order)
-  live best = attempt.best_game(@baked.solution.cake)
-  live shown = @best else attempt.game(@baked.solution.cake)
-  live help = if @best is none { attempt.help() } else { attempt.best_help() }
+  live shown = attempt.best_game(@baked.solution.cake) else attempt.game(@baked.solution.cake)
   live solved = Puzzle.of(@baked)
+
+  // Only a finished cake is worth the search.
+  live has_medal = @shown.is_finished() and medal.is_held(@solved, attempt)
 
   <a href={address.link(attempt.order)} on.click={on.pick()}>
     <CakeCanvas shown={Scene { game: @shown }} aria-label={attempt.order.theme().clue}/>
@@ -60,7 +61,7 @@ view ShelfCake(attempt: Attempt, on.pick) {
       if @shown.is_finished() {
         pours = @shown.pours.size
         {Rating.of(pours, @baked.par()).star_text()}
-        if medal.is_earned(@solved, @shown, @help) { <Medal/> }
+        if @has_medal { <Medal/> }
         " {pours.with_noun("pour", "pours")}"
       } else {
         "{@shown.bare_count().with_noun("tile", "tiles")} to go"
