@@ -123,7 +123,7 @@ main .word-form.ready .pour, .pours li {
 /* Dialogs and menus */
 
 dialog { background: var(--popover); color: var(--cream) }
-dialog button:not(.primary), header button[aria-expanded=true] { background: var(--accent) }
+dialog button:not(.primary, .danger), header button[aria-expanded=true] { background: var(--accent) }
 dialog h2 { font-size: 1.6rem }
 
 dialog.help { display: grid; grid-template-columns: 2fr 3fr; gap: 12px 24px; width: 800px; max-width: calc(100vw - 24px) }
@@ -135,11 +135,14 @@ dialog.help { display: grid; grid-template-columns: 2fr 3fr; gap: 12px 24px; wid
 .help button { justify-self: end }
 
 dialog.shelf { width: 800px; max-width: calc(100vw - 24px) }
-.shelf ul { display: grid; grid-template-columns: repeat(auto-fill, minmax(140px, 1fr)); gap: 8px; margin: 12px 0; padding: 0; list-style: none }
-.shelf li { margin: 0 }
+.shelf ul { display: grid; grid-template-columns: repeat(auto-fill, minmax(140px, 1fr)); gap: 16px 8px; margin: 12px 0; padding: 0; outline: none; list-style: none }
+.shelf li { display: grid; grid-template-rows: 1fr 44px; gap: 8px; margin: 0 }
 .shelf a { display: grid; padding: 8px; border-radius: 14px; color: var(--cream); text-align: center; text-decoration: none }
 .shelf a:hover { background: var(--pane) }
 .shelf small { color: var(--gold) }
+/* Remove is as tall as a fingertip, but narrow, and clear of the cakes above and below it. */
+.shelf li button { justify-self: center; height: 100% }
+.shelf .kept { place-self: center; color: var(--soft); font-size: 0.8rem }
 
 /* A finished cake */
 

@@ -17,8 +17,9 @@ const config = site.Config { base: "./" }
 
 with Outbox = BrowserOutbox {}
 
-// A saved game only changes by a move, so the claims in notebook.stet hold for the whole page.
-claim never uses Storage.set except [session.play, sound.toggle]
+// A saved game only changes by a move or a removal, so the claims in notebook.stet hold for the
+// whole page.
+claim never uses Storage.set except [session.play, session.remove, sound.toggle]
 
 // Undo can't bring back glaze that has been scraped off or replaced, so the player has to agree to
 // it.

@@ -3,7 +3,7 @@ import storage
 import widgets/toasts
 import ./address
 import ./advice
-import ./baker
+import ./baker { Order }
 import ./flowing
 import ./medal
 import ./notebook { Move, Notebook }
@@ -148,6 +148,21 @@ pub fn see_recipe() {
   play(:see_recipe)
 }
 
+// As with any move, a tab that has missed pours on this cake only shows them.
+pub fn remove(order: Order) {
+  seen = @kept.attempt(order)
+  read_again()
+  now = @kept.attempt(order)
+  if now.words != seen.words or now.best != seen.best { return }
+
+  its_puzzle = Puzzle.of(baker.bake(order))
+  save(it => it.remove(order, its_puzzle))
+  if order == address.order and is_bare() {
+    flowing.settle()
+    enter("")
+  }
+}
+
 // A tab that was asleep can miss what another one saved. This returns false if the glaze turns out
 // to have changed, so that nobody moves on a cake that they haven't seen.
 fn catch_up() -> Bool {
@@ -163,10 +178,14 @@ fn read_again() {
 
 fn play(move: Move) {
   (order, cake) = (address.order, @recipe.solution.cake)
+  save(it => it.play(order, cake, move))
+}
+
+fn save(change: pure fn(edit Notebook)) {
   rescued = if @needs_rescue { some(@kept) } else { none }
   if @needs_rescue { @rescued_text = @saved_text.value }
   @saved.change(it => {
     if rescued is some(cakes) { it = cakes }
-    it.play(order, cake, move)
+    change(edit it)
   })
 }

@@ -1,7 +1,7 @@
 // The cakes that the player has poured on, newest first.
 import widgets/dialog { Dialog }
 import ./address
-import ./baker
+import ./baker { Order }
 import ./cake_canvas { CakeCanvas }
 import ./medal
 import ./notebook { Attempt }
@@ -28,12 +28,27 @@ pub view Shelf(on.close) {
     }
   }
 
+  // The question belongs to the shelf, since another tab can take the cake's row away meanwhile.
+  action ask_to_remove(order: Order) {
+    skip if running
+
+    question = "Remove {order.name()} from My cakes?"
+    if await dialog.confirm(question, accept: "Remove it", is_destructive: true) {
+      session.remove(order)
+    }
+
+    // The focus goes back to the cake's Remove, unless that has gone.
+    if not @attempts.any(attempt => attempt.order == order) { Window.focus("shelved") }
+  }
+
   <Dialog class="shelf" aria-label="My cakes" on.close={on.close()}>
     <h2>"My cakes"</h2>
     if @attempts.is_empty() { <p>"Pour a word on any cake, and it will be kept here."</p> }
-    <ul>
+    <ul id="shelved" aria-label="Cakes" tabindex="-1">
       for attempt in @attempts[..min(@shown, @attempts.size)] key attempt.order.name() {
-        <li><ShelfCake attempt={attempt} on.pick={on.close()}/></li>
+        <li>
+          <ShelfCake attempt={attempt} on.pick={on.close()} on.remove={ask_to_remove(attempt.order)}/>
+        </li>
       }
     </ul>
     <footer>
@@ -46,7 +61,7 @@ pub view Shelf(on.close) {
 }
 
 // A cake that has ever been finished is shown at its best.
-view ShelfCake(attempt: Attempt, on.pick) {
+view ShelfCake(attempt: Attempt, on.pick, on.remove) {
   live baked = baker.bake(attempt.order)
   live shown = attempt.best_game(@baked.solution.cake) else attempt.game(@baked.solution.cake)
   live solved = Puzzle.of(@baked)
@@ -68,4 +83,11 @@ view ShelfCake(attempt: Attempt, on.pick) {
       }
     </small>
   </a>
+  if @has_medal {
+    <p class="kept">"Kept for its medal"</p>
+  } else {
+    <button class="small" aria-label="Remove {attempt.order.name()}" on.click={on.remove()}>
+      "Remove"
+    </button>
+  }
 }
