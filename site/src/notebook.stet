@@ -36,6 +36,9 @@ fn Attempt.help_so_far(self) -> Help {
 pub fn Attempt.help(self) -> Help { @words_made_with else Help { hints: @hint_count() } }
 pub fn Attempt.best_help(self) -> Help { @best_made_with else Help { hints: @hint_count() } }
 
+// Whether it has glaze on it, or once did in full.
+pub fn Attempt.is_started(self) -> Bool { not @words.is_empty() or not @best.is_empty() }
+
 // The game as it stands, which is what the page shows.
 pub fn Attempt.game(self, cake: [Tile]) -> Game {
   claim result.cake == cake and result.words() == words_that_count(cake, @words)
@@ -166,11 +169,9 @@ pub fn Notebook.attempt(self, order: Order) -> Attempt {
   @attempts.last_where(attempt => attempt.order == order) else Attempt { order }
 }
 
-// The cakes that have glaze on them, or once did in full, newest first.
+// What My cakes lists, newest first.
 pub fn Notebook.started(self) -> List<Attempt> {
-  @attempts
-    .filter(attempt => not attempt.words.is_empty() or not attempt.best.is_empty())
-    .reversed()
+  @attempts.filter(attempt => attempt.is_started()).reversed()
 }
 
 // `cake` is the one that the order names.

@@ -1,8 +1,8 @@
 // Removes cakes from My cakes.
 import test_tabs { BoundingBox, BrowserTab, css, wait }
 import ./helpers {
-  hint_line, long_game, open_cake, open_first_cake, open_shelf, pour_words, pours, score, shelved,
-  short_game, verdict,
+  hint_line, long_game, open_cake, open_first_cake, open_shelf, pour_words, score, shelved,
+  short_game, start_over, verdict,
 }
 
 with test_tabs
@@ -191,4 +191,76 @@ test "pressing Enter twice on Remove isn't a yes" {
   expect tab.is_focused("Cancel")
   tab.press("enter")
   expect listed(tab) == [finished, eighth, first]
+}
+
+test "a double click on Remove isn't a yes, even where the answer appears under it" {
+  set_time_limit(120s)
+  tab = three_cakes()
+  tab.resize(390, 512)
+  wait(1s)
+  pressed = tab.bounding_box("Remove Classic No. 8")
+  (x, y) = (pressed.x + pressed.width / 2.0, pressed.y + pressed.height / 2.0)
+  tab.double_click("Remove Classic No. 8")
+  wait(1s)
+  expect tab.bounding_box("Remove it").overlaps(BoundingBox { x, y, width: 1.0, height: 1.0 })
+  tab.click("Cancel")
+  expect listed(tab) == [finished, eighth, first]
+}
+
+test "a tab that has missed pours on a cake only shows them, and can then remove it" {
+  set_time_limit(120s)
+  (missed, result) = each(
+    (`"words":["stem","dahlia"]`, "16 tiles to go"),
+    (`"words":["stem"],"best":["me","stem","dahlia","plant","border","lily"]`, "★★☆ 6 pours"),
+  )
+
+  tab = open_first_cake()
+  pour_words(tab, "stem")
+  open_shelf(tab)
+  saved = `{"attempts":[{"order":{"tin":"classic","number":1},` + missed + "}]}"
+  tab.store(:local, "glaze", saved, is_heard: false)
+  remove(tab, "Classic No. 1")
+  expect listed(tab) == ["Classic No. 1: {result}"] and has_focus_in_shelf(tab)
+  remove(tab, "Classic No. 1")
+  expect listed(tab).is_empty()
+}
+
+test "a removal keeps the pours that its tab has missed on other cakes" {
+  set_time_limit(120s)
+  tab = three_cakes()
+  saved = (tab.stored(:local, "glaze") else "").replace(`["stem"]`, `["stem","dahlia"]`)
+  tab.store(:local, "glaze", saved, is_heard: false)
+  remove(tab, "Classic No. 8")
+  tab.reload()
+  open_shelf(tab)
+  expect listed(tab) == [finished, "Classic No. 1: 16 tiles to go"]
+}
+
+test "if another tab removes the cake while this one asks, no other cake goes in its place" {
+  set_time_limit(120s)
+  (tab, other) = (three_cakes(), open_first_cake())
+  tab.click("Remove Classic No. 8")
+  open_shelf(other)
+  remove(other, "Classic No. 8")
+  wait(100ms)
+  tab.click(each("Remove it", "Cancel"))
+  wait(100ms)
+  expect listed(tab) == [finished, first] and listed(other) == [finished, first]
+  expect has_focus_in_shelf(tab)
+}
+
+test "a medal that another tab earns while this one asks is kept" {
+  set_time_limit(120s)
+  (tab, other) = (open_first_cake(), open_first_cake())
+  pour_words(tab, "stem")
+  tab.type("Word", "dah")
+  open_shelf(tab)
+  tab.click("Remove Classic No. 1")
+  pour_words(other, "dahlia plant border lily")
+  start_over(other)
+  wait(100ms)
+  tab.click(each("Remove it", "Cancel"))
+  expect listed(tab) == ["Classic No. 1: ★★★🥇 5 pours"] and has_focus_in_shelf(tab)
+  tab.click("Close")
+  expect tab.value("Word") == "dah"
 }

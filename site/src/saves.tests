@@ -1,6 +1,6 @@
 // Loads the page with saved text that has been damaged.
 import test_tabs { BrowserTab, css, open_blank_tab, wait }
-import ./helpers { first_address, open_first_cake, pour_words, pours, score }
+import ./helpers { first_address, open_first_cake, open_shelf, pour_words, pours, score, shelved }
 
 with test_tabs
 
@@ -129,4 +129,28 @@ test "the cakes are kept when the damage is in the text around them" {
   tab = open_with(each(whole[1..], whole[..whole.size - 2], whole.replace("attempts", "attemptz")))
   expect tab.is_visible(message)
   expect_both_cakes(tab, "stem +7")
+}
+
+test "a cake can be removed from an older save or a damaged one, and the others are kept" {
+  set_time_limit(120s)
+  tab = open_with(saved_text(each([classic, grand, petite][..], [classic, "7", grand, petite][..])))
+  open_shelf(tab)
+  tab.click("Remove Grand No. 1")
+  tab.click("Remove it")
+  tab.reload()
+  expect shelved(tab) == ["10 tiles to go", "23 tiles to go"] and not tab.is_visible(message)
+}
+
+test "a tab that missed a removal doesn't bring the cake back when it meets damaged text" {
+  set_time_limit(120s)
+  tab = open_with(saved_text([classic, petite]))
+  open_shelf(tab)
+  tab.click("Remove Petite No. 1")
+  tab.click("Remove it")
+  damaged = (tab.stored(:local, "glaze") else "").replace(`["stem"]`, "7")
+  other = open_with(saved_text([classic, petite]))
+  other.store(:local, "glaze", damaged, is_heard: false)
+  pour_words(other, "dahlia")
+  other.reload()
+  expect shelved(other) == ["16 tiles to go"]
 }

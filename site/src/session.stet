@@ -157,7 +157,7 @@ pub fn remove(order: Order) {
 
   its_puzzle = Puzzle.of(baker.bake(order))
   save(it => it.remove(order, its_puzzle))
-  if order == address.order and is_bare() {
+  if order == address.order and not @attempt.is_started() {
     flowing.settle()
     enter("")
   }

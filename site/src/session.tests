@@ -2,7 +2,7 @@
 import random
 import test_tabs { BrowserTab, css, wait }
 import ./game { Game }
-import ./helpers { first_cake, open_first_cake, pour_words, pours, score, verdict }
+import ./helpers { first_cake, open_first_cake, open_shelf, pour_words, pours, score, verdict }
 
 with test_tabs
 
@@ -35,6 +35,10 @@ fn Model.pour(edit self, word: Str) {
 
 fn Model.offers_best(self) -> Bool { @best is some(best) and best != @shown }
 
+fn Model.offers_removal(self) -> Bool {
+  if @best is some(best) { not best.has_medal } else { @shown.games.size > 1 }
+}
+
 fn Model.expect_shown(self, tab: BrowserTab) {
   now = @now()
   record = if @best is some(best) { " {best.games.size - 1}" } else { "" }
@@ -48,9 +52,11 @@ fn Model.expect_shown(self, tab: BrowserTab) {
   expect tab.is_visible("Show best") == @offers_best()
 }
 
-test "two tabs agree with a model through every kind of move, and reloads" {
+test "two tabs agree with a model through every kind of move, removals and reloads" {
   set_time_limit(240s)
-  var rng = random.new(each(1, 2)), model = Model { shown: Stack { games: [Game(first_cake)] } }
+  (seed, may_remove) = each((1, false), (2, false), (3, true))
+  var rng = random.new(seed), model = Model { shown: Stack { games: [Game(first_cake)] } }
+  var has_removed_best = false
   tabs = [open_first_cake(), open_first_cake()]
   for _ in 0..70 {
     tab = tabs[rng.below(2)]
@@ -69,6 +75,15 @@ test "two tabs agree with a model through every kind of move, and reloads" {
         tab.click("Show best")
         if not is_bare { tab.click("Replace it") }
         model.shown = model.best else panic("it was offered")
+      }
+      9 if may_remove and model.offers_removal() => {
+        open_shelf(tab)
+        tab.click("Remove Classic No. 1")
+        tab.click("Remove it")
+        tab.click("Close")
+        model.shown.games.truncate(1)
+        if model.best is not none { has_removed_best = true }
+        model.best = none
       }
       4..=8 if is_finished => {
         tab.click("See the baker's recipe")
@@ -89,5 +104,5 @@ test "two tabs agree with a model through every kind of move, and reloads" {
     for either in tabs { model.expect_shown(either) }
   }
 
-  expect model.best is not none
+  expect if may_remove { has_removed_best } else { model.best is not none }
 }

@@ -36,15 +36,13 @@ pub view Shelf(on.close) {
     if await dialog.confirm(question, accept: "Remove it", is_destructive: true) {
       session.remove(order)
     }
-
-    // The focus goes back to the cake's Remove, unless that has gone.
-    if not @attempts.any(attempt => attempt.order == order) { Window.focus("shelved") }
   }
 
   <Dialog class="shelf" aria-label="My cakes" on.close={on.close()}>
     <h2>"My cakes"</h2>
     if @attempts.is_empty() { <p>"Pour a word on any cake, and it will be kept here."</p> }
-    <ul id="shelved" aria-label="Cakes" tabindex="-1">
+    // The list takes the focus when a cake's Remove goes.
+    <ul aria-label="Cakes" tabindex="-1">
       for attempt in @attempts[..min(@shown, @attempts.size)] key attempt.order.name() {
         <li>
           <ShelfCake attempt={attempt} on.pick={on.close()} on.remove={ask_to_remove(attempt.order)}/>
