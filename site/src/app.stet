@@ -29,6 +29,11 @@ claim before session.play(move) {
   move is not :show_best or dialog.confirm returned true or session.is_bare returned true
 }
 
+// No cake is removed unless the player has said yes, to a question that names it.
+claim before session.remove(order) {
+  dialog.confirm(title: "Remove {order.name()} from My cakes?") returned true
+}
+
 view Page() {
   <div class="page" on.keydown={controls.catch_letter(event)}>
     <TopBar/>

@@ -190,9 +190,27 @@ pub fn Notebook.play(edit self, order: Order, cake: [Tile], move: Move) {
 // Takes a cake out of My cakes, unless that would lose a medal. `solved` is the one that the order
 // names. Its notes stay, since the player still knows what the hints and the recipe gave away.
 pub fn Notebook.remove(edit self, order: Order, solved: Puzzle) {
+  spec before = old @attempt(order)
+  claim if medal.is_held(solved, before) {
+    identical(self, old self)
+  } else {
+    @attempt(order).words.is_empty()
+      and @attempt(order).best.is_empty()
+      and @attempts == old @attempts.filter(other => other.order != order) + [@attempt(order)]
+      and every listed in @started() { listed.order != order }
+  }
+
+  // Removing a cake changes no other cake.
+  claim every other: Order { other == order or @attempt(other) == old @attempt(other) }
+
+  // It hides no help from a later finish.
+  claim @attempt(order).hints == before.hints
+  claim @attempt(order).has_seen_recipe == before.has_seen_recipe
+
   if medal.is_held(solved, @attempt(order)) { return }
   last = @attempt(order)
   bare = Attempt { order, hints: last.hints, has_seen_recipe: last.has_seen_recipe }
   @attempts.retain(other => other.order != order)
   @attempts.push(bare)
+  prove every kept in @attempts { kept.order != order or not kept.is_started() }
 }

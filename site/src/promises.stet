@@ -62,6 +62,32 @@ pub fn no_move_takes_a_medal(solved: Puzzle, before: Notebook, order: Order, mov
   best_has_medal(solved, after.attempt(order))
 }
 
+// A removal takes no medal from a best finish, and nothing else stops a finished cake from going.
+pub fn only_a_medal_keeps_a_best(solved: Puzzle, before: Notebook, order: Order) -> Bool {
+  claim result
+
+  cake = solved.recipe.solution.cake
+  if before.attempt(order).best_game(cake) is none { return true }
+  var after = copy before
+  after.remove(order, solved)
+  if best_has_medal(solved, before.attempt(order)) {
+    best_has_medal(solved, after.attempt(order))
+  } else {
+    not after.attempt(order).is_started()
+  }
+}
+
+// A cake that has never been finished can always be removed.
+pub fn an_unfinished_cake_can_go(solved: Puzzle, before: Notebook, order: Order) -> Bool {
+  claim result
+
+  (cake, attempt) = (solved.recipe.solution.cake, before.attempt(order))
+  if attempt.best_game(cake) is not none or attempt.game(cake).is_finished() { return true }
+  var after = copy before
+  after.remove(order, solved)
+  not after.attempt(order).is_started()
+}
+
 fn best_has_medal(solved: Puzzle, attempt: Attempt) -> Bool {
   best = attempt.best_game(solved.recipe.solution.cake) else return false
   proof no_finish_beats_the_fewest(solved, best)

@@ -45,7 +45,11 @@ pub view Shelf(on.close) {
     <ul aria-label="Cakes" tabindex="-1">
       for attempt in @attempts[..min(@shown, @attempts.size)] key attempt.order.name() {
         <li>
-          <ShelfCake attempt={attempt} on.pick={on.close()} on.remove={ask_to_remove(attempt.order)}/>
+          <ShelfCake
+            attempt={attempt}
+            on.pick={on.close()}
+            on.remove={ask_to_remove(attempt.order)}
+          />
         </li>
       }
     </ul>
