@@ -23,3 +23,22 @@ for (const [name, damaged] of Object.entries(damages)) {
     await tab.expect(pours, "stem +7, dahlia +7")
   })
 }
+
+for (const [name, text] of [["whole", others], ["damaged", damages["one cake is damaged"]]]) {
+  test(`a cake can be removed from a full save that's ${name}`, { timeout: 60_000 }, async context => {
+    const tab = await openFirstCake(context)
+    const saved = `{"attempts":[${text},${cake(1, ["stem"], [])}]}`
+    await tab.run(`void (localStorage.glaze = ${JSON.stringify(saved)})`)
+    await tab.load()
+    await tab.click("No. 1")
+    await tab.click("My cakes")
+    const newest = "document.querySelector('.shelf b')?.textContent"
+    await tab.expect(newest, "Classic No. 1")
+    await tab.click("Remove")
+    const start = Date.now()
+    await tab.click("Remove it")
+    await tab.expect(newest, "Classic No. 34001")
+    context.diagnostic(`ms: ${Date.now() - start}`)
+    await tab.expect(pours, "")
+  })
+}
