@@ -26,6 +26,7 @@ cake can't be removed.
 
 - A browser that's killed may lose its last minute of moves.
 - Two tabs that save at the same instant may lose one of the two moves.
+- A removed cake still has a short note in the saved text, which is where its hints and recipe mark stay.
 - Shared emoji repeat after twelve pours.
 - The word list lacks some real words, such as STOMACHS, PANICKED and AMONGST, and takes some made-up
   ones, such as ATES, RANS and ANDED.
@@ -120,18 +121,25 @@ a call that panics or never ends.
 - The preview says that a word can go on to a tile exactly when its glaze would then enter that tile.
 - A game's saved words give that very game back. Saving one more word adds just the pour that was
   previewed, Undo gives the game before the last pour, and Start over leaves no words.
-- No move loses the best finish or changes its words or its help, except a finish in fewer pours. A
-  finish becomes the best unless there's one as short, and Show best brings back its words and help.
+- Short of removing the cake, no move loses the best finish or changes its words or its help, except a
+  finish in fewer pours. A finish becomes the best unless there's one as short, and Show best brings
+  back its words and help.
 - A finish is noted with all the hints so far, and with the mark exactly when the recipe has been
   noted as seen. No move makes a new result with less. That opening the recipe or the shortest way
   makes that note, and that the verdict and Share show a finish's help, are only tested.
 - No move takes back a hint, forgets that the recipe was seen, or changes the notes on another cake.
-  The compiler checks that only `session.play` and the sound's switch write to storage. That
-  `session.play` saves just the right move on the right cake is only tested.
+  The compiler checks that only `session.play`, `session.remove` and the sound's switch write to
+  storage. That those save just the right change to the right cake is only tested.
 - A hint notes one more letter of its word, and no other move notes any. Showing those letters is
   only tested.
 - The page makes the move Start over only after the player has said yes to a question, and Show best
   only after a yes, or after finding the cake bare.
+- The page removes a cake only after the player has said yes to a question that names it.
+- A removed cake is bare, has no best, and isn't among the cakes for My cakes. It keeps its hints and its
+  recipe mark, and every other cake keeps its notes and its order.
+- A cake whose best finish has a medal keeps it through a removal. A cake with any other best finish is
+  removed, and so is one that has never been finished. That a medal is also kept in the oldest saves,
+  which note no best, and which cakes show Remove, are only tested.
 - Every cake that's found in damaged text is kept, along with any other that the tab had already read.
   Finding them and saving them are only tested.
 - Share's copy is reported as done only if the browser took the text. The message is only tested.
@@ -177,6 +185,8 @@ a call that panics or never ends.
   took under 0.2 seconds on a desktop. No phone has been timed.
 - **A phone shows a whole move.** The tiles, the field, Pour, Hint and the hint's line are measured at
   800 by 360 and 390 by 800, in each size.
+- **Remove** is tried with the focus, a double click, two tabs, and older, damaged and full saves. At
+  800 by 360 and 390 by 800, each button is at least 44 pixels each way, and clear of every link.
 - **Damaged saves.** Three cakes' text is changed and cut at every byte. The page meets several kinds
   of damage, in one tab and in two, with no room to save, and in 5 MB of cakes.
 - **A browser that refuses.** Scripts in test/ have Chromium refuse the copy, the picture and the audio,
@@ -197,7 +207,7 @@ It's in site/src.
 | choices, mask, search, cover | The search behind those, which works on bits |
 | finishing, masking, promises | The proofs that it keeps the rules. Start from promises.stet |
 | dictionary, themes, baker, calendar | The words, and how cakes are made and numbered |
-| advice, rating, flavors, notebook | The messages, the stars, the colors, and what each move saves |
+| advice, rating, flavors, notebook | The messages, the stars, the colors, and what each move or removal saves |
 | rescue | Reading saved text that may be damaged |
 | session, address, flowing, sound | The page's state |
 | picture/ | The painting, starting from scene.stet |
