@@ -107,60 +107,75 @@ The brief leaves these open, and they're decided this way:
 
 ## What's proved
 
-The proofs are about the rules and what's saved. They say nothing about what the page draws, or about
-a call that panics or never ends.
+The proofs are about the rules, and about the *notes* that a tab keeps on each cake: its pours, its best
+finish, its hints and its recipe mark. They leave out three things.
 
-- Glaze enters a tile exactly when a path leads there that starts at the glaze, spells the start of
-  the word with one neighbor for each letter, and never climbs.
+- **That the notes are saved.** The compiler checks that only a move, a removal and the Sound switch
+  write to the browser's storage. That each saves the right change to the right cake is only tested, and
+  REVIEWS.md has a case where a tab stops saving.
+- **What the page shows.** That it asks the rules about the right cake, and draws or shares their answer,
+  is only tested.
+- **A call that panics or never ends.**
+
+**Pouring**
+
 - A word starts in the top row, or on, beside or below any glaze, and nowhere else.
-- A pour counts exactly when its word is found in the list, some stream spells all of it, and it
-  covers a bare tile. Otherwise it changes nothing. The search for the word is right for any sorted
-  list, and the list is sorted when it's made. That those two are joined up is only tested.
+- Glaze enters a tile exactly when a path from such a start leads there, spelling the word so far with
+  one neighbor for each letter, and never climbing.
+- A pour counts exactly when its word is found in the list, some stream spells all of it, and it covers
+  a bare tile. Otherwise it changes nothing. That every word in the built-in list is found is only tested.
 - A pour covers exactly the tiles that its preview lists, and never takes one from an earlier pour.
   The count of bare tiles is right, and there are never more pours than tiles.
 - The preview says that a word can go on to a tile exactly when its glaze would then enter that tile.
-- A game's saved words give that very game back. Saving one more word adds just the pour that was
-  previewed, Undo gives the game before the last pour, and Start over leaves no words.
-- Short of removing the cake, no move loses the best finish or changes its words or its help, except a
-  finish in fewer pours. A finish becomes the best unless there's one as short, and Show best brings
-  back its words and help.
-- A finish is noted with all the hints so far, and with the mark exactly when the recipe has been
-  noted as seen. No move makes a new result with less. That opening the recipe or the shortest way
-  makes that note, and that the verdict and Share show a finish's help, are only tested.
-- No move takes back a hint, forgets that the recipe was seen, or changes the notes on another cake.
-  The compiler checks that only `session.play`, `session.remove` and the sound's switch write to
-  storage. That those save just the right change to the right cake is only tested.
-- A hint notes one more letter of its word, and no other move notes any. Showing those letters is
-  only tested.
-- The page makes the move Start over only after the player has said yes to a question, and Show best
-  only after a yes, or after finding the cake bare.
+
+**Cakes, hints and results**
+
+- Words are accepted as a recipe exactly when they cover the whole cake. Each bake is checked for that
+  and for its size's par, and thrown away if it fails. That the baker succeeds in the end is only tested:
+  at least 20 of 50 tries have to, for each theme in each size.
+- The fewest is exact: some built-in words cover the cake in that many pours, and none do in fewer. So
+  is a hint's number, from the glaze as it stands. Both need a cake no larger than a Grand, which is
+  checked on every call.
+- Nobody is ever stuck. While a tile is bare, the hint's word counts, and finishing takes at most as
+  many more pours as par.
+- After the hint's word is poured, the next hint gives the same number, or the cake is finished in just
+  that many. Where several words would do, the choice among them is only tested.
+- The hint's number of Undos is the smallest that brings the fewest back within reach. The shortest way
+  covers the cake in the fewest.
+- A finish earns the stars that the rules above give, so fewer pours never earn fewer stars. Only fewer
+  pours than par beat the baker.
+- A finish earns a medal exactly when it's at the fewest, and is noted with no hints and no recipe mark.
+
+**Moves**
+
+- Pouring a game's noted words again gives that very game. A pour adds just what was previewed, Undo
+  gives the game before the last pour, and Start over leaves the cake bare.
+- Start over happens only after the player has said yes to a question. So does Show best, unless the
+  cake is bare.
+- A finish becomes the best unless there's one as short. No other move changes the best's words or help,
+  or takes its medal, and Show best brings it back as it was. The oldest saves note no best, so there
+  Undo or Start over can lose a finish and its medal.
+- A hint notes one more letter of its word. No other move notes any, and none takes one back.
+- A finish is noted with all the hints so far, and with the recipe mark exactly when the recipe has been
+  noted as seen. No move forgets that it was seen. That opening the recipe or the shortest way makes
+  that note is only tested.
+- No move changes the notes on another cake.
+- Share counts its copy as done only if the browser took the text.
+
+**Removing a cake**
+
 - The page removes a cake only after the player has said yes to a question that names it.
 - A removed cake is bare, has no best, and isn't among the cakes for My cakes. It keeps its hints and its
-  recipe mark, and every other cake keeps its notes and its order.
-- A cake whose best finish has a medal keeps it through a removal. A cake with any other best finish is
-  removed, and so is one that has never been finished. That a medal is also kept in the oldest saves,
-  which note no best, and which cakes show Remove, are only tested.
-- Every cake that's found in damaged text is kept, along with any other that the tab had already read.
-  Finding them and saving them are only tested.
-- Share's copy is reported as done only if the browser took the text. The message is only tested.
-- Words are accepted as a recipe exactly when they cover the whole cake by those rules. The baker's
-  work is checked against this and against its size's par on every bake, and thrown away if it fails.
-  That the baker succeeds in the end is only tested: at least 20 of 50 tries have to, for each theme
-  in each size.
-- The fewest is exact: some built-in words cover the cake in that many pours, and none do in fewer. So
-  is a hint's number, from the glaze as it stands.
-- Nobody is ever stuck: whatever has been poured, if a tile is bare then the hint's word counts, and
-  the cake can be finished in par more pours or fewer.
-- After the hint's word is poured, the next hint gives the same number, or the cake is finished in just
-  that many. Which of the words that would do is chosen is only tested.
-- The number of Undos is the smallest that brings the fewest back within reach. The shortest way covers
-  the cake in the fewest.
-- A finish earns a medal exactly when it's at the fewest, and its help has no hints and no mark. No move
-  takes the medal from a best finish. That the page asks about the right finish and its help, and shows
-  the answer, is only tested.
-- The search needs a cake no larger than a Grand, which is checked on every call.
-- A number of pours earns the stars that the rules above give, so fewer pours never earn fewer stars.
-  Only fewer pours than par beat the baker.
+  recipe mark.
+- Every other cake keeps its notes and its order. That My cakes still lists them is only tested.
+- A removal never takes a medal from a best finish. It does remove a cake whose best has no medal, and
+  one that has never been finished. What it does with a finish in the oldest saves isn't proved.
+
+**Damaged saves**
+
+- Every cake that's found in damaged text goes into the notes, and every cake that the tab had already
+  read still has an entry there. Finding the cakes is only tested, and so is that a cake which the tab
+  had read keeps its pours.
 
 ## What's only tested
 
