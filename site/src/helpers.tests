@@ -19,6 +19,8 @@ pub const first_cake = tiles.from_rows(["stem", "memad", "plahli", "btntial", "o
 
 pub const first_address = "/?tin=classic&cake=1"
 
+pub const not_saved = "Your changes couldn't be saved on this device."
+
 // Two ways to cover the first cake. The short one is the baker's.
 pub const short_game = "stem dahlia plant border lily"
 pub const long_game = "me {short_game}"

@@ -1,10 +1,8 @@
 // Plays on while the browser's storage is full, and after there's room again.
 import test_tabs { BrowserTab, wait }
-import ./helpers { open_cake, open_first_cake, pour_words, pours, score, shelved }
+import ./helpers { not_saved, open_cake, open_first_cake, pour_words, pours, score, shelved }
 
 with test_tabs
-
-const not_saved = "Your changes couldn't be saved on this device."
 
 // Classic 1 has STEM, which is saved, and DAHLIA, which isn't. The storage is still full.
 fn with_unsaved_pour() -> BrowserTab {
