@@ -26,6 +26,7 @@ cake can't be removed.
 
 - A browser that's killed may lose its last minute of moves.
 - Two tabs that save at the same instant may lose one of the two moves.
+- Moves that couldn't be saved are lost if their tab is closed or reloaded before one that can.
 - A removed cake still has a short note in the saved text, which is where its hints and recipe mark stay.
 - Shared emoji repeat after twelve pours.
 - The word list lacks some real words, such as STOMACHS, PANICKED and AMONGST, and takes some made-up
@@ -68,6 +69,14 @@ Remove, under a cake's result in My cakes, asks first, and My cakes stays open a
   a medal.
 - A cake that has a medal in My cakes can't be removed, and says "Kept for its medal" in place of Remove.
 
+Every failed save shows "Your changes couldn't be saved on this device.", even if that was dismissed
+before. Once there's room, the next move saves all of its tab's work, and keeps what other tabs have saved.
+
+- If both changed one cake, the saved pours stand, with both tabs' hints and recipe marks, and the better
+  best finish: a medal first, then fewer pours, then the saved one.
+- A letter that both tabs gave away is one hint. A removal is a change like any other, so the other tab's
+  best finish outlasts it.
+
 These must always hold:
 
 - No way of covering a cake is shorter than the page says is possible, from bare or from the glaze as
@@ -78,6 +87,7 @@ These must always hold:
   finish.
 - No cake is removed unless the player has said yes.
 - Removing a cake changes no other cake.
+- Each move is saved, or the page says that it wasn't.
 
 The brief leaves these open, and they're decided this way:
 
@@ -99,7 +109,7 @@ The brief leaves these open, and they're decided this way:
   before it saves. A field whose name is damaged is skipped as unknown, with no message.
 - If the browser refuses to play sound, a pour counts in silence. Each pour wakes suspended audio.
 - If a tab has missed pours that another tab made, its next move only shows them, and can then be
-  made again. So does removing the cake that they were poured on.
+  made again. So does removing the cake that they were poured on. Either still saves earlier work.
 - The tiles of a word that wouldn't count are only outlined, and a screen reader is told the same.
 - Start over always asks first.
 - Midnight leaves the cake in play, which is then called by its number. The plain address gives the
@@ -112,7 +122,7 @@ finish, its hints and its recipe mark. They leave out three things.
 
 - **That the notes are saved.** The compiler checks that only a move, a removal and the Sound switch
   write to the browser's storage. That each saves the right change to the right cake is only tested, and
-  REVIEWS.md has a case where a tab stops saving.
+  so is the warning when a save fails.
 - **What the page shows.** That it asks the rules about the right cake, and draws or shares their answer,
   is only tested.
 - **A call that panics or never ends.**
@@ -171,6 +181,14 @@ finish, its hints and its recipe mark. They leave out three things.
 - A removal never takes a medal from a best finish. It does remove a cake whose best has no medal, and
   one that has never been finished. What it does with a finish in the oldest saves isn't proved.
 
+**Work that wasn't saved**
+
+- A tab has the saved notes on every cake but those with unsaved work. That work stays as it is, unless
+  another tab changes that very cake.
+- Joining two tabs' notes on a cake keeps the saved pours, and every hint and recipe mark of both. The
+  cake has a medal exactly when either did, and its best is no longer than either's. That the notes are
+  joined whenever both have changed is only tested, and so is which of two equal finishes is kept.
+
 **Damaged saves**
 
 - Every cake that's found in damaged text goes into the notes, and every cake that the tab had already
@@ -204,6 +222,8 @@ finish, its hints and its recipe mark. They leave out three things.
   800 by 360 and 390 by 800, each button is at least 44 pixels each way, and clear of every link.
 - **Damaged saves.** Three cakes' text is changed and cut at every byte. The page meets several kinds
   of damage, in one tab and in two, with no room to save, and in 5 MB of cakes.
+- **Full storage.** Two tabs make random moves while it fills and empties. The saved text, the pours that
+  each tab shows and the warning are compared with a model.
 - **A browser that refuses.** Scripts in test/ have Chromium refuse the copy, the picture and the audio,
   and suspend the audio. They count the notes that are started, with Sound on and off. No test checks
   a note's pitch or timing.
@@ -223,8 +243,8 @@ It's in site/src.
 | finishing, masking, promises | The proofs that it keeps the rules. Start from promises.stet |
 | dictionary, themes, baker, calendar | The words, and how cakes are made and numbered |
 | advice, rating, flavors, notebook | The messages, the stars, the colors, and what each move or removal saves |
-| rescue | Reading saved text that may be damaged |
-| session, address, flowing, sound | The page's state |
+| rescue, ledger | Reading saved text that may be damaged, and joining it with unsaved work |
+| session, saving, warning, address, flowing, sound | The page's state |
 | picture/ | The painting, starting from scene.stet |
 | The rest | The views, starting from app.stet |
 

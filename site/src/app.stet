@@ -18,8 +18,8 @@ const config = site.Config { base: "./" }
 with Outbox = BrowserOutbox {}
 
 // A saved game only changes by a move or a removal, so the claims in notebook.stet hold for the
-// whole page.
-claim never uses Storage.set except [session.play, session.remove, sound.toggle]
+// whole page. A move that stops at catching up still saves the earlier ones.
+claim never uses Storage.set except [session.play, session.remove, session.catch_up, sound.toggle]
 
 // Undo can't bring back glaze that has been scraped off or replaced, so the player has to agree to
 // it.

@@ -27,3 +27,11 @@ pub fn is_held(solved: Puzzle, attempt: Attempt) -> Bool {
     none => is_earned(solved, attempt.game(cake), attempt.help())
   }
 }
+
+// Orders the notes on one cake by their best finish: a medal first, then fewer pours, and no finish
+// last.
+pub fn rank(solved: Puzzle, attempt: Attempt) -> (Bool, Bool, Int) {
+  cake = solved.recipe.solution.cake
+  best = attempt.with_best_noted(cake).best_game(cake) else return (false, false, 0)
+  (is_held(solved, attempt), true, -best.pours.size)
+}

@@ -53,6 +53,12 @@ pub fn Attempt.best_game(self, cake: [Tile]) -> Game? {
   Recipe.of(cake, @best)?.solution
 }
 
+// A finish in the oldest saves isn't noted as a best, and this notes it.
+pub fn Attempt.with_best_noted(self, cake: [Tile]) -> Attempt {
+  if @best_game(cake) is not none or not @game(cake).is_finished() { return self }
+  Attempt { ..copy self, best: copy @words, best_made_with: @help() }
+}
+
 // All that a player can do to the cake in play. A hint gives away one more letter of its word.
 pub type Move = pour(Text) | undo | start_over | show_best | hint(Text) | see_recipe
 
@@ -169,6 +175,14 @@ pub fn Notebook.attempt(self, order: Order) -> Attempt {
   @attempts.last_where(attempt => attempt.order == order) else Attempt { order }
 }
 
+pub fn Notebook.has(self, order: Order) -> Bool { @attempts.any(attempt => attempt.order == order) }
+
+// Replaces the notes on a cake, which becomes the one that was played last.
+pub fn Notebook.put(edit self, attempt: Attempt) {
+  @attempts.retain(other => other.order != attempt.order)
+  @attempts.push(attempt)
+}
+
 // What My cakes lists, newest first.
 pub fn Notebook.started(self) -> List<Attempt> {
   @attempts.filter(attempt => attempt.is_started()).reversed()
@@ -182,9 +196,7 @@ pub fn Notebook.play(edit self, order: Order, cake: [Tile], move: Move) {
   claim @attempts == old @attempts.filter(other => other.order != order) + [@attempt(order)]
   claim every other: Order { other == order or @attempt(other) == old @attempt(other) }
 
-  attempt = @attempt(order).after(cake, move)
-  @attempts.retain(other => other.order != order)
-  @attempts.push(attempt)
+  @put(@attempt(order).after(cake, move))
 }
 
 // Takes a cake out of My cakes, unless that would lose a medal. `solved` is the one that the order
@@ -209,8 +221,6 @@ pub fn Notebook.remove(edit self, order: Order, solved: Puzzle) {
 
   if medal.is_held(solved, @attempt(order)) { return }
   last = @attempt(order)
-  bare = Attempt { order, hints: last.hints, has_seen_recipe: last.has_seen_recipe }
-  @attempts.retain(other => other.order != order)
-  @attempts.push(bare)
+  @put(Attempt { order, hints: last.hints, has_seen_recipe: last.has_seen_recipe })
   prove every kept in @attempts { kept.order != order or not kept.is_started() }
 }

@@ -1,6 +1,8 @@
 // Plays on while the browser's storage is full, and after there's room again.
-import test_tabs { BrowserTab, wait }
-import ./helpers { not_saved, open_cake, open_first_cake, pour_words, pours, score, shelved }
+import test_tabs { BrowserTab, css, wait }
+import ./helpers {
+  not_saved, open_cake, open_first_cake, pour_words, pours, open_shelf, score, short_game, shelved,
+}
 
 with test_tabs
 
@@ -42,4 +44,76 @@ test "each failed save warns, and where two tabs changed one cake, the saved pou
   pour_words(tab, "dahlia")
   tab.reload()
   expect pours(tab) == "stem +7, mad +3, dahlia +5" and score(tab) == "3 5 15"
+}
+
+test "a move or a removal that only shows missed pours still saves this tab's medal" {
+  set_time_limit(120s)
+  tab = with_unsaved_pour()
+  pour_words(tab, "plant border lily")
+  helpers.start_over(tab)
+  tab.click("Petite")
+  pour_words(tab, "whale")
+  tab.set_storage_full(false)
+  theirs = `{"attempts":[{"order":{"tin":"petite","number":1},"words":["he"]}]}`
+  tab.store(:local, "glaze", theirs, is_heard: false)
+  if each(true, false) {
+    tab.click("Undo")
+  } else {
+    open_shelf(tab)
+    tab.click("Remove Petite No. 1")
+    tab.click("Remove it")
+  }
+
+  tab.reload()
+  expect pours(tab) == "he +3" and shelved(tab) == ["15 tiles to go", "★★★🥇 5 pours"]
+}
+
+test "a removal that wasn't saved says so, and is saved by the next move" {
+  set_time_limit(120s)
+  tab = with_unsaved_pour()
+  open_shelf(tab)
+  tab.click("Remove Classic No. 1")
+  tab.click("Remove it")
+  expect tab.is_visible(not_saved)
+  tab.set_storage_full(false)
+  pour_words(open_cake("classic", 8), "pier")
+  tab.click("Close")
+  tab.click("Petite")
+  pour_words(tab, "whale")
+  tab.reload()
+  expect shelved(tab) == ["10 tiles to go", "24 tiles to go"]
+}
+
+test "unsaved work outlasts damage to the saved text, and the clearing of it" {
+  set_time_limit(120s)
+  tab = with_unsaved_pour()
+  tab.set_storage_full(false)
+  text = each(some(Text(`{"attempts":[7`)), none)
+  tab.store(:local, "glaze", text, is_heard: each(true, false))
+  pour_words(tab, "plant")
+  tab.reload()
+  expect pours(tab) == "stem +7, dahlia +7, plant +6" and tab.stored(:local, "glaze.unread") == text
+}
+
+fn switch_sound(tab: BrowserTab) {
+  tab.click(css("#cakes"))
+  tab.click("Sound")
+  tab.press("escape")
+  wait(1s)
+}
+
+test "the Sound switch warns each time too, and warnings don't pile up" {
+  set_time_limit(120s)
+  tab = open_first_cake()
+  tab.set_storage_full(true)
+  switch_sound(tab)
+  tab.click("OK")
+  wait(1s)
+  expect not tab.is_visible(not_saved)
+  switch_sound(tab)
+  expect tab.is_visible(not_saved)
+  pour_words(tab, short_game)
+  tab.set_storage_full(false)
+  switch_sound(tab)
+  expect tab.screen().split_text(not_saved).list().size == 2
 }

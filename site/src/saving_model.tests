@@ -23,7 +23,7 @@ fn Cake.new(tin: Tin, waste: Str) -> Cake {
 fn Cake.tiles(self) -> List<tiles.Tile> { @solved.recipe.solution.cake }
 
 // The notes on each cake: those that are saved, and those that each tab has.
-data Model { cakes: List<Cake>, saved: List<Attempt>, tabs: List<List<Attempt>> }
+data Model { cakes: List<Cake>, saved: List<Attempt>, tabs: List<List<Attempt>>, clashes: Int = 0 }
 
 fn Model.play(edit self, tab: Int, at: Int, move: Move, has_room: Bool) {
   cake = @cakes[at]
@@ -34,6 +34,7 @@ fn Model.play(edit self, tab: Int, at: Int, move: Move, has_room: Bool) {
   for i in 0..@cakes.size {
     (before, now, others) = (@saved[i], @tabs[tab][i], @tabs[1 - tab][i])
     if now == before { continue }
+    if others != before { @clashes += 1 }
     @tabs[1 - tab][i] = if others == before { now } else { both(@cakes[i].solved, now, others) }
     @saved[i] = now
   }
@@ -114,4 +115,6 @@ test "each move is saved with all of its tab's unsaved work, or the page says th
       expect pours(either) == shown.map(pour => "{pour.word} +{pour.fresh.size}").join(", ")
     }
   }
+
+  expect model.clashes > 0
 }

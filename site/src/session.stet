@@ -1,39 +1,16 @@
 // The cake that's being played, and the word that's being entered.
-import storage
-import widgets/toasts
 import ./address
 import ./advice
 import ./baker { Order }
 import ./flowing
 import ./medal
-import ./notebook { Move, Notebook }
+import ./notebook { Move }
 import ./puzzle { Puzzle }
-import ./rescue
+import ./saving
 import ./sound
 import ./tiles { Tile }
 
-// While its text is damaged, this keeps the last value that it had. It sets that text aside, under
-// "glaze.unread", before it saves.
-live saved = storage.slot(
-  "glaze",
-  Notebook {},
-  from_text: rescue.read_whole,
-  on.outside_change: flowing.settle(),
-)
-
-live saved_text = storage.slot("glaze", "", from_text: as_written)
-
-// The damaged text whose cakes the slot has taken in. It's still there if that save failed.
-var rescued_text: Text? = none
-live needs_rescue = @saved.is_unreadable and @rescued_text != @saved_text.value
-
-pub live kept = if @needs_rescue {
-  rescue.merged(@saved.value, @saved_text.value)
-} else {
-  @saved.value
-}
-
-pub live attempt = @kept.attempt(address.order)
+pub live attempt = saving.kept.attempt(address.order)
 
 pub live recipe = baker.bake(address.order)
 pub live solved = Puzzle.of(@recipe)
@@ -67,15 +44,6 @@ pub live hinted: List<Tile> = if @hint is some(next) {
 }
 
 pub live undos_needed = @explored.undos_needed(@played)
-
-fn as_written(text: Str) -> Text? { text }
-
-// One move can both find the damage and write over it, before this task has looked.
-task report_damage {
-  run while @saved.is_unreadable or @rescued_text is not none
-
-  toasts.show("Some saved cakes couldn't be read.", kind: :warning, duration: 0s)
-}
 
 task leave_the_last_cake {
   restart on address.order
@@ -144,48 +112,36 @@ pub fn take_hint() {
 
 // The player has seen it, so this counts even if another tab has changed the glaze.
 pub fn see_recipe() {
-  read_again()
+  saving.read_again()
   play(:see_recipe)
 }
 
 // As with any move, a tab that has missed pours on this cake only shows them.
 pub fn remove(order: Order) {
-  seen = @kept.attempt(order)
-  read_again()
-  now = @kept.attempt(order)
-  if now.words != seen.words or now.best != seen.best { return }
+  seen = saving.kept.attempt(order)
+  saving.read_again()
+  now = saving.kept.attempt(order)
+  if now.words != seen.words or now.best != seen.best { return saving.save_unsaved() }
 
   its_puzzle = Puzzle.of(baker.bake(order))
-  save(it => it.remove(order, its_puzzle))
+  saving.change(order, it => it.remove(order, its_puzzle))
   if order == address.order and not @attempt.is_started() {
     flowing.settle()
     enter("")
   }
 }
 
-// A tab that was asleep can miss what another one saved. This returns false if the glaze turns out
-// to have changed, so that nobody moves on a cake that they haven't seen.
+// Returns false if another tab turns out to have changed the glaze, so that nobody moves on a cake
+// that they haven't seen. The move then goes no further than saving earlier work.
 fn catch_up() -> Bool {
   seen = @attempt.words
-  read_again()
-  @attempt.words == seen
-}
-
-fn read_again() {
-  @saved.read_again()
-  @saved_text.read_again()
+  saving.read_again()
+  if @attempt.words == seen { return true }
+  saving.save_unsaved()
+  false
 }
 
 fn play(move: Move) {
   (order, cake) = (address.order, @recipe.solution.cake)
-  save(it => it.play(order, cake, move))
-}
-
-fn save(change: pure fn(edit Notebook)) {
-  rescued = if @needs_rescue { some(@kept) } else { none }
-  if @needs_rescue { @rescued_text = @saved_text.value }
-  @saved.change(it => {
-    if rescued is some(cakes) { it = cakes }
-    change(edit it)
-  })
+  saving.change(order, it => it.play(order, cake, move))
 }

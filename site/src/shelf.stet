@@ -8,13 +8,14 @@ import ./notebook { Attempt }
 import ./picture/scene { Scene }
 import ./puzzle { Puzzle }
 import ./rating { Rating }
+import ./saving
 import ./session
 import ./verdict { Medal }
 
 const shelf_size = 12
 
 pub view Shelf(on.close) {
-  live attempts = session.kept.started()
+  live attempts = saving.kept.started()
   var wanted = shelf_size
   var shown = 1
 

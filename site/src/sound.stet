@@ -3,18 +3,22 @@ import browser
 import storage
 import tasks
 import ./game { Pour }
+import ./warning
 
 // Semitones above middle C for each row. Any notes of this scale sound well together.
 const row_notes = [21, 19, 16, 14, 12, 9]
 const fanfare = [12, 16, 19, 24]
 
-live muted = storage.slot("muted", false)
+live muted = storage.slot("muted", false, shows_notice: false)
 pub live is_on = not @muted.value
 
 // A browser allows sound only after a click or a key press, so this is made for the first note.
 var audio: AudioContext? = none
 
-pub fn toggle() { @muted.set(@is_on) }
+pub fn toggle() {
+  @muted.set(@is_on)
+  warning.after_saving(:sound, @muted.has_failed)
+}
 
 // The game doesn't wait for this, and goes on in silence if the browser refuses any part of it.
 // Audio may take any time to wake, and only the newest pour is played when it does.
