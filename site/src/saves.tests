@@ -1,6 +1,8 @@
 // Loads the page with saved text that has been damaged.
 import test_tabs { BrowserTab, css, open_blank_tab, wait }
-import ./helpers { first_address, open_first_cake, open_shelf, pour_words, pours, score, shelved }
+import ./helpers {
+  first_address, open_first_cake, open_shelf, pour_words, pours, score, shelved, short_game,
+}
 
 with test_tabs
 
@@ -153,4 +155,37 @@ test "a tab that missed a removal doesn't bring the cake back when it meets dama
   pour_words(other, "dahlia")
   other.reload()
   expect shelved(other) == ["16 tiles to go"]
+}
+
+// Pours on Classic 1 and on Classic 8, and then loads text in which the 8 has become a 1.
+fn with_two_first_cakes(words: Str, is_eighth_earlier: Bool) -> (BrowserTab, Text) {
+  var games = [(1, words), (8, "pier")]
+  if is_eighth_earlier { games.reverse() }
+  tab = open_first_cake()
+  for (number, game) in games {
+    tab.visit("/?tin=classic&cake={number}")
+    pour_words(tab, game)
+  }
+
+  damaged = (tab.stored(:local, "glaze") else "").replace(`"number":8`, `"number":1`)
+  tab.store(:local, "glaze", damaged, is_heard: false)
+  tab.visit(first_address)
+  (tab, damaged)
+}
+
+test "a cake keeps its medal when damage gives another cake its number" {
+  set_time_limit(120s)
+  (tab, damaged) = with_two_first_cakes(short_game, false)
+  expect tab.is_visible(message)
+  expect score(tab) == "5 5 5 0" and shelved(tab) == ["★★★🥇 5 pours"]
+  tab.click("Undo")
+  tab.reload()
+  expect score(tab) == "4 5 5 4" and shelved(tab) == ["★★★🥇 5 pours"]
+  expect tab.stored(:local, "glaze.unread") == damaged and not tab.is_visible(message)
+}
+
+test "of two unfinished cakes with one number, the one that glazes more is kept" {
+  set_time_limit(120s)
+  (tab, _) = with_two_first_cakes("stem", each(false, true))
+  expect tab.is_visible(message) and shelved(tab) == ["23 tiles to go"]
 }
