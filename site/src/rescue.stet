@@ -1,9 +1,14 @@
 // Reads the saved text, and gets what it can out of one that's damaged.
 import json
+import ./baker
+import ./medal
 import ./notebook { Attempt, Notebook }
+import ./puzzle { Puzzle }
 
 // Returns none if the text is damaged.
 pub fn read_whole(text: Str) -> Notebook? {
+  claim if result is some(notes) { names_each_once(notes.attempts) }
+
   whole = try json.try_decode<Notebook>(text)
 
   // A list whose name is damaged is skipped as unknown, which would pass for having no cakes.
@@ -14,11 +19,25 @@ pub fn read_whole(text: Str) -> Notebook? {
 pub fn merged(known: Notebook, text: Str) -> Notebook {
   claim every cake in cakes_in(text) { result.attempts.has(cake) }
   claim every cake in known.attempts { result.attempts.any(other => other.order == cake.order) }
+  claim if names_each_once(known.attempts) { names_each_once(result.attempts) }
+
+  // Whatever else is in the text, a cake that can be read with a medal is played with a medal.
+  claim every cake in cakes_in(text) {
+    if has_medal(cake) { has_medal(result.attempt(cake.order)) }
+  }
 
   found = cakes_in(text)
   others = known.attempts.filter(cake => not found.any(other => other.order == cake.order))
   Notebook { attempts: others + found }
 }
+
+spec fn names_each_once(cakes: [Attempt]) -> Bool {
+  every later in 0..cakes.size {
+    every earlier in 0..later { cakes[earlier].order != cakes[later].order }
+  }
+}
+
+spec fn has_medal(cake: Attempt) -> Bool { medal.is_held(Puzzle.of(baker.bake(cake.order)), cake) }
 
 // The damage may have left text that isn't JSON, so this tries to read a cake at every brace. It
 // works backward, so that no object has to be searched again for those that are around it.

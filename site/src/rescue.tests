@@ -1,4 +1,4 @@
-import ./baker { Order }
+import ./baker { Order, Tin }
 import ./notebook { Help }
 
 // ORDER is also the name of a field, and the last word has all that could confuse a search.
@@ -34,4 +34,45 @@ test "any cakes come back from a text that's damaged at both ends" (attempts: Li
   whole = json.encode(Notebook { attempts })
   expect read_whole(whole)?.attempts == attempts
   expect loaded(whole[1..whole.size - 1]) == attempts
+}
+
+const medals: List<Attempt> = [
+  Attempt {
+    order: Order { tin: :classic, number: 1 },
+    best: ["stem", "dahlia", "plant", "border", "lily"],
+  },
+  Attempt { order: Order { tin: :petite, number: 1 }, words: ["whale", "lobster", "lagoon"] },
+]
+
+// The copy of the medal's words has a hint, so it's a worse finish that looks just as good.
+test "damage to one cake's text takes no other's medal, and lists no cake twice" {
+  set_time_limit(120s)
+  victim = json.encode(
+    each(
+      Attempt { order: Order { tin: :classic, number: 8 }, words: ["pier"] },
+      Attempt { order: Order { tin: :petite, number: 12 }, words: ["he"] },
+      Attempt {
+        ..medals[0],
+        order: Order { tin: :grand, number: 1 },
+        best_made_with: Help { hints: 1 },
+      },
+    )
+  )
+
+  var damages = Tin.all.flat_map(from => Tin.all.map(to => victim.replace(from.name, to.name)))
+  for at in 0..victim.size {
+    for byte in ["", "0", "1", "2", " ", ",", `"`, `{`, `}`, "]"] {
+      damages.push("{victim[..at]}{byte}{victim[at + 1..]}")
+    }
+  }
+
+  (place, ending) = (each(0..=2), each("]}", "]"))
+  for damaged in damages {
+    var entries = medals.map(cake => json.encode(cake))
+    entries.insert(place, damaged)
+    text = "\{\"attempts\":[{entries.join(",")}{ending}"
+    notes = Notebook { attempts: loaded(text) }
+    expect (text, medals.map(cake => notes.attempt(cake.order))) == (text, medals)
+    expect Set.of(notes.attempts.map(cake => cake.order)).size == notes.attempts.size
+  }
 }
