@@ -77,6 +77,10 @@ before. Once there's room, the next move saves all of its tab's work, and keeps 
 - A letter that both tabs gave away is one hint. A removal is a change like any other, so the other tab's
   best finish outlasts it.
 
+Saved text that names a cake twice is damaged. One entry is kept: the one with a medal, else the shorter
+best finish of that cake, else the one that glazes more of it, else the later. That's a guess, since the
+text doesn't say which entry is the cake's own.
+
 These must always hold:
 
 - No way of covering a cake is shorter than the page says is possible, from bare or from the glaze as
@@ -88,6 +92,7 @@ These must always hold:
 - No cake is removed unless the player has said yes.
 - Removing a cake changes no other cake.
 - Each move is saved, or the page says that it wasn't.
+- Damage to one cake's saved text never takes another cake's medal.
 
 The brief leaves these open, and they're decided this way:
 
@@ -104,9 +109,10 @@ The brief leaves these open, and they're decided this way:
   cake's saved hint count, and no mark.
 - Only a finish in fewer pours replaces the best. Show best puts that back, and is offered unless the
   cake has the same pours with the same help. It asks first unless the cake is bare.
-- If the saved text is damaged, every cake whose own text can be read is kept, and the page says
-  "Some saved cakes couldn't be read." The next move copies that text to the key `glaze.unread`
-  before it saves. A field whose name is damaged is skipped as unknown, with no message.
+- If the saved text is damaged, every cake whose own text can be read is kept, unless another entry
+  takes its place as above, and the page says "Some saved cakes couldn't be read." The next move copies
+  that text to the key `glaze.unread` before it saves. A field whose name is damaged is skipped as
+  unknown, with no message.
 - If the browser refuses to play sound, a pour counts in silence. Each pour wakes suspended audio.
 - If a tab has missed pours that another tab made, its next move only shows them, and can then be
   made again. So does removing the cake that they were poured on. Either still saves earlier work.
@@ -191,9 +197,10 @@ finish, its hints and its recipe mark. They leave out three things.
 
 **Damaged saves**
 
-- Every cake that's found in damaged text goes into the notes, and every cake that the tab had already
-  read still has an entry there. Finding the cakes is only tested, and so is that a cake which the tab
-  had read keeps its pours.
+- Text that names a cake twice is never taken as whole, and what's rescued names none twice.
+- Every cake that's found in damaged text is played from one of its entries there, which has a medal if
+  any of them does. Finding the entries is only tested, and so is the rest of the choice among them.
+- Every cake that the tab had already read still has an entry. That it keeps its pours is only tested.
 
 ## What's only tested
 
@@ -220,8 +227,9 @@ finish, its hints and its recipe mark. They leave out three things.
   800 by 360 and 390 by 800, in each size.
 - **Remove** is tried with the focus, a double click, two tabs, and older, damaged and full saves. At
   800 by 360 and 390 by 800, each button is at least 44 pixels each way, and clear of every link.
-- **Damaged saves.** Three cakes' text is changed and cut at every byte. The page meets several kinds
-  of damage, in one tab and in two, with no room to save, and in 5 MB of cakes.
+- **Damaged saves.** Three cakes' text is changed and cut at every byte, and so is one cake's beside two
+  medals. The page meets several kinds of damage, in one tab and in two, with no room to save, and in
+  5 MB of cakes.
 - **Full storage.** Two tabs make random moves while it fills and empties. The saved text, the pours that
   each tab shows and the warning are compared with a model.
 - **A browser that refuses.** Scripts in test/ have Chromium refuse the copy, the picture and the audio,

@@ -4,10 +4,13 @@ import { test } from "node:test"
 import { openFirstCake, pours, shortGame, shows } from "./lib/chromium.mjs"
 
 const cake = (number, words, best) => JSON.stringify({ order: { tin: "classic", number }, words, best })
-const others = Array.from({ length: 34_000 }, (_, i) => cake(i + 2, shortGame, shortGame)).join()
+const cakes = length => Array.from({ length }, (_, i) => cake(i + 2, shortGame, shortGame)).join()
+const others = cakes(34_000)
 
 const damages = {
   "one cake is damaged": others.replace('"stem"', "7"),
+  "two cakes have one number": others.replace('"number":8}', '"number":2}'),
+  "every cake is there twice": [cakes(17_000), cakes(17_000)].join(),
   "every closing brace is lost": others.replaceAll("}", ""),
   "every cake has lost a quote": others.replaceAll('"best"', '"best'),
 }

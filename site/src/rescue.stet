@@ -1,15 +1,20 @@
 // Reads the saved text, and gets what it can out of one that's damaged.
 import json
-import ./baker
+import ./baker { Order }
 import ./medal
-import ./notebook { Attempt, Notebook }
+import ./notebook { Attempt, Help, Notebook }
 import ./puzzle { Puzzle }
 
-// Returns none if the text is damaged.
+// Returns none if the text is damaged, as it is if it names a cake twice.
 pub fn read_whole(text: Str) -> Notebook? {
   claim if result is some(notes) { names_each_once(notes.attempts) }
 
   whole = try json.try_decode<Notebook>(text)
+  var named = Set<Order>()
+  for cake in whole.attempts {
+    if named.has(cake.order) { return none }
+    named.add(cake.order)
+  }
 
   // A list whose name is damaged is skipped as unknown, which would pass for having no cakes.
   if whole.attempts.is_empty() and not cakes_in(text).is_empty() { none } else { whole }
@@ -17,18 +22,83 @@ pub fn read_whole(text: Str) -> Notebook? {
 
 // Every cake that can be read in the text, and any others that the page had read before.
 pub fn merged(known: Notebook, text: Str) -> Notebook {
-  claim every cake in cakes_in(text) { result.attempts.has(cake) }
+  claim every cake in cakes_in(text) { cakes_in(text).has(result.attempt(cake.order)) }
   claim every cake in known.attempts { result.attempts.any(other => other.order == cake.order) }
   claim if names_each_once(known.attempts) { names_each_once(result.attempts) }
 
   // Whatever else is in the text, a cake that can be read with a medal is played with a medal.
   claim every cake in cakes_in(text) {
-    if has_medal(cake) { has_medal(result.attempt(cake.order)) }
+    if puzzle_for(cake.order) returns solved {
+      keeps_medal(solved, cake, result.attempt(cake.order))
+    }
   }
 
-  found = cakes_in(text)
-  others = known.attempts.filter(cake => not found.any(other => other.order == cake.order))
+  found = one_of_each(cakes_in(text))
+  named = Set.of(found.map(cake => cake.order))
+  others = known.attempts.filter(cake => not named.has(cake.order))
   Notebook { attempts: others + found }
+}
+
+// Where several entries name one cake, this guesses which is really its own.
+fn one_of_each(cakes: [Attempt]) -> List<Attempt> {
+  claim names_each_once(result)
+  claim every kept in result { cakes.has(kept) }
+  claim every cake in cakes { result.any(kept => kept.order == cake.order) }
+  claim every cake in cakes {
+    if puzzle_for(cake.order) returns solved {
+      every kept in result { kept.order != cake.order or keeps_medal(solved, cake, kept) }
+    }
+  }
+
+  var chosen = Map<Order, Int>()
+  for at, cake in cakes {
+    invariant every order, place in chosen { 0 <= place < at and cakes[place].order == order }
+    invariant every entry in cakes[..at] { chosen.has(entry.order) }
+    invariant every entry in cakes[..at] {
+      if puzzle_for(entry.order) returns solved and chosen.get(entry.order) is some(place) {
+        keeps_medal(solved, entry, cakes[place])
+      }
+    }
+
+    if chosen.get(cake.order) is some(earlier) and outranks(cakes[earlier], cake) { continue }
+    chosen[cake.order] = at
+  }
+
+  var kept = List<Attempt>()
+  for at, cake in cakes {
+    invariant every entry in kept {
+      chosen.get(entry.order) is some(place) and place < at and identical(cakes[place], entry)
+    }
+
+    invariant every order, place in chosen { place >= at or kept.any(it => it.order == order) }
+
+    if chosen.get(cake.order) == at { kept.push(cake) }
+  }
+
+  kept
+}
+
+// The better best finish wins, and then the more glaze.
+fn outranks(earlier: Attempt, later: Attempt) -> Bool {
+  require earlier.order == later.order
+  claim if puzzle_for(later.order) returns solved {
+    if result { keeps_medal(solved, later, earlier) } else { keeps_medal(solved, earlier, later) }
+  }
+
+  // Text that has been doubled would otherwise have all its cakes baked.
+  if games_of(earlier) == games_of(later) { return false }
+  solved = puzzle_for(later.order)
+  rank(solved, earlier) > rank(solved, later)
+}
+
+fn games_of(entry: Attempt) -> (List<Text>, Help, List<Text>, Help) {
+  (entry.words, entry.help(), entry.best, entry.best_help())
+}
+
+fn puzzle_for(order: Order) -> Puzzle { Puzzle.of(baker.bake(order)) }
+
+fn rank(solved: Puzzle, entry: Attempt) -> ((Bool, Bool, Int), Size) {
+  (medal.rank(solved, entry), entry.game(solved.recipe.solution.cake).glazed.size)
 }
 
 spec fn names_each_once(cakes: [Attempt]) -> Bool {
@@ -37,7 +107,9 @@ spec fn names_each_once(cakes: [Attempt]) -> Bool {
   }
 }
 
-spec fn has_medal(cake: Attempt) -> Bool { medal.is_held(Puzzle.of(baker.bake(cake.order)), cake) }
+spec fn keeps_medal(solved: Puzzle, entry: Attempt, kept: Attempt) -> Bool {
+  medal.is_held(solved, kept) or not medal.is_held(solved, entry)
+}
 
 // The damage may have left text that isn't JSON, so this tries to read a cake at every brace. It
 // works backward, so that no object has to be searched again for those that are around it.

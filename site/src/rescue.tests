@@ -1,5 +1,4 @@
-import ./baker { Order, Tin }
-import ./notebook { Help }
+import ./baker { Tin }
 
 // ORDER is also the name of a field, and the last word has all that could confuse a search.
 const cakes: List<Attempt> = [
@@ -30,7 +29,8 @@ test "a cake is kept whenever its own text is whole, whichever byte is lost, cha
   }
 }
 
-test "any cakes come back from a text that's damaged at both ends" (attempts: List<Attempt>) {
+test "any cakes come back from a text that's damaged at both ends" (drawn: List<Attempt>) {
+  attempts = Map.of(drawn, cake => (cake.order, cake)).values()
   whole = json.encode(Notebook { attempts })
   expect read_whole(whole)?.attempts == attempts
   expect loaded(whole[1..whole.size - 1]) == attempts
@@ -75,4 +75,38 @@ test "damage to one cake's text takes no other's medal, and lists no cake twice"
     expect (text, medals.map(cake => notes.attempt(cake.order))) == (text, medals)
     expect Set.of(notes.attempts.map(cake => cake.order)).size == notes.attempts.size
   }
+}
+
+const five: List<Text> = ["stem", "dahlia", "plant", "border", "lily"]
+const six: List<Text> = ["me", "stem", "dahlia", "plant", "border", "lily"]
+const first = Attempt { order: Order { tin: :classic, number: 1 } }
+
+// Each is kept in place of any that's listed after it. The last has another cake's finish.
+const likeliest_first: List<Attempt> = [
+  Attempt { ..first, best: five },
+  Attempt { ..first, best: five, best_made_with: Help { hints: 1 }, words: ["stem"] },
+  Attempt { ..first, best: five, best_made_with: Help { hints: 2 } },
+  Attempt { ..first, best: six, words: six },
+  Attempt { ..first, words: ["stem"] },
+  Attempt { ..first, words: ["me", "mad"] },
+  Attempt { ..first, best: ["whale", "lobster", "lagoon"], words: ["whale", "lobster", "lagoon"] },
+]
+
+fn loaded_from(attempts: [Attempt]) -> List<Attempt> { loaded(json.encode(Notebook { attempts })) }
+
+test "of two entries, the medal is kept, else the shorter finish, else the more glaze, in its place" {
+  other = cakes[1]
+  for at, kept in likeliest_first {
+    for dropped in likeliest_first[at + 1..] {
+      expect loaded_from([kept, other, dropped]) == [kept, other]
+      expect loaded_from([dropped, other, kept]) == [other, kept]
+    }
+  }
+}
+
+test "of entries that are as good, the last is kept, and even the same one twice is damage" {
+  equals = ["zoo", "pier", "whale"].map(word => Attempt { ..first, words: [word] })
+  expect loaded_from(equals) == [equals[2]]
+  expect read_whole(json.encode(Notebook { attempts: [first, first] })) is none
+  expect loaded_from([first, first]) == [first]
 }
