@@ -1,0 +1,45 @@
+// No cake spells a listed word along a row.
+import ./baker { Order, Tin, rows_of }
+
+// This is copied from the ticket, and not from the code.
+const listed = """
+  BITCH CHINK COCK COON CUNT DYKE FAG FUCK GOOK HOMO KIKE NAZI NIGG PAKI PENIS PORN RAPE RETARD SHIT
+  SLUT TWAT WHORE WOP
+  """
+
+pub fn listed_in(rows: [Text]) -> List<Text> {
+  rows.filter(row => listed.words().list().any(word => row.upper_ascii().contains(word)))
+}
+
+pub const replaced_in_first_year: List<Order> = [
+  Order { tin: :petite, number: 169 },
+  Order { tin: :classic, number: 22 },
+  Order { tin: :classic, number: 121 },
+  Order { tin: :classic, number: 213 },
+  Order { tin: :classic, number: 215 },
+  Order { tin: :grand, number: 72 },
+  Order { tin: :grand, number: 153 },
+  Order { tin: :grand, number: 189 },
+  Order { tin: :grand, number: 341 },
+]
+
+const replaced_later: List<Order> = [
+  Order { tin: :classic, number: 716 },
+  Order { tin: :grand, number: 766 },
+  Order { tin: :grand, number: 773 },
+]
+
+test "the cakes that had a listed word have none, and their theme's words cover them in par" {
+  order = each(replaced_in_first_year + replaced_later)
+  solution = baker.bake(order).solution
+  expect listed_in(rows_of(solution.cake)) == []
+  expect solution.is_finished() and solution.pours.size == order.tin.words
+  expect solution.words().all(word => order.theme().words().has(word))
+}
+
+test "Grand 72 keeps its theme, its par and its size" {
+  order = Order { tin: :grand, number: 72 }
+  recipe = baker.bake(order)
+  expect order.theme().clue == "Once upon a time"
+  expect recipe.par() == 7 and recipe.solution.cake.size == 45
+}
