@@ -5,6 +5,7 @@ import ./dictionary
 import ./flow { Wave }
 import ./game
 import ./recipe { Recipe }
+import ./screen
 import ./themes { Theme }
 import ./tiles { Tile }
 
@@ -31,6 +32,7 @@ pub fn Order.theme(self) -> Theme { Theme.all[(@number + 3 * Int(@tin)) % Theme.
 // Bakes a small batch, and serves the cake that hides the most words for the player to find.
 pub fn bake(order: Order) -> Recipe {
   claim result.par() == order.tin.words
+  claim screen.passes(result.solution.cake)
 
   var rng = random.stream(order.number, Int(order.tin)), batch = List<Recipe>()
   words = order.theme().words()

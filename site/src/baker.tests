@@ -1,4 +1,5 @@
 import ./helpers { fingerprint }
+import ./screen { listed_in, replaced_in_first_year }
 
 pub fn rows_of(cake: [Tile]) -> List<Text> {
   var rows = List<Text>()
@@ -23,7 +24,7 @@ test "any order gives a full cake, which its theme's words cover" (order: Order)
   expect rows_of(cake).map(row => row.size) == sizes
   expect cake.all(tile => tile.letter is 'a'..='z')
   expect recipe.solution.words().all(word => order.theme().words().has(word))
-  expect recipe.par() == order.tin.words
+  expect recipe.par() == order.tin.words and listed_in(rows_of(cake)) == []
 }
 
 // `bake` tries until it has a batch, so the page would hang on a theme that seldom works.
@@ -55,19 +56,24 @@ test "a number always gives the same cakes" {
 fn fingerprint_of_cakes(tin: Tin, numbers: [CakeNumber]) -> Text {
   fingerprint(numbers.map(number => {
     solution = bake(Order { tin, number }).solution
+    expect listed_in(rows_of(solution.cake)) == []
     (rows_of(solution.cake) + solution.words()).join(" ")
   }))
 }
 
 // The same goes for these, which have the baker's words too, since par and hints go by them.
+// They're as they were before rows were screened, so screen.tests has those that were replaced.
 test "the first year's cakes and a spread of surprises stay as they are" {
   set_time_limit(120s)
   (tin, pinned) = each(
-    (Tin.petite, "07c740d9af44d6d8"),
-    (Tin.classic, "b38c7ed08efe67cd"),
-    (Tin.grand, "4f4b0abc18b9dd40"),
+    (Tin.petite, "bd7081d93d594a8c"),
+    (Tin.classic, "3783a3185293ab98"),
+    (Tin.grand, "75e0d0090dc3f422"),
   )
-  days = List.filled_by(365, i => CakeNumber(i + 1))
+  days = List
+    .filled_by(365, i => CakeNumber(i + 1))
+    .filter(number => not replaced_in_first_year.has(Order { tin, number }))
+
   surprises = List.filled_by(30, i => CakeNumber(999_999 - 31_013 * i))
   expect fingerprint_of_cakes(tin, days + surprises) == pinned
 }

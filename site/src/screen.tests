@@ -43,3 +43,17 @@ test "Grand 72 keeps its theme, its par and its size" {
   expect order.theme().clue == "Once upon a time"
   expect recipe.par() == 7 and recipe.solution.cake.size == 45
 }
+
+test "the screen finds each word in any row and at any place, but not backward or across rows" {
+  for word in listed.lower_ascii().words() {
+    for before in 0..=10 - word.size {
+      row = "{"x".repeat(before)}{word}".pad_end(10, fill: 'x')
+      for rows in [[row, "x", "x"], ["x", row, "x"], ["x", "x", row]] {
+        expect not passes(tiles.from_rows(rows))
+      }
+    }
+
+    backward = word.bytes.reversed().utf8_lossy()
+    expect passes(tiles.from_rows([word[..2], word[2..], backward]))
+  }
+}
