@@ -28,6 +28,9 @@ cake can't be removed.
 - Two tabs that save at the same instant may lose one of the two moves.
 - Moves that couldn't be saved are lost if their tab is closed or reloaded before one that can.
 - A removed cake still has a short note in the saved text, which is where its hints and recipe mark stay.
+- Only the 23 offensive words in site/src/screen.stet are screened, and only along rows, left to right.
+- A game that was saved on a cake which the screen has since replaced may lose its finish and its medal.
+  It still opens, skipping the words that no longer fit, and its hints and recipe mark still count.
 - Shared emoji repeat after twelve pours.
 - The word list lacks some real words, such as STOMACHS, PANICKED and AMONGST, and takes some made-up
   ones, such as ATES, RANS and ANDED.
@@ -43,6 +46,8 @@ cake can't be removed.
 - A pour counts if it's a built-in word, and at least one stream spells all of it.
 - The preview marks exactly the tiles that the pour will cover.
 - Every cake has a known complete covering.
+- A cake that would have a listed offensive word along a row, even inside a longer word, is replaced by
+  another of the same size, theme and par.
 
 A cake's *fewest* is the smallest number of pours that covers it from bare, with any built-in words,
 repeats included.
@@ -93,6 +98,7 @@ These must always hold:
 - Removing a cake changes no other cake.
 - Each move is saved, or the page says that it wasn't.
 - Damage to one cake's saved text never takes another cake's medal.
+- No cake has a listed word along a row, and no cake that was free of them changes.
 
 The brief leaves these open, and they're decided this way:
 
@@ -149,6 +155,8 @@ finish, its hints and its recipe mark. They leave out three things.
 - Words are accepted as a recipe exactly when they cover the whole cake. Each bake is checked for that
   and for its size's par, and thrown away if it fails. That the baker succeeds in the end is only tested:
   at least 20 of 50 tries have to, for each theme in each size.
+- Every cake that's served has passed the screen for offensive rows, which is checked on every call. That
+  the screen finds each listed word, and that some cake passes it in the end, are only tested.
 - The fewest is exact: some built-in words cover the cake in that many pours, and none do in fewer. So
   is a hint's number, from the glaze as it stands. Both need a cake no larger than a Grand, which is
   checked on every call.
@@ -206,7 +214,8 @@ finish, its hints and its recipe mark. They leave out three things.
 
 - **The words.** Their endings are tried on samples, and each one can be typed and found.
 - **A number always gives the same cake.** Cakes 1 to 365 and 30 surprises are pinned in each size,
-  with their recipes, and so are all the words and themes that cakes are baked from.
+  with their recipes, and so are all the words and themes that cakes are baked from. All but the nine that
+  the screen replaces are pinned as they were before it.
 - **Each pour has its own color.** Any two of the 45 are at least 0.1 apart in Oklab, which is about
   five times what can just be seen with full color vision. Any two of the first ten are at least 0.06
   apart under full protanopia and full deuteranopia (Machado 2009). Each of the first twelve has its
@@ -249,7 +258,7 @@ It's in site/src.
 | puzzle, hint, medal | The fewest, the hints and the medal |
 | choices, mask, search, cover | The search behind those, which works on bits |
 | finishing, masking, promises | The proofs that it keeps the rules. Start from promises.stet |
-| dictionary, themes, baker, calendar | The words, and how cakes are made and numbered |
+| dictionary, themes, baker, screen, calendar | The words, and how cakes are made and numbered |
 | advice, rating, flavors, notebook | The messages, the stars, the colors, and what each move or removal saves |
 | rescue, ledger | Reading saved text that may be damaged, and joining it with unsaved work |
 | session, saving, warning, address, flowing, sound | The page's state |

@@ -29,19 +29,31 @@ pub fn Order.name(self) -> Text { "{@tin.label} No. {@number}" }
 // The themes take turns, and the three tins of one number each get their own.
 pub fn Order.theme(self) -> Theme { Theme.all[(@number + 3 * Int(@tin)) % Theme.all.size] }
 
-// Bakes a small batch, and serves the cake that hides the most words for the player to find.
+// Bakes a small batch, and serves the cake that hides the most words for the player to find. The
+// screen comes after the baking, so that a cake which fails it has no effect on the others.
 pub fn bake(order: Order) -> Recipe {
   claim result.par() == order.tin.words
   claim screen.passes(result.solution.cake)
 
-  var rng = random.stream(order.number, Int(order.tin)), batch = List<Recipe>()
+  var rng = random.stream(order.number, Int(order.tin))
+  loop {
+    decent = bake_batch(order, edit rng).filter(recipe => screen.passes(recipe.solution.cake))
+    if decent.max_by(it => word_count(it.solution.cake, it.solution.cake, "")) is some(best) {
+      return best
+    }
+  }
+}
+
+fn bake_batch(order: Order, edit rng: Rng) -> List<Recipe> {
+  claim every recipe in result { recipe.par() == order.tin.words }
+
+  var batch = List<Recipe>()
   words = order.theme().words()
   while batch.size < batch_size {
     if try_baking(order.tin, words, edit rng) is some(recipe) { batch.push(recipe) }
   }
 
-  batch.max_by(recipe => word_count(recipe.solution.cake, recipe.solution.cake, ""))
-    else panic("the batch is full")
+  batch
 }
 
 // Counts the words that begin with `prefix`, and go on from a tile in reach.

@@ -1,5 +1,7 @@
 // No cake spells a listed word along a row.
-import ./baker { Order, Tin, rows_of }
+import test_tabs { css }
+import ./baker { Order, rows_of }
+import ./helpers { fingerprint, open_cake, pour_words, score, shelved }
 
 // This is copied from the ticket, and not from the code.
 const listed = """
@@ -56,4 +58,33 @@ test "the screen finds each word in any row and at any place, but not backward o
     backward = word.bytes.reversed().utf8_lossy()
     expect passes(tiles.from_rows([word[..2], word[2..], backward]))
   }
+}
+
+test "the cakes that took their place stay as they are" {
+  solutions = (replaced_in_first_year + replaced_later).map(order => baker.bake(order).solution)
+  expect fingerprint(solutions.map(it => (rows_of(it.cake) + it.words()).join(" ")))
+    == "19083689f40b7441"
+}
+
+test "a game that was saved on a replaced cake opens, and hints finish it" with test_tabs {
+  set_time_limit(120s)
+  words = `["hose","tulip","pansy","mint","trowel"]`
+  replaced = `{"order":{"tin":"classic","number":121},"words":`
+    + words
+    + `,"best":`
+    + words
+    + `,"words_made_with":{"hints":0},"best_made_with":{"hints":0}}`
+
+  other = `{"order":{"tin":"classic","number":1},"words":["stem"]}`
+  tab = open_cake("classic", 121)
+  tab.store(:local, "glaze", "\{\"attempts\":[{replaced},{other}]}")
+  tab.reload()
+  expect tab.texts(css("#rows li"))[..2] == ["L, C, S, N", "O, V, L, I, A"]
+  expect score(tab) == "0 5 30"
+  for _ in 0..5 {
+    while tab.is_enabled("Hint") { tab.click("Hint") }
+    pour_words(tab, tab.texts(css(".hint b")).join(""))
+  }
+
+  expect score(tab) == "5 5 5 0" and shelved(tab) == ["★★★ 5 pours", "23 tiles to go"]
 }
