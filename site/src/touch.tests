@@ -1,0 +1,61 @@
+// A finger spells on the tiles, and scrolls the page from anywhere else.
+import test_tabs { BrowserTab, css, open_blank_tab, wait }
+import ./helpers { canvas, canvas_scale, first_address, first_cake, position }
+import ./picture/point { Point }
+
+with test_tabs
+
+fn open_on_phone(width: Int, height: Int, address: Str = first_address) -> BrowserTab {
+  tab = open_blank_tab()
+  tab.add_touch_screen()
+  tab.set_reduced_motion(true)
+  tab.resize(width, height)
+  tab.visit(address)
+  wait(100ms)
+  tab
+}
+
+fn scrolled(tab: BrowserTab) -> F64 { -tab.bounding_box(css("html")).y }
+
+// The points are measured from the window's top left corner.
+fn swipe(tab: BrowserTab, points: [Point]) {
+  for i, at in points {
+    y = at.y + scrolled(tab)
+    if i == 0 {
+      tab.finger_down(css("html"), at.x, y)
+    } else {
+      tab.finger_move(css("html"), at.x, y)
+    }
+  }
+
+  tab.finger_up()
+  wait(500ms)
+}
+
+fn in_window(tab: BrowserTab, in_picture: Point) -> Point {
+  box = tab.bounding_box(canvas())
+  in_picture * canvas_scale(tab) + Point { x: box.x, y: box.y }
+}
+
+fn is_in_view(tab: BrowserTab, target: Str, height: Int) -> Bool {
+  box = tab.bounding_box(target)
+  box.y >= 0.0 and box.y + box.height <= F64(height)
+}
+
+test "in a short window, swipes at either edge scroll to Pour and back, and a drag still spells" {
+  set_time_limit(120s)
+  (width, height) = each((412, 400), (533, 320))
+  x = each(3.0, F64(width) - 3.0)
+  (low, high) = (Point { x, y: F64(height) - 40.0 }, Point { x, y: F64(height) - 200.0 })
+  tab = open_on_phone(width, height)
+  expect not is_in_view(tab, "Pour", height)
+  for _ in 0..5 {
+    if not is_in_view(tab, "Pour", height) { swipe(tab, [low, high]) }
+  }
+
+  expect is_in_view(tab, "Word", height) and is_in_view(tab, "Pour", height)
+  for _ in 0..5 { swipe(tab, [high, low]) }
+  expect scrolled(tab) == 0.0 and tab.value("Word") == ""
+  swipe(tab, first_cake[..4].map(tile => in_window(tab, position(tile))))
+  expect scrolled(tab) == 0.0 and tab.value("Word") == "stem"
+}
