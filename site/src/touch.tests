@@ -1,4 +1,5 @@
 // A finger spells on the tiles, and scrolls the page from anywhere else.
+import random
 import test_tabs { BrowserTab, css, open_blank_tab, wait }
 import ./helpers { canvas, canvas_scale, first_address, first_cake, position }
 import ./picture/point { Point }
@@ -58,4 +59,27 @@ test "in a short window, swipes at either edge scroll to Pour and back, and a dr
   expect scrolled(tab) == 0.0 and tab.value("Word") == ""
   swipe(tab, first_cake[..4].map(tile => in_window(tab, position(tile))))
   expect scrolled(tab) == 0.0 and tab.value("Word") == "stem"
+}
+
+// Each of these windows leaves the page room to scroll. The last has the controls beside the cake.
+test "wherever a swipe starts on the picture, it either spells or scrolls, and never both" {
+  set_time_limit(120s)
+  (width, height, tin) = each((412, 400, "petite"), (533, 320, "grand"), (640, 280, "classic"))
+  tab = open_on_phone(width, height, address: "/?tin={tin}&cake=1")
+  var rng = random.new(width), spelled = 0
+  box = tab.bounding_box(canvas())
+  (left, right) = (max(box.x, 0.0), min(box.x + box.width, F64(width)))
+  for _ in 0..16 {
+    start = Point { x: left + (right - left) * rng.float(), y: F64(height) - 170.0 * rng.float() }
+    swipe(tab, [start, start + Point { x: 0.0, y: -80.0 }])
+    has_spelled = tab.value("Word") != ""
+    expect (start, scrolled(tab) > 0.0) == (start, not has_spelled)
+    spelled += Int(has_spelled)
+    tab.type("Word", "")
+    tab.scroll_by(css("html"), 0.0, -1000.0)
+    wait(500ms)
+    expect scrolled(tab) == 0.0
+  }
+
+  expect 0 < spelled < 16
 }
