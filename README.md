@@ -122,6 +122,7 @@ The brief leaves these open, and they're decided this way:
 - If the browser refuses to play sound, a pour counts in silence. Each pour wakes suspended audio.
 - If a tab has missed pours that another tab made, its next move only shows them, and can then be
   made again. So does removing the cake that they were poured on. Either still saves earlier work.
+- A swipe that starts off the tiles scrolls the page. A drag that starts on a tile spells, and doesn't.
 - The tiles of a word that wouldn't count are only outlined, and a screen reader is told the same.
 - Start over always asks first.
 - Midnight leaves the cake in play, which is then called by its number. The plain address gives the
@@ -234,6 +235,8 @@ finish, its hints and its recipe mark. They leave out three things.
   took under 0.2 seconds on a desktop. No phone has been timed.
 - **A phone shows a whole move.** The tiles, the field, Pour, Hint and the hint's line are measured at
   800 by 360 and 390 by 800, in each size.
+- **A finger scrolls or spells.** Swipes start from the window's edges and from random points of the
+  picture, in windows too short for a whole move. Phones have only been emulated.
 - **Remove** is tried with the focus, a double click, two tabs, and older, damaged and full saves. At
   800 by 360 and 390 by 800, each button is at least 44 pixels each way, and clear of every link.
 - **Damaged saves.** Three cakes' text is changed and cut at every byte, and so is one cake's beside two

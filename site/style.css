@@ -49,7 +49,7 @@ main {
 
 main > * { grid-column: 2 }
 .stage { grid-area: 1 / 1 / -1 / 2; place-self: start center; width: min(100%, max(105dvh - 92px, 420px)) }
-.stage canvas { touch-action: none; user-select: none; -webkit-tap-highlight-color: transparent }
+.stage canvas { touch-action: manipulation; user-select: none; -webkit-tap-highlight-color: transparent }
 .stage.over-tile { cursor: pointer }
 canvas { display: block; width: 100%; aspect-ratio: 800 / 760 }
 

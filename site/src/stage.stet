@@ -1,4 +1,5 @@
 // The cake that's being played. A word can be spelled on it by tapping tiles, or by dragging.
+import browser
 import ./cake_canvas { CakeCanvas }
 import ./controls
 import ./flowing
@@ -17,11 +18,15 @@ pub view Stage() {
   var drag: (Int, Tile)? = none
   var is_over_tile = false
 
+  // The pointers that are down, and began on a tile.
+  var held = Set<Int>()
+
   fn press(event: PointerEvent) {
     if event.button != 0 { return }
     tile = tile_under(event, 1.0) else return
     session.tap(tile)
     @drag = (event.id, tile)
+    @held.add(event.id)
   }
 
   fn move(event: PointerEvent) {
@@ -34,23 +39,34 @@ pub view Stage() {
     }
   }
 
-  fn release() {
+  fn release(event: PointerEvent) {
     @drag = none
-    controls.focus_field()
+    _ = @held.swap_remove(event.id)
+  }
+
+  // A style can only stop scrolling on all of a canvas, and its picture may fill the window.
+  fn stop_scrolling_from_tiles(element: HTMLElement) {
+    element.on_touchmove(
+      touch => if not @held.is_empty() { touch.prevent_default() },
+      passive: false,
+    )
   }
 
   // Another tab can finish the cake while a word is half typed in this one.
   preview = if session.played.is_finished() { none } else { some(session.preview) }
 
-  <div class="stage" class.over-tile={@is_over_tile}>
+  <div class="stage" class.over-tile={@is_over_tile} on.mount={stop_scrolling_from_tiles(element)}>
     <CakeCanvas
       shown={Scene { game: session.played, preview, hinted: session.hinted, time: flowing.time }}
       aria-label="The cake"
       aria-describedby="rows"
       on.pointerdown={press(event)}
       on.pointermove={move(event)}
-      on.pointerup={release()}
-      on.pointercancel={@drag = none}
+      on.pointerup={
+        release(event)
+        controls.focus_field()
+      }
+      on.pointercancel={release(event)}
     />
     <Rows/>
   </div>

@@ -57,7 +57,9 @@ test "in a short window, swipes at either edge scroll to Pour and back, and a dr
   expect is_in_view(tab, "Word", height) and is_in_view(tab, "Pour", height)
   for _ in 0..5 { swipe(tab, [high, low]) }
   expect scrolled(tab) == 0.0 and tab.value("Word") == ""
-  swipe(tab, first_cake[..4].map(tile => in_window(tab, position(tile))))
+
+  // The shorter window ends at the middle of the top row, so this goes a little above that.
+  swipe(tab, first_cake[..4].map(tile => in_window(tab, position(tile)) - Point { x: 0.0, y: 8.0 }))
   expect scrolled(tab) == 0.0 and tab.value("Word") == "stem"
 }
 
@@ -82,4 +84,17 @@ test "wherever a swipe starts on the picture, it either spells or scrolls, and n
   }
 
   expect 0 < spelled < 16
+}
+
+test "a second finger that comes and goes doesn't turn a drag into a scroll" {
+  tab = open_on_phone(412, 400)
+  (s, m) = (in_window(tab, position(first_cake[0])), in_window(tab, position(first_cake[3])))
+  tab.finger_down(css("html"), s.x, s.y)
+  tab.finger_down(css("html"), each(3.0, m.x), m.y, finger: 2)
+  tab.finger_up(finger: 2)
+  tab.finger_move(css("html"), s.x, s.y - 100.0)
+  tab.finger_up()
+  expect scrolled(tab) == 0.0
+  swipe(tab, [Point { x: 3.0, y: 380.0 }, Point { x: 3.0, y: 280.0 }])
+  expect scrolled(tab) > 0.0
 }
