@@ -29,6 +29,7 @@ assert(program, "Chromium isn't on PATH, so set CHROME_PATH")
 // It has its sandbox wherever Stet's own tests give it one.
 const profile = mkdtempSync(join(tmpdir(), "glaze-"))
 const flags = ["--headless", "--mute-audio", "--remote-debugging-pipe", `--user-data-dir=${profile}`]
+flags.push(...process.env.GLAZE_CHROMIUM_FLAGS?.split(" ") ?? [])
 if (process.env.STET_NO_BROWSER_SANDBOX) flags.push("--no-sandbox")
 const chromium = spawn(program, flags, { stdio: ["ignore", "ignore", "ignore", "pipe", "pipe"] })
 
@@ -48,7 +49,7 @@ chromium.stdio[4].setEncoding("utf8").on("data", text => {
   for (const message of messages.map(it => JSON.parse(it))) waiting[message.id]?.(message)
 })
 
-async function send(method, params = {}, sessionId) {
+export async function send(method, params = {}, sessionId) {
   const reply = await new Promise(resolve => {
     const id = waiting.push(resolve) - 1
     chromium.stdio[3].write(JSON.stringify({ id, method, params, sessionId }) + "\0")
