@@ -35,3 +35,20 @@ test("the cake comes back with its glaze", async context => {
   await tab.pour("stem")
   await expectRecovery(tab, 1)
 })
+
+test("every canvas comes back each time, whatever is on show", async context => {
+  const tab = await openFirstCake(context)
+  const attempts = Array.from({ length: 12 }, (_, i) =>
+    ({ order: { tin: "classic", number: 12 - i }, words: ["stem", "pier"] }))
+  await tab.run(`void (localStorage.glaze = ${JSON.stringify(JSON.stringify({ attempts }))})`)
+  await tab.load()
+  await tab.click("Hint")
+  await tab.type("dahl")
+  await tab.click("No. 1")
+  await tab.click("My cakes")
+  await expectRecovery(tab, 13)
+  await tab.click("Close")
+  await tab.run(`document.querySelector("[aria-label='How to play']").click()`)
+  await tab.expect(`!!document.querySelector(".help canvas")`, true)
+  await expectRecovery(tab, 2)
+})
