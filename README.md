@@ -226,6 +226,8 @@ finish, its hints and its recipe mark. They leave out three things.
   screens, the stage, the shelf and the help each show a whole cake, and after a change of size or
   pixel ratio they have the pixels that a reload gives. The tiles that a screen reader calls marked
   are compared with what Enter then glazes.
+- **Every cake on show comes back by itself** after the browser's graphics process restarts. A script
+  crashes that process, and compares each canvas before and after.
 - **The saved picture** has the cake as it's shown, a title, and each word in its color. The writing is
   checked by its place and width, and not letter by letter.
 - **Which word is hinted** is compared with a slow, plain search, on 30 Petites and near the end of 8

@@ -7,6 +7,9 @@ pub view CakeCanvas(shown: Scene, ...canvas) {
   var surface: HTMLCanvasElement? = none
   var pixels_wide = 0.0
 
+  // A canvas comes back blank after the browser's graphics process has restarted.
+  var times_wiped = 0
+
   fn measure(element: HTMLCanvasElement) {
     @surface = element
     @pixels_wide = (F64(element.client_width) * window.device_pixel_ratio).round()
@@ -22,12 +25,19 @@ pub view CakeCanvas(shown: Scene, ...canvas) {
   }
 
   task repaint {
-    restart on shown, @pixels_wide
+    restart on shown, @pixels_wide, @times_wiped
 
     if @surface is some(element) and @pixels_wide > 0.0 { paint(element, shown, @pixels_wide) }
   }
 
-  <canvas role="img" on.mount={await keep_measured(element)} ...></canvas>
+  <canvas
+    role="img"
+    on.mount={
+      element.on_contextrestored(_ => @times_wiped += 1)
+      await keep_measured(element)
+    }
+    ...
+  ></canvas>
 }
 
 fn paint(canvas: HTMLCanvasElement, shown: Scene, pixels_wide: F64) {
