@@ -16,17 +16,12 @@ a finished one can be shared or saved as a picture.
 
 It's written in Stet, whose pages are experimental. It has only been tried in Chromium.
 
-## A question for the owner
-
-Should a cake with a medal be removable? Removing a cake clears its best finish, but no move may take a
-medal from a best finish. The ticket for Remove doesn't name that rule, so the rule stands, and such a
-cake can't be removed.
-
 ## Limits
 
 - A browser that's killed may lose its last minute of moves.
 - Two tabs that save at the same instant may lose one of the two moves.
 - Moves that couldn't be saved are lost if their tab is closed or reloaded before one that can.
+- Hint and the recipe don't ask first, so one press rules out that cake's medal, unless it's already earned.
 - A removed cake still has a short note in the saved text, which is where its hints and recipe mark stay.
 - Only the 23 offensive words in site/src/screen.stet are screened, and only along rows, left to right.
 - A game that was saved on a cake which the screen has since replaced may lose its finish and its medal.

@@ -1,5 +1,7 @@
 # Reviews
 
+The bugs below have since been fixed, and so have the offensive rows. README.md says what holds today.
+
 ## 2027-01-09, at b17a606
 
 I played the built site in Chromium, by mouse, keys and emulated touch, from 320 by 568 to 1920 by 1080.
