@@ -201,7 +201,8 @@ finish, its hints and its recipe mark. They leave out three things.
 
 **Damaged saves**
 
-- Text that names a cake twice is never taken as whole, and what's rescued names none twice.
+- Text that names a cake twice is never taken as whole, and rescuing it lists no cake twice that the tab
+  didn't already.
 - Every cake that's found in damaged text is played from one of its entries there, which has a medal if
   any of them does. Finding the entries is only tested, and so is the rest of the choice among them.
 - Every cake that the tab had already read still has an entry. That it keeps its pours is only tested.
