@@ -185,6 +185,10 @@ pub fn Notebook.put(edit self, attempt: Attempt) {
 
 // What My cakes lists, newest first.
 pub fn Notebook.started(self) -> List<Attempt> {
+  claim every listed in result {
+    listed.is_started() and any kept in @attempts { identical(kept, listed) }
+  }
+
   @attempts.filter(attempt => attempt.is_started()).reversed()
 }
 
@@ -223,4 +227,5 @@ pub fn Notebook.remove(edit self, order: Order, solved: Puzzle) {
   last = @attempt(order)
   @put(Attempt { order, hints: last.hints, has_seen_recipe: last.has_seen_recipe })
   prove every kept in @attempts { kept.order != order or not kept.is_started() }
+  prove every listed in @started() { listed.order != order }
 }
