@@ -19,7 +19,11 @@ It's written in Stet, whose pages are experimental. It has only been tried in Ch
 ## Limits
 
 - A browser that's killed may lose its last minute of moves.
-- Two tabs that save at the same instant may lose one of the two moves.
+- Two tabs that save in the same instant may lose one of the two moves, with no warning. That's the
+  exception to "Each move is saved, or the page says that it wasn't."
+- A save that names many cakes twice, with different games, opens slowly. With 365 such Grands, it took
+  about 8 seconds on a desktop.
+- At 568 by 320, a surprise's number cuts the size tabs short.
 - Moves that couldn't be saved are lost if their tab is closed or reloaded before one that can.
 - Hint and the recipe don't ask first, so one press rules out that cake's medal, unless it's already earned.
 - A removed cake still has a short note in the saved text, which is where its hints and recipe mark stay.
