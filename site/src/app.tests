@@ -1,7 +1,7 @@
-import test_tabs { open_blank_tab, open_tab, wait }
+import test_tabs { open_tab, wait }
 import ./helpers {
-  canvas, canvas_scale, first_address, first_cake, position, open_first_cake, picture, picture_now,
-  pour_words,
+  canvas, canvas_scale, first_address, first_cake, open_cake, open_first_cake, picture, picture_now,
+  position, pour_words,
 }
 
 with test_tabs
@@ -69,9 +69,7 @@ test "the page survives random clicks and keys" {
 
 // In any typeface, an I or a T has ink at its very middle, and an O or a D has none.
 test "the tiles show their own letters" {
-  tab = open_first_cake()
-  tab.resize(1280, 800)
-  wait(100ms)
+  tab = open_cake(:classic, 1, window: (1280, 800))
   scale = canvas_scale(tab)
   for tile in first_cake.filter(it => it.letter is 'i' | 't' | 'o' | 'd') {
     at = position(tile) * scale
@@ -82,10 +80,7 @@ test "the tiles show their own letters" {
 // A new canvas is 300 pixels wide too, so here it already has the right width, but not the height.
 test "a cake that's 300 pixels wide is drawn whole" {
   set_time_limit(120s)
-  tab = open_blank_tab()
-  tab.resize(273, 700)
-  tab.set_reduced_motion(true)
-  tab.visit(first_address)
+  tab = open_cake(:classic, 1, window: (273, 700))
   expect tab.bounding_box(canvas()).width.round() == 300.0
   pour_words(tab, "stem dahlia plant")
   expect picture(tab) == "1111 11122 333222 .33322. ........"

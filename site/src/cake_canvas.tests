@@ -1,11 +1,11 @@
 // Plays whole games, and reads every tile back from the canvas at each pour.
 import colors
-import test_tabs { BrowserTab, css, open_tab, wait }
+import test_tabs { BrowserTab, css, wait }
 import ./baker { Order, Tin }
 import ./flavors
 import ./game { Game }
 import ./helpers {
-  canvas, canvas_scale, color_at, difference, longest_game, open_first_cake, parse_color,
+  canvas, canvas_scale, color_at, difference, longest_game, open_cake, open_first_cake, parse_color,
   pour_words, spots_of,
 }
 import ./picture/dome { Dome }
@@ -80,10 +80,7 @@ fn wrong_tiles(tab: BrowserTab, spots: [List<Spot>], played: Game, marked: [Tile
 }
 
 fn play_and_read_back(order: Order, words: [Text]) {
-  tab = open_tab("/?tin={order.tin.name}&cake={order.number}")
-  tab.set_reduced_motion(true)
-  tab.resize(1280, 800)
-  wait(100ms)
+  tab = open_cake(order.tin, order.number, window: (1280, 800))
   var played = Game(baker.bake(order).solution.cake)
   spots = survey(tab, played.cake)
   for word in words {

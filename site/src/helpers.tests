@@ -2,7 +2,8 @@
 import codec
 import colors
 import sha256
-import test_tabs { BrowserTab, TestColor, css, open_tab, wait }
+import test_tabs { BrowserTab, TestColor, css, open_blank_tab, wait }
+import ./baker { Tin }
 import ./flavors
 import ./picture/dome { Dome }
 import ./picture/point { Point }
@@ -25,6 +26,9 @@ pub const not_saved = "Your changes couldn't be saved on this device."
 pub const short_game = "stem dahlia plant border lily"
 pub const long_game = "me {short_game}"
 
+// The fewest on Grand 1, which is one under par.
+pub const grand_game = "blender platter tables merino stove lira"
+
 // No game is longer than this one, since Grand 144 has 45 tiles and a first word covers at least
 // two.
 pub const longest_game = """
@@ -32,14 +36,52 @@ pub const longest_game = """
   as at rye or dad red air die rue eel ell art tar cut fir stir is it
   """
 
-// Painting every frame of every pour is slow, so most tests ask for reduced motion.
-pub fn open_cake(tin: Str, number: Int) -> BrowserTab {
-  tab = open_tab("/?tin={tin}&cake={number}")
+// Opens a tab with reduced motion, since painting every frame of every pour is slow. `saved` is the
+// text that the page finds as it loads, and `window` is a width and a height.
+pub fn open_cake(
+  tin: Tin,
+  number: Int,
+  saved: Str? = none,
+  window: (Int, Int)? = none,
+  has_touch_screen: Bool = false,
+) -> BrowserTab {
+  tab = open_blank_tab()
   tab.set_reduced_motion(true)
+  if has_touch_screen { tab.add_touch_screen() }
+  if window is some((width, height)) { tab.resize(width, height) }
+  if saved is some(text) { store(tab, text) }
+  tab.visit("/?tin={tin.name}&cake={number}")
+
+  // The canvas is painted once it has been measured.
+  if window is not none { wait(100ms) }
   tab
 }
 
-pub fn open_first_cake() -> BrowserTab { open_cake("classic", 1) }
+pub fn open_first_cake(saved: Str? = none) -> BrowserTab { open_cake(:classic, 1, saved: saved) }
+
+// One cake's saved text. It's written without the page's encoder, and has only the fields that it's
+// given, as an earlier build's text would. `more` is any other fields, as JSON.
+pub fn saved_cake(tin: Tin, number: Int, words: Str = "", best: Str = "", more: Str = "") -> Text {
+  var fields: List<Text> = ["\"order\":\{\"tin\":\"{tin.name}\",\"number\":{number}}"]
+  if words != "" { fields.push("\"words\":{json_list(words)}") }
+  if best != "" { fields.push("\"best\":{json_list(best)}") }
+  if more != "" { fields.push(more) }
+  "\{{fields.join(",")}}"
+}
+
+fn json_list(words: Str) -> Text { "[\"{words.replace(" ", `","`)}\"]" }
+
+pub fn saved_text(cakes: [Text]) -> Text { "\{\"attempts\":[{cakes.join(",")}]}" }
+
+// Saves the text as another tab would. A tab that's asleep doesn't hear of that.
+pub fn store(tab: BrowserTab, text: Str?, is_heard: Bool = true) {
+  tab.store(:local, "glaze", text, is_heard: is_heard)
+}
+
+pub fn stored(tab: BrowserTab) -> Text { tab.stored(:local, "glaze") else "" }
+
+// The damaged text that the page has set aside, if any.
+pub fn set_aside(tab: BrowserTab) -> Text? { tab.stored(:local, "glaze.unread") }
 
 pub fn canvas() -> Text { css("main canvas") }
 

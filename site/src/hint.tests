@@ -1,7 +1,7 @@
 import test_tabs { BrowserTab, css, wait }
 import ./helpers {
   canvas_scale, color_at, difference, first_cake, hint_line, open_first_cake, parse_color, picture,
-  pour_words, pours, start_over,
+  pour_words, pours, saved_cake, saved_text, start_over, store,
 }
 import ./picture/dome { Dome }
 import ./picture/hinted
@@ -90,8 +90,7 @@ test "letters that were given stay given, and their word comes first" {
 
 test "an older save's letters show only while their word begins a shortest finish" {
   tab = open_first_cake()
-  attempt = `{"order":{"tin":"classic","number":1},"words":["template"],"hints":{"stem":2}}`
-  tab.store(:local, "glaze", "\{\"attempts\":[{attempt}]}")
+  store(tab, saved_text([saved_cake(:classic, 1, words: "template", more: `"hints":{"stem":2}`)]))
   expect pours(tab) == "template +11" and hint_line(tab) == ""
   tab.click("Undo")
   expect hint_line(tab) == "Try ST__. From here it can be done in 5 pours in all."

@@ -1,5 +1,5 @@
 // Checks that a whole move can be made on a phone without scrolling.
-import test_tabs { BrowserTab, css, open_blank_tab, wait }
+import test_tabs { BrowserTab, css }
 import ./baker { Order, Tin }
 import ./helpers { canvas, canvas_scale, hint_line, open_cake, pour_words, start_over }
 import ./picture/dome { Dome }
@@ -36,15 +36,12 @@ test "every tile, the field, Pour, Hint and the hint's line are in view together
   (width, height) = each((800, 360), (390, 800))
   (tin, wasted) = each((Tin.petite, "he"), (Tin.classic, "me"), (Tin.grand, "let lit end"))
   order = Order { tin, number: 1 }
-  earlier = open_cake(tin.name, 1)
+  earlier = open_cake(tin, 1)
   pour_words(earlier, baker.bake(order).solution.words().join(" "))
   start_over(earlier)
   pour_words(earlier, wasted)
   earlier.click("Hint")
-  tab = open_blank_tab()
-  tab.resize(width, height)
-  tab.visit("/?tin={tin.name}&cake=1")
-  wait(100ms)
+  tab = open_cake(tin, 1, window: (width, height))
   expect tab.is_visible("Show best") and hint_line(tab).contains(" Undo ")
 
   boxes = [css("header"), "Word", "Pour", "Hint", css(".hint")].map(it => corners(tab, it))

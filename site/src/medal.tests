@@ -1,7 +1,7 @@
 import test_tabs { role }
 import ./helpers {
-  long_game, open_cake, open_first_cake, open_shelf, pour_words, shared, shelved, short_game,
-  start_over, verdict,
+  grand_game, long_game, open_cake, open_first_cake, open_shelf, pour_words, saved_cake, saved_text,
+  shared, shelved, short_game, start_over, store, verdict,
 }
 
 with test_tabs
@@ -28,7 +28,7 @@ test "a finish with a hint has no medal, and takes none from the best finish" {
 
 test "neither a longer finish nor reading the fewest stands in the way of a medal" {
   set_time_limit(120s)
-  tab = open_cake("classic", 34)
+  tab = open_cake(:classic, 34)
   pour_words(tab, "pestle teapot plate toaster platter")
   expect shelved(tab) == ["★★★ 5 pours"] and shared(tab) == "★★★ 5 pours, par 5"
   start_over(tab)
@@ -63,11 +63,8 @@ test "an older finish earns a medal by its saved help, which a later hint doesn'
     (`"hints":{"stove":1}`, ""),
   )
 
-  attempt = `{"order":{"tin":"grand","number":1},`
-    + `"best":["blender","platter","tables","merino","stove","lira"],`
-
-  tab = open_cake("grand", 1)
-  tab.store(:local, "glaze", "\{\"attempts\":[{attempt}{help}}]}")
+  tab = open_cake(:grand, 1)
+  store(tab, saved_text([saved_cake(:grand, 1, best: grand_game, more: help)]))
   expect shelved(tab) == ["★★★{prize} 6 pours"]
   tab.click("Hint")
   expect shelved(tab) == ["★★★{prize} 6 pours"]

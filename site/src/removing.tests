@@ -1,8 +1,8 @@
 // Removes cakes from My cakes.
 import test_tabs { BoundingBox, BrowserTab, css, wait }
 import ./helpers {
-  hint_line, long_game, open_cake, open_first_cake, open_shelf, pour_words, score, shelved,
-  short_game, start_over, verdict,
+  hint_line, long_game, open_cake, open_first_cake, open_shelf, pour_words, saved_cake, saved_text,
+  score, shelved, short_game, start_over, store, stored, verdict,
 }
 
 with test_tabs
@@ -39,14 +39,14 @@ fn has_focus_in_shelf(tab: BrowserTab) -> Bool { tab.count(css(".shelf:focus-wit
 test "Cancel and Escape change nothing, and leave My cakes open" {
   set_time_limit(120s)
   tab = three_cakes()
-  saved = tab.stored(:local, "glaze")
+  saved = stored(tab)
   for is_escape in [false, true] {
     tab.click("Remove Classic No. 8")
     expect tab.is_visible("Remove Classic No. 8 from My cakes?")
     if is_escape { tab.press("escape") } else { tab.click("Cancel") }
     expect not tab.is_visible("Remove it") and tab.is_focused("Remove Classic No. 8")
     expect listed(tab) == [finished, eighth, first] and tab.address().ends_with("cake=34")
-    expect tab.stored(:local, "glaze") == saved
+    expect stored(tab) == saved
   }
 }
 
@@ -119,7 +119,7 @@ test "removing another cake leaves the word that's being typed" {
 test "the next cake behind Show more moves up" {
   set_time_limit(120s)
   words = "whale grape sonata aster panda comet stove castle kimono bread seal pear sonata"
-  tab = open_cake("petite", 1)
+  tab = open_cake(:petite, 1)
   for i, word in words.words().list() {
     tab.visit("/?tin=petite&cake={i + 1}")
     pour_words(tab, word)
@@ -210,15 +210,14 @@ test "a double click on Remove isn't a yes, even where the answer appears under 
 test "a tab that has missed pours on a cake only shows them, and can then remove it" {
   set_time_limit(120s)
   (missed, result) = each(
-    (`"words":["stem","dahlia"]`, "16 tiles to go"),
-    (`"words":["stem"],"best":["me","stem","dahlia","plant","border","lily"]`, "★★☆ 6 pours"),
+    (saved_cake(:classic, 1, words: "stem dahlia"), "16 tiles to go"),
+    (saved_cake(:classic, 1, words: "stem", best: long_game), "★★☆ 6 pours"),
   )
 
   tab = open_first_cake()
   pour_words(tab, "stem")
   open_shelf(tab)
-  saved = `{"attempts":[{"order":{"tin":"classic","number":1},` + missed + "}]}"
-  tab.store(:local, "glaze", saved, is_heard: false)
+  store(tab, saved_text([missed]), is_heard: false)
   remove(tab, "Classic No. 1")
   expect listed(tab) == ["Classic No. 1: {result}"] and has_focus_in_shelf(tab)
   remove(tab, "Classic No. 1")
@@ -228,8 +227,8 @@ test "a tab that has missed pours on a cake only shows them, and can then remove
 test "a removal keeps the pours that its tab has missed on other cakes" {
   set_time_limit(120s)
   tab = three_cakes()
-  saved = (tab.stored(:local, "glaze") else "").replace(`["stem"]`, `["stem","dahlia"]`)
-  tab.store(:local, "glaze", saved, is_heard: false)
+  saved = stored(tab).replace(`["stem"]`, `["stem","dahlia"]`)
+  store(tab, saved, is_heard: false)
   remove(tab, "Classic No. 8")
   tab.reload()
   open_shelf(tab)

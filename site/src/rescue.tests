@@ -1,4 +1,5 @@
 import ./baker { Tin }
+import ./helpers { saved_text }
 
 // ORDER is also the name of a field, and the last word has all that could confuse a search.
 const cakes: List<Attempt> = [
@@ -66,11 +67,12 @@ test "damage to one cake's text takes no other's medal, and lists no cake twice"
     }
   }
 
-  (place, ending) = (each(0..=2), each("]}", "]"))
+  (place, is_cut_short) = (each(0..=2), each(false, true))
   for damaged in damages {
     var entries = medals.map(cake => json.encode(cake))
     entries.insert(place, damaged)
-    text = "\{\"attempts\":[{entries.join(",")}{ending}"
+    whole = saved_text(entries)
+    text = if is_cut_short { whole[..whole.size - 1] } else { whole[..] }
     notes = Notebook { attempts: loaded(text) }
     expect (text, medals.map(cake => notes.attempt(cake.order))) == (text, medals)
     expect Set.of(notes.attempts.map(cake => cake.order)).size == notes.attempts.size

@@ -1,20 +1,13 @@
 // Loads the page with saved text that has been damaged.
-import test_tabs { BrowserTab, css, open_blank_tab, wait }
+import test_tabs { BrowserTab, css, wait }
 import ./helpers {
-  first_address, open_first_cake, open_shelf, pour_words, pours, score, shelved, short_game,
+  first_address, open_first_cake, open_shelf, pour_words, pours, saved_cake, saved_text, score,
+  set_aside, shelved, short_game, store, stored,
 }
 
 with test_tabs
 
 const message = "Some saved cakes couldn't be read."
-
-fn open_with(saved: Str) -> BrowserTab {
-  tab = open_blank_tab()
-  tab.set_reduced_motion(true)
-  tab.store(:local, "glaze", saved)
-  tab.visit(first_address)
-  tab
-}
 
 test "a damaged cake doesn't hide another, and its text is set aside at the next move" {
   tab = open_first_cake()
@@ -22,31 +15,29 @@ test "a damaged cake doesn't hide another, and its text is set aside at the next
   tab.visit("/?tin=classic&cake=8")
   pour_words(tab, "pier")
   expect not tab.is_visible(message)
-  damaged = (tab.stored(:local, "glaze") else "").replace(`["pier"]`, "7")
-  tab.store(:local, "glaze", damaged, is_heard: false)
+  damaged = stored(tab).replace(`["pier"]`, "7")
+  store(tab, damaged, is_heard: false)
   tab.visit(first_address)
   expect pours(tab) == "stem +7" and tab.is_visible(message)
-  expect tab.stored(:local, "glaze") == damaged
+  expect stored(tab) == damaged
   pour_words(tab, "dahlia")
   tab.reload()
   expect pours(tab) == "stem +7, dahlia +7" and not tab.is_visible(message)
-  expect tab.stored(:local, "glaze.unread") == damaged
+  expect set_aside(tab) == damaged
 }
 
 test "the page says so when no cake can be read" {
   set_time_limit(120s)
   damaged = each("", "cake", "[]", `{"attempts":7}`, `{"attempts":[7]}`, `{"attempts":[{"ord`)
-  tab = open_with(damaged)
+  tab = open_first_cake(saved: damaged)
   expect score(tab) == "0 5 30" and tab.is_visible(message)
   pour_words(tab, "stem")
-  expect pours(tab) == "stem +7" and tab.stored(:local, "glaze.unread") == damaged
+  expect pours(tab) == "stem +7" and set_aside(tab) == damaged
 }
 
-const classic = `{"order":{"tin":"classic","number":1},"words":["stem"],"hints":{"dahlia":2}}`
-const petite = `{"order":{"tin":"petite","number":1},"words":["whale"]}`
-const grand = `{"order":{"tin":"grand","number":1},"words":["blender"]}`
-
-fn saved_text(cakes: [Str]) -> Text { "\{\"attempts\":[{cakes.join(",")}]}" }
+const classic = saved_cake(:classic, 1, words: "stem", more: `"hints":{"dahlia":2}`)
+const petite = saved_cake(:petite, 1, words: "whale")
+const grand = saved_cake(:grand, 1, words: "blender")
 
 // Some of these are still JSON, and some break the whole text.
 const damaged_cakes = [
@@ -70,32 +61,32 @@ test "the other cakes are kept, however a cake is damaged and wherever it is" {
   set_time_limit(120s)
   var cakes: List<Text> = [classic, petite]
   cakes.insert(each(0..=2), each(damaged_cakes))
-  tab = open_with(saved_text(cakes))
+  tab = open_first_cake(saved: saved_text(cakes))
   expect tab.is_visible(message)
   expect_both_cakes(tab, "stem +7")
   expect tab.texts(css(".hint b")) == ["DA____"]
   pour_words(tab, "dahlia")
   tab.reload()
   expect_both_cakes(tab, "stem +7, dahlia +7")
-  expect not tab.is_visible(message) and tab.stored(:local, "glaze.unread") == saved_text(cakes)
+  expect not tab.is_visible(message) and set_aside(tab) == saved_text(cakes)
 }
 
 test "an open tab keeps the other cakes and says so, whether or not it hears of the damage" {
-  tab = open_with(saved_text([classic]))
+  tab = open_first_cake(saved: saved_text([classic]))
   damaged = saved_text([classic, "7", petite])
-  tab.store(:local, "glaze", damaged, is_heard: each(true, false))
+  store(tab, damaged, is_heard: each(true, false))
   pour_words(tab, "dahlia")
-  expect tab.is_visible(message) and tab.stored(:local, "glaze.unread") == damaged
+  expect tab.is_visible(message) and set_aside(tab) == damaged
   tab.reload()
   expect_both_cakes(tab, "stem +7, dahlia +7")
 }
 
 test "an open tab keeps a cake that it had read, but takes the newer text of any other" {
-  tab = open_with(saved_text([classic, petite]))
+  tab = open_first_cake(saved: saved_text([classic, petite]))
   damaged = saved_text([classic.replace(`"stem"`, `"stem","dahlia"`), "7"])
-  tab.store(:local, "glaze", damaged, is_heard: false)
+  store(tab, damaged, is_heard: false)
   pour_words(tab, "plant")
-  expect pours(tab) == "stem +7, dahlia +7" and tab.stored(:local, "glaze") == damaged
+  expect pours(tab) == "stem +7, dahlia +7" and stored(tab) == damaged
   tab.click("Pour")
   expect tab.screen().split_text(message).list().size == 2
   tab.reload()
@@ -104,38 +95,40 @@ test "an open tab keeps a cake that it had read, but takes the newer text of any
 
 test "two tabs that open damaged text keep each other's moves" {
   damaged = saved_text([classic, "7", petite])
-  (tab, other) = (open_with(damaged), open_first_cake())
+  (tab, other) = (open_first_cake(saved: damaged), open_first_cake())
   pour_words(tab, "dahlia")
   wait(100ms)
   pour_words(other, "plant")
   wait(100ms)
   for either in [tab, other] { expect_both_cakes(either, "stem +7, dahlia +7, plant +6") }
-  expect tab.stored(:local, "glaze.unread") == damaged
+  expect set_aside(tab) == damaged
 }
 
 test "while there's no room to set damaged text aside, it stays, and the game goes on" {
   damaged = saved_text([classic, "7", petite])
-  tab = open_with(damaged)
+  tab = open_first_cake(saved: damaged)
   tab.set_storage_full(true)
   pour_words(tab, "dahlia plant")
-  expect pours(tab) == "stem +7, dahlia +7, plant +6" and tab.stored(:local, "glaze") == damaged
+  expect pours(tab) == "stem +7, dahlia +7, plant +6" and stored(tab) == damaged
   tab.set_storage_full(false)
   pour_words(tab, "border")
   tab.reload()
   expect_both_cakes(tab, "stem +7, dahlia +7, plant +6, border +6")
-  expect tab.stored(:local, "glaze.unread") == damaged
+  expect set_aside(tab) == damaged
 }
 
 test "the cakes are kept when the damage is in the text around them" {
   whole = saved_text([classic, petite])
-  tab = open_with(each(whole[1..], whole[..whole.size - 2], whole.replace("attempts", "attemptz")))
+  damaged = each(whole[1..], whole[..whole.size - 2], whole.replace("attempts", "attemptz"))
+  tab = open_first_cake(saved: damaged)
   expect tab.is_visible(message)
   expect_both_cakes(tab, "stem +7")
 }
 
 test "a cake can be removed from an older save or a damaged one, and the others are kept" {
   set_time_limit(120s)
-  tab = open_with(saved_text(each([classic, grand, petite][..], [classic, "7", grand, petite][..])))
+  cakes = each([classic, grand, petite][..], [classic, "7", grand, petite][..])
+  tab = open_first_cake(saved: saved_text(cakes))
   open_shelf(tab)
   tab.click("Remove Grand No. 1")
   tab.click("Remove it")
@@ -145,13 +138,13 @@ test "a cake can be removed from an older save or a damaged one, and the others 
 
 test "a tab that missed a removal doesn't bring the cake back when it meets damaged text" {
   set_time_limit(120s)
-  tab = open_with(saved_text([classic, petite]))
+  tab = open_first_cake(saved: saved_text([classic, petite]))
   open_shelf(tab)
   tab.click("Remove Petite No. 1")
   tab.click("Remove it")
-  damaged = (tab.stored(:local, "glaze") else "").replace(`["stem"]`, "7")
-  other = open_with(saved_text([classic, petite]))
-  other.store(:local, "glaze", damaged, is_heard: false)
+  damaged = stored(tab).replace(`["stem"]`, "7")
+  other = open_first_cake(saved: saved_text([classic, petite]))
+  store(other, damaged, is_heard: false)
   pour_words(other, "dahlia")
   other.reload()
   expect shelved(other) == ["16 tiles to go"]
@@ -167,8 +160,8 @@ fn with_two_first_cakes(words: Str, is_eighth_earlier: Bool) -> (BrowserTab, Tex
     pour_words(tab, game)
   }
 
-  damaged = (tab.stored(:local, "glaze") else "").replace(`"number":8`, `"number":1`)
-  tab.store(:local, "glaze", damaged, is_heard: false)
+  damaged = stored(tab).replace(`"number":8`, `"number":1`)
+  store(tab, damaged, is_heard: false)
   tab.visit(first_address)
   (tab, damaged)
 }
@@ -181,7 +174,7 @@ test "a cake keeps its medal when damage gives another cake its number" {
   tab.click("Undo")
   tab.reload()
   expect score(tab) == "4 5 5 4" and shelved(tab) == ["★★★🥇 5 pours"]
-  expect tab.stored(:local, "glaze.unread") == damaged and not tab.is_visible(message)
+  expect set_aside(tab) == damaged and not tab.is_visible(message)
 }
 
 test "of two unfinished cakes with one number, the one that glazes more is kept" {

@@ -1,7 +1,8 @@
 // Plays on while the browser's storage is full, and after there's room again.
 import test_tabs { BrowserTab, css, wait }
 import ./helpers {
-  not_saved, open_cake, open_first_cake, pour_words, pours, open_shelf, score, short_game, shelved,
+  not_saved, open_cake, open_first_cake, open_shelf, pour_words, pours, saved_cake, saved_text,
+  score, set_aside, shelved, short_game, store,
 }
 
 with test_tabs
@@ -23,7 +24,7 @@ test "once there's room, a tab saves its work, and keeps what another has saved"
   set_time_limit(120s)
   tab = with_unsaved_pour()
   tab.set_storage_full(false)
-  pour_words(open_cake("classic", 8), "pier")
+  pour_words(open_cake(:classic, 8), "pier")
   pour_words(tab, "plant border lily")
   expect not tab.is_visible(not_saved)
   tab.reload()
@@ -54,8 +55,7 @@ test "a move or a removal that only shows missed pours still saves this tab's me
   tab.click("Petite")
   pour_words(tab, "whale")
   tab.set_storage_full(false)
-  theirs = `{"attempts":[{"order":{"tin":"petite","number":1},"words":["he"]}]}`
-  tab.store(:local, "glaze", theirs, is_heard: false)
+  store(tab, saved_text([saved_cake(:petite, 1, words: "he")]), is_heard: false)
   if each(true, false) {
     tab.click("Undo")
   } else {
@@ -76,7 +76,7 @@ test "a removal that wasn't saved says so, and is saved by the next move" {
   tab.click("Remove it")
   expect tab.is_visible(not_saved)
   tab.set_storage_full(false)
-  pour_words(open_cake("classic", 8), "pier")
+  pour_words(open_cake(:classic, 8), "pier")
   tab.click("Close")
   tab.click("Petite")
   pour_words(tab, "whale")
@@ -89,10 +89,10 @@ test "unsaved work outlasts damage to the saved text, and the clearing of it" {
   tab = with_unsaved_pour()
   tab.set_storage_full(false)
   text = each(some(Text(`{"attempts":[7`)), none)
-  tab.store(:local, "glaze", text, is_heard: each(true, false))
+  store(tab, text, is_heard: each(true, false))
   pour_words(tab, "plant")
   tab.reload()
-  expect pours(tab) == "stem +7, dahlia +7, plant +6" and tab.stored(:local, "glaze.unread") == text
+  expect pours(tab) == "stem +7, dahlia +7, plant +6" and set_aside(tab) == text
 }
 
 fn switch_sound(tab: BrowserTab) {

@@ -2,7 +2,7 @@
 // each tab shows and its warning are compared with a model of the rules in README.md.
 import json
 import random
-import test_tabs { BrowserTab, css, wait }
+import test_tabs { BrowserTab, wait }
 import ./baker { Order, Tin }
 import ./helpers { not_saved, open_first_cake, pour_words, pours }
 import ./medal

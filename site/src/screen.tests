@@ -1,7 +1,7 @@
 // No cake spells a listed word along a row.
 import test_tabs { css }
 import ./baker { Order, rows_of }
-import ./helpers { fingerprint, open_cake, pour_words, score, shelved }
+import ./helpers { fingerprint, open_cake, pour_words, saved_cake, saved_text, score, shelved }
 
 // This is copied from the ticket, and not from the code.
 const listed = """
@@ -68,17 +68,11 @@ test "the cakes that took their place stay as they are" {
 
 test "a game that was saved on a replaced cake opens, and hints finish it" with test_tabs {
   set_time_limit(120s)
-  words = `["hose","tulip","pansy","mint","trowel"]`
-  replaced = `{"order":{"tin":"classic","number":121},"words":`
-    + words
-    + `,"best":`
-    + words
-    + `,"words_made_with":{"hints":0},"best_made_with":{"hints":0}}`
-
-  other = `{"order":{"tin":"classic","number":1},"words":["stem"]}`
-  tab = open_cake("classic", 121)
-  tab.store(:local, "glaze", "\{\"attempts\":[{replaced},{other}]}")
-  tab.reload()
+  words = "hose tulip pansy mint trowel"
+  no_help = `"words_made_with":{"hints":0},"best_made_with":{"hints":0}`
+  replaced = saved_cake(:classic, 121, words: words, best: words, more: no_help)
+  other = saved_cake(:classic, 1, words: "stem")
+  tab = open_cake(:classic, 121, saved: saved_text([replaced, other]))
   expect tab.texts(css("#rows li"))[..2] == ["L, C, S, N", "O, V, L, I, A"]
   expect score(tab) == "0 5 30"
   for _ in 0..5 {

@@ -1,23 +1,15 @@
 // Looks at the pixels of the saved picture.
-import test_tabs { BrowserTab, open_tab }
-import ./baker { Order }
+import test_tabs { BrowserTab }
 import ./flavors
 import ./helpers {
-  canvas_scale, color_at, difference, longest_game, parse_color, pour_words, spots_of,
+  canvas_scale, color_at, difference, first_cake, long_game, longest_game, open_cake, parse_color,
+  pour_words, spots_of,
 }
 import ./picture/dome { Dome }
 import ./picture/point { Point }
 import ./png { Picture }
 
 with test_tabs
-
-fn finish(order: Order, words: Str) -> BrowserTab {
-  tab = open_tab("/?tin={order.tin.name}&cake={order.number}")
-  tab.set_reduced_motion(true)
-  tab.resize(1280, 800)
-  pour_words(tab, words)
-  tab
-}
 
 fn saved_picture(tab: BrowserTab) -> Picture {
   tab.click("Picture")
@@ -50,14 +42,13 @@ fn ink_of_word(picture: Picture, number: Size) -> Ink? {
 
 test "the picture has the cake as it's shown, a title, and each word in its color" {
   set_time_limit(120s)
-  order = Order { tin: :classic, number: 1 }
-  tab = finish(order, "me stem dahlia plant border lily")
+  tab = open_cake(:classic, 1, window: (1280, 800))
+  pour_words(tab, long_game)
   picture = saved_picture(tab)
-  cake = baker.bake(order).solution.cake
   scale = canvas_scale(tab)
-  for tile in cake {
+  for tile in first_cake {
     // The two are drawn at different sizes, so a spot on the edge of a vein may differ.
-    matches = spots_of(Dome.of(cake), tile).count(spot => {
+    matches = spots_of(Dome.of(first_cake), tile).count(spot => {
       at = (spot + Point { x: 50.0, y: 40.0 }) * 1.5
       saved = picture.color_at(at.x.to_int_clamped(0, 1349), at.y.to_int_clamped(0, 1349))
       difference(saved, color_at(tab, spot * scale)) < 0.05
@@ -81,7 +72,9 @@ test "the picture has the cake as it's shown, a title, and each word in its colo
 
 test "the picture grows to hold every word of the longest game" {
   set_time_limit(120s)
-  picture = saved_picture(finish(Order { tin: :grand, number: 144 }, longest_game))
+  tab = open_cake(:grand, 144, window: (1280, 800))
+  pour_words(tab, longest_game)
+  picture = saved_picture(tab)
   for number in 0..44 { expect ink_of_word(picture, number) is not none }
 }
 

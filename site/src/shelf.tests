@@ -1,5 +1,5 @@
 import test_tabs { css, wait }
-import ./helpers { open_first_cake, open_shelf, pour_words, pours }
+import ./helpers { open_first_cake, open_shelf, pour_words, pours, saved_cake, saved_text, store }
 
 with test_tabs
 
@@ -29,11 +29,7 @@ test "the shelf has each cake at its best, newest first, and leads back to it" {
 test "a long shelf is shown twelve cakes at a time" {
   set_time_limit(120s)
   tab = open_first_cake()
-  attempts = List.filled_by(14, i => {
-    "\{\"order\":\{\"tin\":\"petite\",\"number\":{i + 1}},\"words\":[\"whale\"]}"
-  })
-
-  tab.store(:local, "glaze", "\{\"attempts\":[{attempts.join(",")}]}")
+  store(tab, saved_text(List.filled_by(14, i => saved_cake(:petite, i + 1, words: "whale"))))
   open_shelf(tab)
   expect tab.count(css(".shelf li")) == 12
   tab.click("Show more")

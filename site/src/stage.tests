@@ -1,7 +1,7 @@
-import test_tabs { BrowserTab, css, open_blank_tab, open_tab }
+import test_tabs { BrowserTab, css, open_tab }
 import ./helpers {
-  first_address, canvas, canvas_scale, first_cake, open_first_cake, position, pour_words, pours,
-  remark,
+  canvas, canvas_scale, first_address, first_cake, open_cake, open_first_cake, position, pour_words,
+  pours, remark,
 }
 
 with test_tabs
@@ -52,9 +52,7 @@ test "a drag spells a word, never climbs, and ends when the button is let go" {
 }
 
 test "a finger spells without bringing up the keyboard, and can be interrupted" {
-  tab = open_blank_tab()
-  tab.add_touch_screen()
-  tab.visit(first_address)
+  tab = open_cake(:classic, 1, has_touch_screen: true)
   (m, a) = (on_screen(tab, 0, 3), on_screen(tab, 1, 3))
   tab.finger_down(canvas(), m.x, m.y)
   tab.finger_move(canvas(), a.x, a.y)

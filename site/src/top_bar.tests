@@ -1,6 +1,7 @@
 import test_tabs { css, open_blank_tab, open_tab, wait }
 import ./helpers {
-  first_address, open_first_cake, pour_words, pours, score, short_game, start_over,
+  first_address, open_first_cake, pour_words, pours, saved_cake, saved_text, score, short_game,
+  start_over, store, stored,
 }
 
 with test_tabs
@@ -63,15 +64,12 @@ test "a tab that missed another's pours shows them, and doesn't write over them"
   tab = open_first_cake()
   pour_words(tab, "stem")
   tab.type("Word", "plant")
-  attempt = `{"order":{"tin":"classic","number":1},"words":["stem","dahlia"],`
-    + `"best":["stem","dahlia","plant","border","lily"]}`
-
-  newer = "\{\"attempts\":[{attempt}]}"
-  tab.store(:local, "glaze", newer, is_heard: false)
+  newer = saved_text([saved_cake(:classic, 1, words: "stem dahlia", best: short_game)])
+  store(tab, newer, is_heard: false)
   button = each("Pour", "Undo", "Hint", "Start over")
   tab.click(button)
   if button == "Start over" { tab.click("Scrape it off") }
-  expect score(tab) == "2 5 5 16" and tab.stored(:local, "glaze") == newer
+  expect score(tab) == "2 5 5 16" and stored(tab) == newer
   tab.click("Pour")
   expect pours(tab) == "stem +7, dahlia +7, plant +6" and score(tab) == "3 5 5 10"
 }
@@ -80,16 +78,15 @@ test "Show best doesn't replace glaze that this tab hasn't seen" {
   tab = open_first_cake()
   pour_words(tab, short_game)
   start_over(tab)
-  newer = (tab.stored(:local, "glaze") else "").replace(`"words":[]`, `"words":["me"]`)
-  tab.store(:local, "glaze", newer, is_heard: false)
+  newer = stored(tab).replace(`"words":[]`, `"words":["me"]`)
+  store(tab, newer, is_heard: false)
   tab.click("Show best")
-  expect pours(tab) == "me +2" and tab.stored(:local, "glaze") == newer
+  expect pours(tab) == "me +2" and stored(tab) == newer
 }
 
 test "saved words that break the rules are dropped" {
   tab = open_tab(first_address)
-  attempt = `{"order":{"tin":"classic","number":1},"words":["order","stem","stm","é"]}`
-  tab.store(:local, "glaze", "\{\"attempts\":[{attempt}]}")
+  store(tab, saved_text([saved_cake(:classic, 1, words: "order stem stm é")]))
   tab.reload()
   expect pours(tab) == "stem +7"
   tab.click("Undo")

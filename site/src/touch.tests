@@ -1,20 +1,11 @@
 // A finger spells on the tiles, and scrolls the page from anywhere else.
 import random
-import test_tabs { BrowserTab, css, open_blank_tab, wait }
-import ./helpers { canvas, canvas_scale, first_address, first_cake, position }
+import test_tabs { BrowserTab, css, wait }
+import ./baker { Tin }
+import ./helpers { canvas, canvas_scale, first_cake, open_cake, position }
 import ./picture/point { Point }
 
 with test_tabs
-
-fn open_on_phone(width: Int, height: Int, address: Str = first_address) -> BrowserTab {
-  tab = open_blank_tab()
-  tab.add_touch_screen()
-  tab.set_reduced_motion(true)
-  tab.resize(width, height)
-  tab.visit(address)
-  wait(100ms)
-  tab
-}
 
 fn scrolled(tab: BrowserTab) -> F64 { -tab.bounding_box(css("html")).y }
 
@@ -48,7 +39,7 @@ test "in a short window, swipes at either edge scroll to Pour and back, and a dr
   (width, height) = each((412, 400), (533, 320))
   x = each(3.0, F64(width) - 3.0)
   (low, high) = (Point { x, y: F64(height) - 40.0 }, Point { x, y: F64(height) - 200.0 })
-  tab = open_on_phone(width, height)
+  tab = open_cake(:classic, 1, window: (width, height), has_touch_screen: true)
   expect not is_in_view(tab, "Pour", height)
   for _ in 0..5 {
     if not is_in_view(tab, "Pour", height) { swipe(tab, [low, high]) }
@@ -66,8 +57,9 @@ test "in a short window, swipes at either edge scroll to Pour and back, and a dr
 // Each of these windows leaves the page room to scroll. The last has the controls beside the cake.
 test "wherever a swipe starts on the picture, it either spells or scrolls, and never both" {
   set_time_limit(120s)
-  (width, height, tin) = each((412, 400, "petite"), (533, 320, "grand"), (640, 280, "classic"))
-  tab = open_on_phone(width, height, address: "/?tin={tin}&cake=1")
+  (width, height, tin) =
+    each((412, 400, Tin.petite), (533, 320, Tin.grand), (640, 280, Tin.classic))
+  tab = open_cake(tin, 1, window: (width, height), has_touch_screen: true)
   var rng = random.new(width), spelled = 0
   box = tab.bounding_box(canvas())
   (left, right) = (max(box.x, 0.0), min(box.x + box.width, F64(width)))
@@ -87,7 +79,7 @@ test "wherever a swipe starts on the picture, it either spells or scrolls, and n
 }
 
 test "a second finger that comes and goes doesn't turn a drag into a scroll" {
-  tab = open_on_phone(412, 400)
+  tab = open_cake(:classic, 1, window: (412, 400), has_touch_screen: true)
   (s, m) = (in_window(tab, position(first_cake[0])), in_window(tab, position(first_cake[3])))
   tab.finger_down(css("html"), s.x, s.y)
   tab.finger_down(css("html"), each(3.0, m.x), m.y, finger: 2)

@@ -1,8 +1,8 @@
 import test_tabs { BrowserTab, css, role }
 import ./baker { Order }
 import ./helpers {
-  canvas, first_address, long_game, open_cake, open_first_cake, pour_words, pours, score,
-  short_game, shared, shelved, start_over, verdict,
+  canvas, first_address, grand_game, long_game, open_cake, open_first_cake, pour_words, pours,
+  saved_cake, saved_text, score, shared, shelved, short_game, start_over, store, stored, verdict,
 }
 import ./sharing { Outbox }
 import ./tiles { Tile }
@@ -38,15 +38,15 @@ test "a longer way earns fewer stars, counts its hints, and can be compared with
 }
 
 test "fewer pours than par beats the baker" {
-  tab = open_cake("grand", 1)
-  pour_words(tab, "blender platter tables merino stove lira")
+  tab = open_cake(:grand, 1)
+  pour_words(tab, grand_game)
   expect verdict(tab) == "★★★🥇 You beat the baker! It took 6 pours. No one can do it in fewer."
   expect score(tab) == "6 7 6 0" and tab.is_visible(role(:img, "3 of 3 stars"))
   expect shared(tab) == "★★★🥇 6 pours, par 7"
 }
 
 test "three stars come with the fewest, until it's reached" {
-  tab = open_cake("classic", 34)
+  tab = open_cake(:classic, 34)
   pour_words(tab, "pestle teapot plate toaster platter")
   expect verdict(tab) == "★★★ Level with the baker! It took 5 pours. It can be done in 3."
   start_over(tab)
@@ -147,11 +147,8 @@ test "a finish keeps the help that it was made with, and making it again counts 
 
 test "a finish that was saved without its help keeps its cake's saved hints, and has no mark" {
   tab = open_first_cake()
-  words = `["me","stem","dahlia","plant","border","lily"]`
-  attempt = `{"order":{"tin":"classic","number":1},"hints":{"plant":2},`
-    + "\"words\":{words},\"best\":{words}}"
-
-  tab.store(:local, "glaze", "\{\"attempts\":[{attempt}]}")
+  cake = saved_cake(:classic, 1, words: long_game, best: long_game, more: `"hints":{"plant":2}`)
+  store(tab, saved_text([cake]))
   tab.click(recipe)
   expect said(tab) == "It took 6 pours and 2 hints. Do it in 5 for three stars."
   expect not tab.is_visible("Show best")
@@ -166,8 +163,8 @@ test "a finish that was saved without its help keeps its cake's saved hints, and
 }
 
 test "an open recipe doesn't give away that of the next finished cake" {
-  tab = open_cake("grand", 1)
-  pour_words(tab, "blender platter tables merino stove lira")
+  tab = open_cake(:grand, 1)
+  pour_words(tab, grand_game)
   tab.click("Classic")
   pour_words(tab, short_game)
   tab.click(recipe)
@@ -183,7 +180,7 @@ fn listed(tab: BrowserTab) -> Text { tab.texts(css("details li")).join(", ").low
 
 test "opening the shortest way counts as seeing the recipe" {
   set_time_limit(120s)
-  tab = open_cake("classic", 34)
+  tab = open_cake(:classic, 34)
   pour_words(tab, "pestle teapot plate toaster platter")
   tab.click(shortest)
   expect listed(tab) == "platter +12, pestle +11, toaster +7"
@@ -196,18 +193,16 @@ test "opening the shortest way counts as seeing the recipe" {
 }
 
 test "the shortest way ignores any letters that were given, and can repeat a word" {
-  tab = open_cake("grand", 1)
-  attempt = `{"order":{"tin":"grand","number":1},"hints":{"platter":3,"tables":1},`
-    + `"words":["blender","platter","tables","merino","stove","lira"]}`
-
-  tab.store(:local, "glaze", "\{\"attempts\":[{attempt}]}")
+  tab = open_cake(:grand, 1)
+  hints = `"hints":{"platter":3,"tables":1}`
+  store(tab, saved_text([saved_cake(:grand, 1, words: grand_game, more: hints)]))
   tab.click(shortest)
   expect listed(tab) == "blender +7, blender +6, timer +8, basin +8, stove +6, platter +10"
 }
 
 test "an open shortest way doesn't give away that of the next finished cake" {
   set_time_limit(120s)
-  tab = open_cake("grand", 34)
+  tab = open_cake(:grand, 34)
   pour_words(tab, baker.bake(Order { tin: :grand, number: 34 }).solution.words().join(" "))
   tab.click("Classic")
   pour_words(tab, "platter pestle toaster")
@@ -223,8 +218,8 @@ test "an open shortest way doesn't give away that of the next finished cake" {
 test "a recipe is remembered even by a tab that has missed another's moves" {
   tab = open_first_cake()
   pour_words(tab, short_game)
-  newer = (tab.stored(:local, "glaze") else "").replace(`,"lily"],"best"`, `],"best"`)
-  tab.store(:local, "glaze", newer, is_heard: false)
+  newer = stored(tab).replace(`,"lily"],"best"`, `],"best"`)
+  store(tab, newer, is_heard: false)
   tab.click(recipe)
   pour_words(tab, "lily")
   expect said(tab) == "It took 5 pours, after seeing the recipe. No one can do it in fewer."
