@@ -1,7 +1,7 @@
 import test_tabs { open_tab, wait }
 import ./helpers {
   canvas, canvas_scale, first_address, first_cake, open_cake, open_first_cake, picture, picture_now,
-  position, pour_words,
+  position, pour_words, short_game,
 }
 
 with test_tabs
@@ -37,7 +37,7 @@ test "a word that wouldn't count tints nothing" {
 test "each tile keeps the color of the pour that covered it" {
   set_time_limit(120s)
   tab = open_tab(first_address)
-  pour_words(tab, "stem dahlia plant border lily")
+  pour_words(tab, short_game)
   expect picture(tab) == "1111 11122 333222 4333225 44444555"
 }
 

@@ -6,7 +6,7 @@ import ./flavors
 import ./game { Game }
 import ./helpers {
   canvas, canvas_scale, color_at, difference, longest_game, open_cake, open_first_cake, parse_color,
-  pour_words, spots_of,
+  pour_words, spots_of, words_of,
 }
 import ./picture/dome { Dome }
 import ./picture/point { Point }
@@ -101,7 +101,7 @@ test "the canvas shows each preview and each pour, in every size" {
 
 test "the canvas shows all 44 colors of the longest game" {
   set_time_limit(300s)
-  words = longest_game.words().list().map(word => Text(word))
+  words = words_of(longest_game)
   expect words.size == 44
   play_and_read_back(Order { tin: :grand, number: 144 }, words)
 }

@@ -1,5 +1,5 @@
 import test_tabs { css }
-import ./helpers { open_first_cake, pour_words, pours, remark, score }
+import ./helpers { long_game, open_first_cake, pour_words, pours, remark, score }
 
 with test_tabs
 
@@ -86,7 +86,7 @@ test "Start over asks first" {
 
 test "Start over asks first on a finished cake too" {
   tab = open_first_cake()
-  pour_words(tab, "me stem dahlia plant border lily")
+  pour_words(tab, long_game)
   tab.click("Start over")
   expect score(tab) == "6 5 6 0"
   tab.click("Cancel")

@@ -2,7 +2,7 @@
 import codec
 import colors
 import sha256
-import test_tabs { BrowserTab, TestColor, css, open_blank_tab, wait }
+import test_tabs { BrowserTab, TestColor, TestFile, css, open_blank_tab, wait }
 import ./baker { Tin }
 import ./flavors
 import ./picture/dome { Dome }
@@ -26,6 +26,14 @@ pub const not_saved = "Your changes couldn't be saved on this device."
 pub const short_game = "stem dahlia plant border lily"
 pub const long_game = "me {short_game}"
 
+// The same games, as the notes have them.
+pub const short_words = words_of(short_game)
+pub const long_words = words_of(long_game)
+
+// Two ways to cover Classic 34, whose fewest is two under par.
+pub const par_game_on_34 = "pestle teapot plate toaster platter"
+pub const fewest_game_on_34 = "platter pestle toaster"
+
 // The fewest on Grand 1, which is one under par.
 pub const grand_game = "blender platter tables merino stove lira"
 
@@ -35,6 +43,8 @@ pub const longest_game = """
   is bib be bid sis us bed bad as bead sis as at as at sea see eat eat ye ear ere red us rut rye
   as at rye or dad red air die rue eel ell art tar cut fir stir is it
   """
+
+pub fn words_of(game: Str) -> List<Text> { game.words().list().map(word => Text(word)) }
 
 // Opens a tab with reduced motion, since painting every frame of every pour is slow. `saved` is the
 // text that the page finds as it loads, and `window` is a width and a height.
@@ -159,6 +169,20 @@ pub fn start_over(tab: BrowserTab) {
   tab.click("Scrape it off")
 }
 
+// The cake mustn't be bare, or the page wouldn't ask.
+pub fn replace_with_best(tab: BrowserTab) {
+  tab.click("Show best")
+  tab.click("Replace it")
+}
+
+// Takes every letter of each hint, and pours its word, until the cake is finished.
+pub fn follow_hints(tab: BrowserTab) {
+  while tab.count(css(".verdict")) == 0 {
+    while tab.is_enabled("Hint") { tab.click("Hint") }
+    pour_words(tab, tab.texts(css(".hint b"))[0])
+  }
+}
+
 // The pours, the par, the best so far if there is one, and the bare tiles.
 pub fn score(tab: BrowserTab) -> Text { tab.texts(css(".score dd")).join(" ") }
 
@@ -180,6 +204,14 @@ pub fn shared(tab: BrowserTab) -> Text {
   (tab.copied() else "").lines()[1]
 }
 
+pub fn download_picture(tab: BrowserTab) -> TestFile {
+  tab.click("Picture")
+
+  // Chromium encodes it in real time, which the test's clock can't skip, so this keeps asking.
+  while tab.downloads().is_empty() { tab.hover("Picture") }
+  tab.downloads()[0]
+}
+
 pub fn open_shelf(tab: BrowserTab) {
   tab.click(css("#cakes"))
   tab.click("My cakes")
@@ -192,6 +224,12 @@ pub fn shelved(tab: BrowserTab) -> List<Text> {
   results = tab.texts(css(".shelf small"))
   tab.press("escape")
   results
+}
+
+// My cakes has to be open, and stays open.
+pub fn remove_cake(tab: BrowserTab, name: Str) {
+  tab.click("Remove {name}")
+  tab.click("Remove it")
 }
 
 // Stands for a list that's too long to write out in a test.

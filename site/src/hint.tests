@@ -1,21 +1,13 @@
 import test_tabs { BrowserTab, css, wait }
 import ./helpers {
-  canvas_scale, color_at, difference, first_cake, hint_line, open_first_cake, parse_color, picture,
-  pour_words, pours, saved_cake, saved_text, start_over, store,
+  canvas_scale, color_at, difference, first_cake, follow_hints, hint_line, open_first_cake,
+  parse_color, picture, pour_words, pours, saved_cake, saved_text, start_over, store,
 }
 import ./picture/dome { Dome }
 import ./picture/hinted
 import ./picture/shapes
 
 with test_tabs
-
-// Takes every letter of each hint, and pours its word, until the cake is finished.
-fn follow_hints(tab: BrowserTab) {
-  while tab.count(css(".verdict")) == 0 {
-    while tab.is_enabled("Hint") { tab.click("Hint") }
-    pour_words(tab, tab.texts(css(".hint b"))[0])
-  }
-}
 
 // The rows and tiles, counted from 1, that have a ring in the canvas's pixels.
 fn ringed(tab: BrowserTab) -> List<(Int, Int)> {

@@ -1,9 +1,8 @@
+import ./helpers { long_words, short_words, words_of }
 import ./notebook { Help }
 
 const order = Order { tin: :classic, number: 1 }
-const five: List<Text> = ["stem", "dahlia", "plant", "border", "lily"]
-const other_five: List<Text> = ["stem", "plant", "dahlia", "border", "lily"]
-const six: List<Text> = ["me", "stem", "dahlia", "plant", "border", "lily"]
+const as_short = words_of("stem plant dahlia border lily")
 const at_first = Attempt { order, words: ["stem"] }
 
 fn after_both(theirs: Attempt, ours: Attempt) -> Attempt {
@@ -22,14 +21,14 @@ fn finished(best: [Text], hints: Int) -> Attempt {
 
 test "the better best finish is the medal, then the shorter, then the saved one" {
   (theirs, ours, is_ours) = each(
-    (finished(five, 1), finished(other_five, 0), true),
-    (finished(five, 0), finished(other_five, 1), false),
-    (finished(five, 0), finished(other_five, 0), false),
-    (finished(five, 2), finished(other_five, 1), false),
-    (finished(six, 0), finished(five, 3), true),
-    (finished(five, 3), finished(six, 0), false),
-    (finished([], 0), finished(six, 1), true),
-    (finished(six, 1), finished(["stem"], 0), false),
+    (finished(short_words, 1), finished(as_short, 0), true),
+    (finished(short_words, 0), finished(as_short, 1), false),
+    (finished(short_words, 0), finished(as_short, 0), false),
+    (finished(short_words, 2), finished(as_short, 1), false),
+    (finished(long_words, 0), finished(short_words, 3), true),
+    (finished(short_words, 3), finished(long_words, 0), false),
+    (finished([], 0), finished(long_words, 1), true),
+    (finished(long_words, 1), finished(["stem"], 0), false),
   )
 
   expect after_both(theirs, ours)
@@ -47,10 +46,10 @@ test "both tabs' hints and recipe marks are kept, and a letter that both gave co
 }
 
 test "a medal in the oldest saves outlasts the other tab's hints and longer finish" {
-  oldest = Attempt { order, words: five }
-  helped = Attempt { ..finished(six, 1), hints: hinted([("stem", 1)]).hints }
+  oldest = Attempt { order, words: short_words }
+  helped = Attempt { ..finished(long_words, 1), hints: hinted([("stem", 1)]).hints }
   both = each(after_both(oldest, helped), after_both(helped, oldest))
-  expect both.best == five and both.best_help() == Help { hints: 0 }
+  expect both.best == short_words and both.best_help() == Help { hints: 0 }
 }
 
 test "a cake that only one tab has changed is as that tab left it" {

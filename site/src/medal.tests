@@ -1,7 +1,8 @@
 import test_tabs { role }
 import ./helpers {
-  grand_game, long_game, open_cake, open_first_cake, open_shelf, pour_words, saved_cake, saved_text,
-  shared, shelved, short_game, start_over, store, verdict,
+  fewest_game_on_34, grand_game, long_game, open_cake, open_first_cake, open_shelf, par_game_on_34,
+  pour_words, replace_with_best, saved_cake, saved_text, shared, shelved, short_game, start_over,
+  store, verdict,
 }
 
 with test_tabs
@@ -21,18 +22,17 @@ test "a finish with a hint has no medal, and takes none from the best finish" {
   expect verdict(tab) == "★★★ Perfectly glazed! It took 5 pours and 1 hint. {unbeatable}"
   expect not tab.is_visible(role(:img, name)) and shared(tab) == "★★★ 5 pours and 1 hint, par 5"
   expect shelved(tab) == ["★★★🥇 5 pours"]
-  tab.click("Show best")
-  tab.click("Replace it")
+  replace_with_best(tab)
   expect verdict(tab) == "★★★🥇 Perfectly glazed! It took 5 pours. {unbeatable}"
 }
 
 test "neither a longer finish nor reading the fewest stands in the way of a medal" {
   set_time_limit(120s)
   tab = open_cake(:classic, 34)
-  pour_words(tab, "pestle teapot plate toaster platter")
+  pour_words(tab, par_game_on_34)
   expect shelved(tab) == ["★★★ 5 pours"] and shared(tab) == "★★★ 5 pours, par 5"
   start_over(tab)
-  pour_words(tab, "platter pestle toaster")
+  pour_words(tab, fewest_game_on_34)
   start_over(tab)
   expect shelved(tab) == ["★★★🥇 3 pours"]
   open_shelf(tab)

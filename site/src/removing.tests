@@ -1,8 +1,9 @@
 // Removes cakes from My cakes.
 import test_tabs { BoundingBox, BrowserTab, css, wait }
 import ./helpers {
-  hint_line, long_game, open_cake, open_first_cake, open_shelf, pour_words, saved_cake, saved_text,
-  score, shelved, short_game, start_over, store, stored, verdict,
+  hint_line, long_game, open_cake, open_first_cake, open_shelf, par_game_on_34, pour_words,
+  remove_cake, saved_cake, saved_text, score, shelved, short_game, start_over, store, stored,
+  verdict,
 }
 
 with test_tabs
@@ -18,7 +19,7 @@ fn three_cakes() -> BrowserTab {
   tab.visit("/?tin=classic&cake=8")
   pour_words(tab, "pier")
   tab.visit("/?tin=classic&cake=34")
-  pour_words(tab, "pestle teapot plate toaster platter")
+  pour_words(tab, par_game_on_34)
   open_shelf(tab)
   tab
 }
@@ -27,11 +28,6 @@ fn three_cakes() -> BrowserTab {
 fn listed(tab: BrowserTab) -> List<Text> {
   (names, results) = (tab.texts(css(".shelf b")), tab.texts(css(".shelf small")))
   List.filled_by(names.size, i => "{names[i]}: {results[i]}")
-}
-
-fn remove(tab: BrowserTab, name: Str) {
-  tab.click("Remove {name}")
-  tab.click("Remove it")
 }
 
 fn has_focus_in_shelf(tab: BrowserTab) -> Bool { tab.count(css(".shelf:focus-within")) == 1 }
@@ -53,7 +49,7 @@ test "Cancel and Escape change nothing, and leave My cakes open" {
 test "a removed cake stays off the list and bare, until a pour puts it at the front" {
   set_time_limit(120s)
   tab = three_cakes()
-  remove(tab, "Classic No. 8")
+  remove_cake(tab, "Classic No. 8")
   expect listed(tab) == [finished, first] and has_focus_in_shelf(tab)
   expect score(tab) == "5 5 5 0" and tab.address().ends_with("cake=34")
   tab.reload()
@@ -69,7 +65,7 @@ test "a removed cake stays off the list and bare, until a pour puts it at the fr
 test "removing the cake in play makes it ready for another try" {
   set_time_limit(120s)
   tab = three_cakes()
-  remove(tab, "Classic No. 34")
+  remove_cake(tab, "Classic No. 34")
   expect listed(tab) == [eighth, first] and has_focus_in_shelf(tab)
   tab.click("Close")
   expect verdict(tab) == "" and tab.value("Word") == "" and score(tab) == "0 5 30"
@@ -81,7 +77,7 @@ test "the last cake leaves the empty message, and a longer finish then becomes i
   tab = open_first_cake()
   pour_words(tab, long_game)
   open_shelf(tab)
-  remove(tab, "Classic No. 1")
+  remove_cake(tab, "Classic No. 1")
   expect tab.is_visible("Pour a word on any cake, and it will be kept here.")
   expect listed(tab).is_empty() and has_focus_in_shelf(tab)
   tab.click("Close")
@@ -97,7 +93,7 @@ test "removing the cake in play empties its field, and another tab follows" {
   other = open_first_cake()
   expect score(other) == "1 5 23"
   open_shelf(tab)
-  remove(tab, "Classic No. 1")
+  remove_cake(tab, "Classic No. 1")
   tab.click("Close")
   wait(100ms)
   expect tab.value("Word") == "" and score(tab) == "0 5 30" and score(other) == "0 5 30"
@@ -110,7 +106,7 @@ test "removing another cake leaves the word that's being typed" {
   tab.click("Petite")
   tab.type("Word", "wha")
   open_shelf(tab)
-  remove(tab, "Classic No. 1")
+  remove_cake(tab, "Classic No. 1")
   expect listed(tab).is_empty()
   tab.click("Close")
   expect tab.value("Word") == "wha"
@@ -128,7 +124,7 @@ test "the next cake behind Show more moves up" {
   open_shelf(tab)
   before = [13, 12, 11, 10, 9, 8, 7, 6, 5, 4, 3, 2].map(number => "Petite No. {number}")
   expect tab.texts(css(".shelf b")) == before and tab.is_visible("Show more")
-  remove(tab, "Petite No. 7")
+  remove_cake(tab, "Petite No. 7")
   after = [13, 12, 11, 10, 9, 8, 6, 5, 4, 3, 2, 1].map(number => "Petite No. {number}")
   expect tab.texts(css(".shelf b")) == after and not tab.is_visible("Show more")
 }
@@ -152,7 +148,7 @@ test "removing a cake forgets no help, so it's no way to a medal" {
   pour_words(tab, long_game)
   if not is_hinted { tab.click("See the baker's recipe") }
   open_shelf(tab)
-  remove(tab, "Classic No. 1")
+  remove_cake(tab, "Classic No. 1")
   tab.reload()
   expect hint_line(tab).starts_with("Try S___.") == is_hinted
   pour_words(tab, short_game)
@@ -180,7 +176,7 @@ test "on a phone, each Remove is as large as a fingertip, clear of the links, an
 
   expect not tab.overflows_horizontally(css("html"))
     and not tab.overflows_horizontally(css(".shelf"))
-  for number in [1, 8, 34] { remove(tab, "Classic No. {number}") }
+  for number in [1, 8, 34] { remove_cake(tab, "Classic No. {number}") }
   expect listed(tab).is_empty() and has_focus_in_shelf(tab)
 }
 
@@ -218,9 +214,9 @@ test "a tab that has missed pours on a cake only shows them, and can then remove
   pour_words(tab, "stem")
   open_shelf(tab)
   store(tab, saved_text([missed]), is_heard: false)
-  remove(tab, "Classic No. 1")
+  remove_cake(tab, "Classic No. 1")
   expect listed(tab) == ["Classic No. 1: {result}"] and has_focus_in_shelf(tab)
-  remove(tab, "Classic No. 1")
+  remove_cake(tab, "Classic No. 1")
   expect listed(tab).is_empty()
 }
 
@@ -229,7 +225,7 @@ test "a removal keeps the pours that its tab has missed on other cakes" {
   tab = three_cakes()
   saved = stored(tab).replace(`["stem"]`, `["stem","dahlia"]`)
   store(tab, saved, is_heard: false)
-  remove(tab, "Classic No. 8")
+  remove_cake(tab, "Classic No. 8")
   tab.reload()
   open_shelf(tab)
   expect listed(tab) == [finished, "Classic No. 1: 16 tiles to go"]
@@ -240,7 +236,7 @@ test "if another tab removes the cake while this one asks, no other cake goes in
   (tab, other) = (three_cakes(), open_first_cake())
   tab.click("Remove Classic No. 8")
   open_shelf(other)
-  remove(other, "Classic No. 8")
+  remove_cake(other, "Classic No. 8")
   wait(100ms)
   tab.click(each("Remove it", "Cancel"))
   wait(100ms)

@@ -1,5 +1,5 @@
 import ./baker { Tin }
-import ./helpers { saved_text }
+import ./helpers { long_words, saved_text, short_words }
 
 // ORDER is also the name of a field, and the last word has all that could confuse a search.
 const cakes: List<Attempt> = [
@@ -38,10 +38,7 @@ test "any cakes come back from a text that's damaged at both ends" (drawn: List<
 }
 
 const medals: List<Attempt> = [
-  Attempt {
-    order: Order { tin: :classic, number: 1 },
-    best: ["stem", "dahlia", "plant", "border", "lily"],
-  },
+  Attempt { order: Order { tin: :classic, number: 1 }, best: short_words },
   Attempt { order: Order { tin: :petite, number: 1 }, words: ["whale", "lobster", "lagoon"] },
 ]
 
@@ -79,16 +76,14 @@ test "damage to one cake's text takes no other's medal, and lists no cake twice"
   }
 }
 
-const five: List<Text> = ["stem", "dahlia", "plant", "border", "lily"]
-const six: List<Text> = ["me", "stem", "dahlia", "plant", "border", "lily"]
 const first = Attempt { order: Order { tin: :classic, number: 1 } }
 
 // Each is kept in place of any that's listed after it. The last has another cake's finish.
 const likeliest_first: List<Attempt> = [
-  Attempt { ..first, best: five },
-  Attempt { ..first, best: five, best_made_with: Help { hints: 1 }, words: ["stem"] },
-  Attempt { ..first, best: five, best_made_with: Help { hints: 2 } },
-  Attempt { ..first, best: six, words: six },
+  Attempt { ..first, best: short_words },
+  Attempt { ..first, best: short_words, best_made_with: Help { hints: 1 }, words: ["stem"] },
+  Attempt { ..first, best: short_words, best_made_with: Help { hints: 2 } },
+  Attempt { ..first, best: long_words, words: long_words },
   Attempt { ..first, words: ["stem"] },
   Attempt { ..first, words: ["me", "mad"] },
   Attempt { ..first, best: ["whale", "lobster", "lagoon"], words: ["whale", "lobster", "lagoon"] },

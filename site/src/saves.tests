@@ -1,8 +1,8 @@
 // Loads the page with saved text that has been damaged.
 import test_tabs { BrowserTab, css, wait }
 import ./helpers {
-  first_address, open_first_cake, open_shelf, pour_words, pours, saved_cake, saved_text, score,
-  set_aside, shelved, short_game, store, stored,
+  first_address, open_first_cake, open_shelf, pour_words, pours, remove_cake, saved_cake,
+  saved_text, score, set_aside, shelved, short_game, store, stored,
 }
 
 with test_tabs
@@ -130,8 +130,7 @@ test "a cake can be removed from an older save or a damaged one, and the others 
   cakes = each([classic, grand, petite][..], [classic, "7", grand, petite][..])
   tab = open_first_cake(saved: saved_text(cakes))
   open_shelf(tab)
-  tab.click("Remove Grand No. 1")
-  tab.click("Remove it")
+  remove_cake(tab, "Grand No. 1")
   tab.reload()
   expect shelved(tab) == ["10 tiles to go", "23 tiles to go"] and not tab.is_visible(message)
 }
@@ -140,8 +139,7 @@ test "a tab that missed a removal doesn't bring the cake back when it meets dama
   set_time_limit(120s)
   tab = open_first_cake(saved: saved_text([classic, petite]))
   open_shelf(tab)
-  tab.click("Remove Petite No. 1")
-  tab.click("Remove it")
+  remove_cake(tab, "Petite No. 1")
   damaged = stored(tab).replace(`["stem"]`, "7")
   other = open_first_cake(saved: saved_text([classic, petite]))
   store(other, damaged, is_heard: false)

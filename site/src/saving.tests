@@ -1,8 +1,8 @@
 // Plays on while the browser's storage is full, and after there's room again.
 import test_tabs { BrowserTab, css, wait }
 import ./helpers {
-  not_saved, open_cake, open_first_cake, open_shelf, pour_words, pours, saved_cake, saved_text,
-  score, set_aside, shelved, short_game, store,
+  not_saved, open_cake, open_first_cake, open_shelf, pour_words, pours, remove_cake, saved_cake,
+  saved_text, score, set_aside, shelved, short_game, start_over, store,
 }
 
 with test_tabs
@@ -51,7 +51,7 @@ test "a move or a removal that only shows missed pours still saves this tab's me
   set_time_limit(120s)
   tab = with_unsaved_pour()
   pour_words(tab, "plant border lily")
-  helpers.start_over(tab)
+  start_over(tab)
   tab.click("Petite")
   pour_words(tab, "whale")
   tab.set_storage_full(false)
@@ -60,8 +60,7 @@ test "a move or a removal that only shows missed pours still saves this tab's me
     tab.click("Undo")
   } else {
     open_shelf(tab)
-    tab.click("Remove Petite No. 1")
-    tab.click("Remove it")
+    remove_cake(tab, "Petite No. 1")
   }
 
   tab.reload()
@@ -72,8 +71,7 @@ test "a removal that wasn't saved says so, and is saved by the next move" {
   set_time_limit(120s)
   tab = with_unsaved_pour()
   open_shelf(tab)
-  tab.click("Remove Classic No. 1")
-  tab.click("Remove it")
+  remove_cake(tab, "Classic No. 1")
   expect tab.is_visible(not_saved)
   tab.set_storage_full(false)
   pour_words(open_cake(:classic, 8), "pier")

@@ -4,7 +4,7 @@ import json
 import random
 import test_tabs { BrowserTab, wait }
 import ./baker { Order, Tin }
-import ./helpers { not_saved, open_first_cake, pour_words, pours }
+import ./helpers { not_saved, open_first_cake, pour_words, pours, start_over }
 import ./medal
 import ./notebook { Attempt, Move, Notebook }
 import ./puzzle { Puzzle }
@@ -70,7 +70,7 @@ fn make_move(tab: BrowserTab, cake: Cake, notes: Attempt, edit rng: random.Rng) 
       return :see_recipe
     }
 
-    helpers.start_over(tab)
+    start_over(tab)
     return :start_over
   }
 

@@ -1,9 +1,9 @@
 // No cake spells a listed word along a row.
 import test_tabs { css }
 import ./baker { Order, rows_of }
-import ./helpers { fingerprint, open_cake, pour_words, saved_cake, saved_text, score, shelved }
+import ./helpers { fingerprint, follow_hints, open_cake, saved_cake, saved_text, score, shelved }
 
-// This is copied from the ticket, and not from the code.
+// The owner's list. It's kept apart from the one in screen.stet, so that a slip in either shows.
 const listed = """
   BITCH CHINK COCK COON CUNT DYKE FAG FUCK GOOK HOMO KIKE NAZI NIGG PAKI PENIS PORN RAPE RETARD SHIT
   SLUT TWAT WHORE WOP
@@ -75,10 +75,6 @@ test "a game that was saved on a replaced cake opens, and hints finish it" with 
   tab = open_cake(:classic, 121, saved: saved_text([replaced, other]))
   expect tab.texts(css("#rows li"))[..2] == ["L, C, S, N", "O, V, L, I, A"]
   expect score(tab) == "0 5 30"
-  for _ in 0..5 {
-    while tab.is_enabled("Hint") { tab.click("Hint") }
-    pour_words(tab, tab.texts(css(".hint b")).join(""))
-  }
-
+  follow_hints(tab)
   expect score(tab) == "5 5 5 0" and shelved(tab) == ["★★★ 5 pours", "23 tiles to go"]
 }

@@ -2,14 +2,15 @@
 import random
 import test_tabs { BrowserTab, css, wait }
 import ./game { Game }
-import ./helpers { first_cake, open_first_cake, open_shelf, pour_words, pours, score, verdict }
+import ./helpers {
+  first_cake, open_first_cake, open_shelf, pour_words, pours, remove_cake, score, short_game,
+  verdict, words_of,
+}
 
 with test_tabs
 
 // The first five cover the cake, and the last three never count.
-const offered = [
-  "stem", "dahlia", "plant", "border", "lily", "me", "mad", "meal", "red", "mem", "stew", "zoo",
-]
+const offered = words_of("{short_game} me mad meal red mem stew zoo")
 
 const fewest = 5
 
@@ -78,8 +79,7 @@ test "two tabs agree with a model through every kind of move, removals and reloa
       }
       9 if may_remove and model.offers_removal() => {
         open_shelf(tab)
-        tab.click("Remove Classic No. 1")
-        tab.click("Remove it")
+        remove_cake(tab, "Classic No. 1")
         tab.click("Close")
         model.shown.games.truncate(1)
         if model.best is not none { has_removed_best = true }

@@ -1,23 +1,15 @@
 // Looks at the pixels of the saved picture.
-import test_tabs { BrowserTab }
+import test_tabs
 import ./flavors
 import ./helpers {
-  canvas_scale, color_at, difference, first_cake, long_game, longest_game, open_cake, parse_color,
-  pour_words, spots_of,
+  canvas_scale, color_at, difference, download_picture, first_cake, long_game, longest_game,
+  open_cake, parse_color, pour_words, spots_of,
 }
 import ./picture/dome { Dome }
 import ./picture/point { Point }
 import ./png { Picture }
 
 with test_tabs
-
-fn saved_picture(tab: BrowserTab) -> Picture {
-  tab.click("Picture")
-
-  // Chromium encodes it in real time, which the test's clock can't skip, so this keeps asking.
-  while tab.downloads().is_empty() { tab.hover("Picture") }
-  png.read(tab.downloads()[0].body)
-}
 
 // Where some writing is in the picture, in pixels.
 data Ink { left: Int, right: Int }
@@ -44,7 +36,7 @@ test "the picture has the cake as it's shown, a title, and each word in its colo
   set_time_limit(120s)
   tab = open_cake(:classic, 1, window: (1280, 800))
   pour_words(tab, long_game)
-  picture = saved_picture(tab)
+  picture = png.read(download_picture(tab).body)
   scale = canvas_scale(tab)
   for tile in first_cake {
     // The two are drawn at different sizes, so a spot on the edge of a vein may differ.
@@ -74,7 +66,7 @@ test "the picture grows to hold every word of the longest game" {
   set_time_limit(120s)
   tab = open_cake(:grand, 144, window: (1280, 800))
   pour_words(tab, longest_game)
-  picture = saved_picture(tab)
+  picture = png.read(download_picture(tab).body)
   for number in 0..44 { expect ink_of_word(picture, number) is not none }
 }
 

@@ -1,5 +1,8 @@
 import test_tabs { css, wait }
-import ./helpers { open_first_cake, open_shelf, pour_words, pours, saved_cake, saved_text, store }
+import ./helpers {
+  long_game, open_first_cake, open_shelf, pour_words, pours, saved_cake, saved_text, start_over,
+  store,
+}
 
 with test_tabs
 
@@ -13,9 +16,8 @@ test "an empty shelf says how to fill it" {
 test "the shelf has each cake at its best, newest first, and leads back to it" {
   set_time_limit(120s)
   tab = open_first_cake()
-  pour_words(tab, "me stem dahlia plant border lily")
-  tab.click("Start over")
-  tab.click("Scrape it off")
+  pour_words(tab, long_game)
+  start_over(tab)
   pour_words(tab, "stem")
   tab.click("Petite")
   pour_words(tab, "whale")

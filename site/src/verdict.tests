@@ -1,8 +1,9 @@
 import test_tabs { BrowserTab, css, role }
 import ./baker { Order }
 import ./helpers {
-  canvas, first_address, grand_game, long_game, open_cake, open_first_cake, pour_words, pours,
-  saved_cake, saved_text, score, shared, shelved, short_game, start_over, store, stored, verdict,
+  canvas, download_picture, fewest_game_on_34, first_address, grand_game, long_game, open_cake,
+  open_first_cake, par_game_on_34, pour_words, pours, replace_with_best, saved_cake, saved_text,
+  score, shared, shelved, short_game, start_over, store, stored, verdict,
 }
 import ./sharing { Outbox }
 import ./tiles { Tile }
@@ -47,13 +48,13 @@ test "fewer pours than par beats the baker" {
 
 test "three stars come with the fewest, until it's reached" {
   tab = open_cake(:classic, 34)
-  pour_words(tab, "pestle teapot plate toaster platter")
+  pour_words(tab, par_game_on_34)
   expect verdict(tab) == "★★★ Level with the baker! It took 5 pours. It can be done in 3."
   start_over(tab)
   pour_words(tab, "plate platter pestle toaster")
   expect verdict(tab) == "★★★ You beat the baker! It took 4 pours. It can be done in 3."
   start_over(tab)
-  pour_words(tab, "platter pestle toaster")
+  pour_words(tab, fewest_game_on_34)
   expect verdict(tab) == "★★★🥇 You beat the baker! It took 3 pours. No one can do it in fewer."
   expect shared(tab) == "★★★🥇 3 pours, par 5"
 }
@@ -103,8 +104,7 @@ test "an equal finish doesn't replace the best, and Show best asks before it rep
   tab.click("Show best")
   tab.click("Cancel")
   expect pours(tab) == "me +2, stem +5, plant +6, dahlia +8, border +5, lily +4"
-  tab.click("Show best")
-  tab.click("Replace it")
+  replace_with_best(tab)
   expect pours(tab) == long_pours and tab.is_focused(role(:region, "Result"))
 }
 
@@ -134,8 +134,7 @@ test "a finish keeps the help that it was made with, and making it again counts 
   pour_words(tab, short_game)
   expect said(tab)
     == "It took 5 pours and 2 hints, after seeing the recipe. No one can do it in fewer."
-  tab.click("Show best")
-  tab.click("Replace it")
+  replace_with_best(tab)
   expect said(tab) == "It took 5 pours. No one can do it in fewer."
     and shared(tab) == "★★★🥇 5 pours, par 5"
   tab.click("Undo")
@@ -157,8 +156,7 @@ test "a finish that was saved without its help keeps its cake's saved hints, and
   pour_words(tab, long_game)
   expect said(tab)
     == "It took 6 pours and 3 hints, after seeing the recipe. Do it in 5 for three stars."
-  tab.click("Show best")
-  tab.click("Replace it")
+  replace_with_best(tab)
   expect said(tab) == "It took 6 pours and 2 hints. Do it in 5 for three stars."
 }
 
@@ -181,11 +179,11 @@ fn listed(tab: BrowserTab) -> Text { tab.texts(css("details li")).join(", ").low
 test "opening the shortest way counts as seeing the recipe" {
   set_time_limit(120s)
   tab = open_cake(:classic, 34)
-  pour_words(tab, "pestle teapot plate toaster platter")
+  pour_words(tab, par_game_on_34)
   tab.click(shortest)
   expect listed(tab) == "platter +12, pestle +11, toaster +7"
   start_over(tab)
-  pour_words(tab, "platter pestle toaster")
+  pour_words(tab, fewest_game_on_34)
   expect verdict(tab)
     == "★★★ You beat the baker! "
       + "It took 3 pours, after seeing the recipe. No one can do it in fewer."
@@ -205,7 +203,7 @@ test "an open shortest way doesn't give away that of the next finished cake" {
   tab = open_cake(:grand, 34)
   pour_words(tab, baker.bake(Order { tin: :grand, number: 34 }).solution.words().join(" "))
   tab.click("Classic")
-  pour_words(tab, "platter pestle toaster")
+  pour_words(tab, fewest_game_on_34)
   tab.click(shortest)
   expect listed(tab) != ""
   tab.click("Grand")
@@ -284,11 +282,7 @@ test "Picture downloads a PNG" {
   set_time_limit(120s)
   tab = open_first_cake()
   pour_words(tab, short_game)
-  tab.click("Picture")
-
-  // Chromium encodes it in real time, which the test's clock can't skip, so this keeps asking.
-  while tab.downloads().is_empty() { tab.hover("Picture") }
-  file = tab.downloads()[0]
+  file = download_picture(tab)
   expect file.name == "glaze-classic-1.png" and file.body[1..4] == "PNG".bytes
   expect file.body.be32(16) == 1350
   expect not tab.is_visible("This browser couldn't make the picture.")
