@@ -21,6 +21,7 @@ pub const first_cake = tiles.from_rows(["stem", "memad", "plahli", "btntial", "o
 pub const first_address = "/?tin=classic&cake=1"
 
 pub const not_saved = "Your changes couldn't be saved on this device."
+pub const recipe_link = "See the baker's recipe"
 
 // Two ways to cover the first cake. The short one is the baker's.
 pub const short_game = "stem dahlia plant border lily"
@@ -197,6 +198,9 @@ pub fn hint_line(tab: BrowserTab) -> Text { tab.texts(css(".hint")).join("") }
 pub fn verdict(tab: BrowserTab) -> Text {
   tab.texts(css(".stars, .verdict h3, .summary")).join(" ")
 }
+
+// The verdict's last line.
+pub fn said(tab: BrowserTab) -> Text { tab.texts(css(".summary")).join("") }
 
 // The line of the shared text that has the result.
 pub fn shared(tab: BrowserTab) -> Text {

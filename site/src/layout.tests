@@ -1,5 +1,5 @@
-// Checks that a whole move can be made on a phone without scrolling.
-import test_tabs { BrowserTab, css }
+// Checks that the page fits a phone, and that a whole move can be made there without scrolling.
+import test_tabs { BrowserTab, css, open_tab }
 import ./baker { Order, Tin }
 import ./helpers { canvas, canvas_scale, hint_line, open_cake, pour_words, start_over }
 import ./picture/dome { Dome }
@@ -56,4 +56,12 @@ test "every tile, the field, Pour, Hint and the hint's line are in view together
   }
 
   expect not tab.overflows_horizontally(css("html"))
+}
+
+test "the page fits a small phone" {
+  tab = open_tab("/?tin=grand&cake=123456")
+  tab.resize(340, 700)
+  expect not tab.overflows_horizontally(css("html"))
+  button = tab.bounding_box("Pour")
+  expect button.x + button.width <= 340.0 and button.y + button.height <= 700.0
 }

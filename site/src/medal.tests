@@ -1,8 +1,8 @@
 import test_tabs { role }
 import ./helpers {
   fewest_game_on_34, grand_game, long_game, open_cake, open_first_cake, open_shelf, par_game_on_34,
-  pour_words, replace_with_best, saved_cake, saved_text, shared, shelved, short_game, start_over,
-  store, verdict,
+  pour_words, recipe_link, replace_with_best, saved_cake, saved_text, shared, shelved, short_game,
+  start_over, store, verdict,
 }
 
 with test_tabs
@@ -45,7 +45,7 @@ test "the recipe keeps a medal from later finishes, and leaves one that has been
   tab = open_first_cake()
   pour_words(tab, first)
   before = verdict(tab)
-  tab.click("See the baker's recipe")
+  tab.click(recipe_link)
   expect verdict(tab) == before
   start_over(tab)
   pour_words(tab, short_game)

@@ -2,8 +2,8 @@
 import test_tabs { BoundingBox, BrowserTab, css, wait }
 import ./helpers {
   hint_line, long_game, open_cake, open_first_cake, open_shelf, par_game_on_34, pour_words,
-  remove_cake, saved_cake, saved_text, score, shelved, short_game, start_over, store, stored,
-  verdict,
+  recipe_link, remove_cake, saved_cake, saved_text, score, shelved, short_game, start_over, store,
+  stored, verdict,
 }
 
 with test_tabs
@@ -142,17 +142,17 @@ test "a cake with a medal has no Remove" {
 
 test "removing a cake forgets no help, so it's no way to a medal" {
   set_time_limit(120s)
-  (is_hinted, said) = each((true, " and 1 hint"), (false, ", after seeing the recipe"))
+  (is_hinted, help) = each((true, " and 1 hint"), (false, ", after seeing the recipe"))
   tab = open_first_cake()
   if is_hinted { tab.click("Hint") }
   pour_words(tab, long_game)
-  if not is_hinted { tab.click("See the baker's recipe") }
+  if not is_hinted { tab.click(recipe_link) }
   open_shelf(tab)
   remove_cake(tab, "Classic No. 1")
   tab.reload()
   expect hint_line(tab).starts_with("Try S___.") == is_hinted
   pour_words(tab, short_game)
-  expect verdict(tab) == "★★★ Perfectly glazed! It took 5 pours{said}. No one can do it in fewer."
+  expect verdict(tab) == "★★★ Perfectly glazed! It took 5 pours{help}. No one can do it in fewer."
 }
 
 // A finger that misses by a little shouldn't land on anything else.

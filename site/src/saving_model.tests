@@ -4,7 +4,7 @@ import json
 import random
 import test_tabs { BrowserTab, wait }
 import ./baker { Order, Tin }
-import ./helpers { not_saved, open_first_cake, pour_words, pours, start_over }
+import ./helpers { not_saved, open_first_cake, pour_words, pours, recipe_link, start_over }
 import ./medal
 import ./notebook { Attempt, Move, Notebook }
 import ./puzzle { Puzzle }
@@ -66,7 +66,7 @@ fn make_move(tab: BrowserTab, cake: Cake, notes: Attempt, edit rng: random.Rng) 
   played = notes.game(cake.tiles())
   hint = cake.solved.hint(played, notes.hints) else {
     if rng.chance(0.3) {
-      tab.click("See the baker's recipe")
+      tab.click(recipe_link)
       return :see_recipe
     }
 

@@ -3,8 +3,8 @@ import random
 import test_tabs { BrowserTab, css, wait }
 import ./game { Game }
 import ./helpers {
-  first_cake, open_first_cake, open_shelf, pour_words, pours, remove_cake, score, short_game,
-  verdict, words_of,
+  first_cake, open_first_cake, open_shelf, pour_words, pours, recipe_link, remove_cake, said, score,
+  short_game, verdict, words_of,
 }
 
 with test_tabs
@@ -46,8 +46,8 @@ fn Model.expect_shown(self, tab: BrowserTab) {
   expect score(tab) == "{now.pours.size} 5{record} {30 - now.glazed.size}"
   expect pours(tab) == now.pours.map(pour => "{pour.word} +{pour.fresh.size}").join(", ")
   expect tab.count(css(".verdict")) == Int(now.glazed.size == 30)
-  said = if now.is_finished() { @shown.said } else { "" }
-  expect tab.texts(css(".summary")).join("").cut('.').0 == said
+  beginning = if now.is_finished() { @shown.said } else { "" }
+  expect said(tab).cut('.').0 == beginning
   expect verdict(tab).contains("🥇") == (now.is_finished() and @shown.has_medal)
   expect verdict(tab).ends_with("in fewer.") == (now.is_finished() and now.pours.size == fewest)
   expect tab.is_visible("Show best") == @offers_best()
@@ -86,7 +86,7 @@ test "two tabs agree with a model through every kind of move, removals and reloa
         model.best = none
       }
       4..=8 if is_finished => {
-        tab.click("See the baker's recipe")
+        tab.click(recipe_link)
         model.has_seen_recipe = true
       }
       _ if is_finished => {

@@ -1,15 +1,70 @@
-// Looks at the pixels of the saved picture.
+// Share, and Picture down to its pixels.
 import test_tabs
 import ./flavors
 import ./helpers {
-  canvas_scale, color_at, difference, download_picture, first_cake, long_game, longest_game,
-  open_cake, parse_color, pour_words, spots_of,
+  canvas_scale, color_at, difference, download_picture, first_address, first_cake, long_game,
+  longest_game, open_cake, open_first_cake, parse_color, pour_words, score, short_game, spots_of,
 }
 import ./picture/dome { Dome }
 import ./picture/point { Point }
 import ./png { Picture }
 
 with test_tabs
+
+test "Share copies the marbling and a link, and none of the words" {
+  tab = open_first_cake()
+  tab.click("Hint")
+  pour_words(tab, short_game)
+  tab.click("Share")
+  expect tab.is_visible("Your result is copied, with a link to this cake.")
+  lines = (tab.copied() else "").lines()
+  expect lines[..7] == [
+    "Pour a Word of Glaze: Classic No. 1",
+    "★★★ 5 pours and 1 hint, par 5",
+    "🔴🔴🔴🔴",
+    "🔴🔴🔴🟠🟠",
+    "🟢🟢🟢🟠🟠🟠",
+    "🟣🟢🟢🟢🟠🟠🟩",
+    "🟣🟣🟣🟣🟣🟩🟩🟩",
+  ]
+  expect lines.size == 8 and lines[7].starts_with("http") and lines[7].ends_with(first_address)
+}
+
+type RefusingOutbox {}
+
+RefusingOutbox is Outbox {
+  fn copy_text(self, _text: Str) -> Outbox.copy_text { :refused }
+  fn save_postcard(
+    self,
+    _file_name: Str,
+    _title: Str,
+    _cake: [Tile],
+    _words: [Text],
+  ) -> Outbox.save_postcard {
+    :refused
+  }
+}
+
+test "a failed copy or picture says so" with Outbox = RefusingOutbox {} {
+  tab = open_first_cake()
+  pour_words(tab, short_game)
+  tab.click("Share")
+  expect tab.is_visible("This browser wouldn't copy your result.")
+  expect not tab.is_visible("Your result is copied, with a link to this cake.")
+  tab.click("Picture")
+  expect tab.is_visible("This browser couldn't make the picture.")
+  expect tab.is_enabled("Share") and tab.is_enabled("Picture") and score(tab) == "5 5 5 0"
+}
+
+test "Picture downloads a PNG" {
+  set_time_limit(120s)
+  tab = open_first_cake()
+  pour_words(tab, short_game)
+  file = download_picture(tab)
+  expect file.name == "glaze-classic-1.png" and file.body[1..4] == "PNG".bytes
+  expect file.body.be32(16) == 1350
+  expect not tab.is_visible("This browser couldn't make the picture.")
+}
 
 // Where some writing is in the picture, in pixels.
 data Ink { left: Int, right: Int }

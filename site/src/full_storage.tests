@@ -1,8 +1,8 @@
 // Plays on while the browser's storage is full, and after there's room again.
-import test_tabs { BrowserTab, css, wait }
+import test_tabs { BrowserTab, css, open_tab, wait }
 import ./helpers {
-  not_saved, open_cake, open_first_cake, open_shelf, pour_words, pours, remove_cake, saved_cake,
-  saved_text, score, set_aside, shelved, short_game, start_over, store,
+  first_address, not_saved, open_cake, open_first_cake, open_shelf, pour_words, pours, remove_cake,
+  saved_cake, saved_text, score, set_aside, shelved, short_game, start_over, store,
 }
 
 with test_tabs
@@ -18,6 +18,13 @@ fn with_unsaved_pour() -> BrowserTab {
   wait(1s)
   expect not tab.is_visible(not_saved)
   tab
+}
+
+test "the game can be played when nothing can be saved" {
+  tab = open_tab(first_address)
+  tab.set_storage_full(true)
+  pour_words(tab, "stem dahlia")
+  expect pours(tab) == "stem +7, dahlia +7"
 }
 
 test "once there's room, a tab saves its work, and keeps what another has saved" {
