@@ -1,7 +1,7 @@
 import test_tabs { open_tab, wait }
 import ./helpers {
   canvas, canvas_scale, first_address, first_cake, open_cake, open_first_cake, picture, picture_now,
-  position, pour_words, short_game,
+  position, pour_words, saved_cake, saved_text, short_game, store,
 }
 
 with test_tabs
@@ -50,6 +50,20 @@ test "a pour runs down the cake, and Undo can interrupt it" {
   tab.click("Undo")
   tab.type("Word", "")
   expect picture_now(tab) == "1111 111.. ...... ....... ........"
+}
+
+test "a running pour settles when another tab saves, and goes on through a hint" {
+  set_time_limit(120s)
+  tab = open_tab(first_address)
+  pour_words(tab, "stem plant")
+  tab.click("Hint")
+  wait(450ms)
+
+  // The hint's rings, in the second row and the last, would be read as glaze.
+  expect picture_now(tab).contains(" 22.... ....... ")
+  store(tab, saved_text([saved_cake(:classic, 1, words: "stem plant")]))
+  wait(20ms)
+  expect picture_now(tab) == "1111 111.. 222... .222... ........"
 }
 
 test "with reduced motion, a pour lands at once" {

@@ -125,6 +125,14 @@ test "the cakes are kept when the damage is in the text around them" {
   expect_both_cakes(tab, "stem +7")
 }
 
+test "a field whose name is damaged is skipped, with no message and nothing set aside" {
+  whole = saved_text([saved_cake(:classic, 1, words: "stem", best: short_game)])
+  tab = open_first_cake(saved: whole.replace("best", "bxst"))
+  expect pours(tab) == "stem +7" and score(tab) == "1 5 23" and not tab.is_visible(message)
+  pour_words(tab, "dahlia")
+  expect score(tab) == "2 5 16" and set_aside(tab) is none
+}
+
 test "a cake can be removed from an older save or a damaged one, and the others are kept" {
   set_time_limit(120s)
   cakes = each([classic, grand, petite][..], [classic, "7", grand, petite][..])

@@ -1,8 +1,9 @@
 // Plays on while the browser's storage is full, and after there's room again.
 import test_tabs { BrowserTab, css, open_tab, wait }
 import ./helpers {
-  first_address, not_saved, open_cake, open_first_cake, open_shelf, pour_words, pours, remove_cake,
-  saved_cake, saved_text, score, set_aside, shelved, short_game, start_over, store,
+  first_address, not_saved, open_cake, open_first_cake, open_shelf, pour_words, pours, recipe_link,
+  remove_cake, saved_cake, saved_text, score, set_aside, shelved, short_game, start_over, store,
+  verdict,
 }
 
 with test_tabs
@@ -89,6 +90,39 @@ test "a removal that wasn't saved says so, and is saved by the next move" {
   expect shelved(tab) == ["10 tiles to go", "24 tiles to go"]
 }
 
+test "an unsaved finish outlasts another tab's removal, and Show best saves it" {
+  set_time_limit(120s)
+  tab = open_first_cake()
+  pour_words(tab, "stem")
+  other = open_first_cake()
+  tab.set_storage_full(true)
+  pour_words(tab, "dahlia plant border lily")
+  tab.set_storage_full(false)
+  open_shelf(other)
+  remove_cake(other, "Classic No. 1")
+  wait(100ms)
+  expect score(tab) == "0 5 5 30" and shelved(tab) == ["★★★🥇 5 pours"]
+  expect tab.is_visible(not_saved)
+  tab.click("Show best")
+  wait(1s)
+  expect not tab.is_visible(not_saved)
+  tab.reload()
+  expect score(tab) == "5 5 5 0" and verdict(tab).starts_with("★★★🥇 ")
+}
+
+test "a move that changes nothing has nothing to save, and so no warning" {
+  set_time_limit(120s)
+  tab = open_first_cake()
+  pour_words(tab, short_game)
+  tab.click(recipe_link)
+  tab.reload()
+  tab.set_storage_full(true)
+  tab.click(recipe_link)
+  expect not tab.is_visible(not_saved)
+  tab.click("Undo")
+  expect tab.is_visible(not_saved)
+}
+
 test "unsaved work outlasts damage to the saved text, and the clearing of it" {
   set_time_limit(120s)
   tab = with_unsaved_pour()
@@ -121,4 +155,18 @@ test "the Sound switch warns each time too, and warnings don't pile up" {
   tab.set_storage_full(false)
   switch_sound(tab)
   expect tab.screen().split_text(not_saved).list().size == 2
+}
+
+test "the warning stays until both the cakes and the Sound switch have been saved" {
+  set_time_limit(120s)
+  tab = open_first_cake()
+  tab.set_storage_full(true)
+  switch_sound(tab)
+  pour_words(tab, "stem")
+  tab.set_storage_full(false)
+  pour_words(tab, "dahlia")
+  wait(1s)
+  expect pours(open_first_cake()) == "stem +7, dahlia +7" and tab.is_visible(not_saved)
+  switch_sound(tab)
+  expect not tab.is_visible(not_saved)
 }

@@ -3,7 +3,8 @@ import test_tabs
 import ./flavors
 import ./helpers {
   canvas_scale, color_at, difference, download_picture, first_address, first_cake, long_game,
-  longest_game, open_cake, open_first_cake, parse_color, pour_words, score, short_game, spots_of,
+  longest_game, open_cake, open_first_cake, parse_color, pour_words, score, shared, short_game,
+  spots_of,
 }
 import ./picture/dome { Dome }
 import ./picture/point { Point }
@@ -28,6 +29,21 @@ test "Share copies the marbling and a link, and none of the words" {
     "🟣🟣🟣🟣🟣🟩🟩🟩",
   ]
   expect lines.size == 8 and lines[7].starts_with("http") and lines[7].ends_with(first_address)
+}
+
+test "the shared emoji repeat after twelve pours" {
+  set_time_limit(120s)
+  tab = open_cake(:grand, 144)
+  pour_words(tab, longest_game)
+  expect shared(tab) == "★☆☆ 44 pours, par 7"
+  expect (tab.copied() else "").lines()[2..8] == [
+    "🔴🔴🟠🟦🔵",
+    "🟣🟣🟥🟢🟥🟧",
+    "🟧🔵🟩🟧🟤🟦🟨",
+    "🟥🔵🟢🟪🟤🟩🟪🔴",
+    "🔵🟢🟠🔴🟨🟦🔴🟣🟠",
+    "🟠🟩🟣🟥🟧🟪🟨🟩🟤🟢",
+  ]
 }
 
 type RefusingOutbox {}

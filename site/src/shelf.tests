@@ -1,7 +1,7 @@
-import test_tabs { css, wait }
+import test_tabs { BrowserTab, css, wait }
 import ./helpers {
-  long_game, open_first_cake, open_shelf, pour_words, pours, saved_cake, saved_text, start_over,
-  store,
+  first_address, long_game, open_first_cake, open_shelf, pour_words, pours, recipe_link, saved_cake,
+  saved_text, start_over, store,
 }
 
 with test_tabs
@@ -37,4 +37,29 @@ test "a long shelf is shown twelve cakes at a time" {
   tab.click("Show more")
   wait(1s)
   expect tab.count(css(".shelf li")) == 14 and not tab.is_visible("Show more")
+}
+
+fn first_on_shelf(tab: BrowserTab) -> Text {
+  open_shelf(tab)
+  name = tab.texts(css(".shelf b"))[0]
+  tab.press("escape")
+  name
+}
+
+test "a hint or the recipe moves a cake to the front each time, and a visit doesn't" {
+  set_time_limit(120s)
+  tab = open_first_cake()
+  pour_words(tab, long_game)
+  tab.visit("/?tin=classic&cake=8")
+  pour_words(tab, "pier")
+  tab.visit(first_address)
+  expect first_on_shelf(tab) == "Classic No. 8"
+  tab.click(recipe_link)
+  expect first_on_shelf(tab) == "Classic No. 1"
+  tab.visit("/?tin=classic&cake=8")
+  tab.click("Hint")
+  expect first_on_shelf(tab) == "Classic No. 8"
+  tab.visit(first_address)
+  tab.click(recipe_link)
+  expect first_on_shelf(tab) == "Classic No. 1"
 }

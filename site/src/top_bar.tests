@@ -1,5 +1,5 @@
 import test_tabs { css, open_tab }
-import ./helpers { open_first_cake, pour_words, pours, score }
+import ./helpers { first_address, open_cake, open_first_cake, pour_words, pours, score }
 
 with test_tabs
 
@@ -28,6 +28,15 @@ test "the menu goes to the next cake, a surprise and today's, in the same size" 
   tab.click(css("#cakes"))
   tab.click("Today's cake")
   expect tab.is_visible("Today") and score(tab) == "0 3 18"
+}
+
+test "the field keeps sixteen letters, and Next cake empties it, going from the last to the first" {
+  tab = open_cake(:classic, 999_999)
+  tab.paste("Word", "abcdefghijklmnopqrstuvwxyz")
+  expect tab.value("Word") == "abcdefghijklmnop"
+  tab.click("No. 999999")
+  tab.click("Next cake")
+  expect tab.address() == first_address and tab.value("Word") == ""
 }
 
 test "the sound can be turned off, and stays off" {

@@ -35,6 +35,15 @@ test "a tab that missed another's pours shows them, and doesn't write over them"
   expect pours(tab) == "stem +7, dahlia +7, plant +6" and score(tab) == "3 5 5 10"
 }
 
+test "a missed best finish doesn't hold up a move, if the glaze is as this tab saw it" {
+  tab = open_first_cake()
+  pour_words(tab, "stem")
+  newer = saved_text([saved_cake(:classic, 1, words: "stem", best: short_game)])
+  store(tab, newer, is_heard: false)
+  pour_words(tab, "dahlia")
+  expect score(tab) == "2 5 5 16"
+}
+
 test "Show best doesn't replace glaze that this tab hasn't seen" {
   tab = open_first_cake()
   pour_words(tab, short_game)
