@@ -13,7 +13,7 @@ test "a link gives the same cake in the browser" {
   linked = Order { tin: each(Tin.all), number: each(39, 999_999) }
   tab = open_tab("/?tin={linked.tin.name}&cake={linked.number}")
   shown = tab.texts(css("#rows li")).join(", ")
-  expect shown == baker.bake(linked).solution.cake.map(tile => tile.capital()).join(", ")
+  expect shown == baker.bake(linked).cake().map(tile => tile.capital()).join(", ")
 }
 
 test "an address that makes no sense gives today's classic cake" {

@@ -13,7 +13,7 @@ const blank = u8('.')
 const trials_per_word = 50
 const batch_size = 5
 
-pub table Tin | label: Str | top_row: Size | rows: Size | words: Size {
+pub table Tin | label: Str | top_row: Size | rows: Size | par: Size {
   petite      | "Petite"   | 3             | 4          | 3
   classic     | "Classic"  | 4             | 5          | 5
   grand       | "Grand"    | 5             | 6          | 7
@@ -32,20 +32,18 @@ pub fn Order.theme(self) -> Theme { Theme.all[(@number + 3 * Int(@tin)) % Theme.
 // Bakes a small batch, and serves the cake that hides the most words for the player to find. The
 // screen comes after the baking, so that a cake which fails it has no effect on the others.
 pub fn bake(order: Order) -> Recipe {
-  claim result.par() == order.tin.words
-  claim screen.passes(result.solution.cake)
+  claim result.par() == order.tin.par
+  claim screen.passes(result.cake())
 
   var rng = random.stream(order.number, Int(order.tin))
   loop {
-    decent = bake_batch(order, edit rng).filter(recipe => screen.passes(recipe.solution.cake))
-    if decent.max_by(it => word_count(it.solution.cake, it.solution.cake, "")) is some(best) {
-      return best
-    }
+    decent = bake_batch(order, edit rng).filter(recipe => screen.passes(recipe.cake()))
+    if decent.max_by(it => word_count(it.cake(), it.cake(), "")) is some(best) { return best }
   }
 }
 
 fn bake_batch(order: Order, edit rng: Rng) -> List<Recipe> {
-  claim every recipe in result { recipe.par() == order.tin.words }
+  claim every recipe in result { recipe.par() == order.tin.par }
 
   var batch = List<Recipe>()
   words = order.theme().words()
@@ -75,7 +73,7 @@ fn downstream(cake: [Tile], wave: [Tile]) -> List<Tile> {
 
 fn try_baking(tin: Tin, choices: [Text], edit rng: Rng) -> Recipe? {
   var cake = blank_cake(tin), words = List<Text>()
-  for words_left in reverse 1..=tin.words {
+  for words_left in reverse 1..=tin.par {
     share = cake.count(tile => tile.letter == blank).ceil_div(words_left)
     unused = choices.filter(word => not words.has(word))
     best = try best_trial(cake, unused, share, edit rng)
@@ -85,7 +83,7 @@ fn try_baking(tin: Tin, choices: [Text], edit rng: Rng) -> Recipe? {
 
   fill_gaps(edit cake, words)
   recipe = try Recipe.of(cake, words)
-  if recipe.par() == tin.words { recipe } else { none }
+  if recipe.par() == tin.par { recipe } else { none }
 }
 
 fn blank_cake(tin: Tin) -> List<Tile> {

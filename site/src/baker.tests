@@ -1,6 +1,7 @@
 import ./helpers { fingerprint }
 import ./screen { listed_in, replaced_in_first_year }
 
+// This checks the screen, so it's kept apart from the `tiles.to_rows` that the screen reads.
 pub fn rows_of(cake: [Tile]) -> List<Text> {
   var rows = List<Text>()
   for tile in cake {
@@ -19,12 +20,12 @@ test "every theme's words are built in" {
 
 test "any order gives a full cake, which its theme's words cover" (order: Order) {
   recipe = bake(order)
-  cake = recipe.solution.cake
+  cake = recipe.cake()
   sizes = List.filled_by(order.tin.rows, row => order.tin.top_row + row)
   expect rows_of(cake).map(row => row.size) == sizes
   expect cake.all(tile => tile.letter is 'a'..='z')
   expect recipe.solution.words().all(word => order.theme().words().has(word))
-  expect recipe.par() == order.tin.words and listed_in(rows_of(cake)) == []
+  expect recipe.par() == order.tin.par and listed_in(rows_of(cake)) == []
 }
 
 // `bake` tries until it has a batch, so the page would hang on a theme that seldom works.
@@ -46,7 +47,7 @@ test "the words on a cake are each counted once" {
 
 // Links and saved games name a cake by its number, so a change here breaks them.
 test "a number always gives the same cakes" {
-  expect Tin.all.map(tin => rows_of(bake(Order { tin, number: 1 }).solution.cake).join(" ")) == [
+  expect Tin.all.map(tin => rows_of(bake(Order { tin, number: 1 }).cake()).join(" ")) == [
     "hwh alea geobs oonret",
     "stem memad plahli btntial orderlyy",
     "blend mitrep ermable rsableat ninserete evotovrete",

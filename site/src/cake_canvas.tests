@@ -81,7 +81,7 @@ fn wrong_tiles(tab: BrowserTab, spots: [List<Spot>], played: Game, marked: [Tile
 
 fn play_and_read_back(order: Order, words: [Text]) {
   tab = open_cake(order.tin, order.number, window: (1280, 800))
-  var played = Game(baker.bake(order).solution.cake)
+  var played = Game(baker.bake(order).cake())
   spots = survey(tab, played.cake)
   for word in words {
     tab.type("Word", word)

@@ -10,7 +10,7 @@ with test_tabs
 
 // The corners of the smallest box round all the tiles, on the screen.
 fn tile_corners(tab: BrowserTab, order: Order) -> (Point, Point) {
-  cake = baker.bake(order).solution.cake
+  cake = baker.bake(order).cake()
   (shape, box, scale) = (Dome.of(cake), tab.bounding_box(canvas()), canvas_scale(tab))
   points = cake
     .flat_map(tile => shapes.hexagon(shape.center(tile), 1.0))

@@ -47,12 +47,12 @@ pub fn Ledger.take_in(edit self, take newer: Notebook) {
 fn reconciled(before: Attempt, theirs: Attempt, ours: Attempt) -> Attempt {
   if theirs == before { return ours }
   if ours == before { return theirs }
-  joined(Puzzle.of(baker.bake(ours.order)), theirs, ours)
+  joined(Puzzle.named(ours.order), theirs, ours)
 }
 
 // The notes on a cake that two tabs have both changed.
 fn joined(solved: Puzzle, saved: Attempt, unsaved: Attempt) -> Attempt {
-  spec cake = solved.recipe.solution.cake
+  spec cake = solved.cake()
   claim result.order == saved.order
   claim result.words == saved.words and result.help() == saved.help()
 
@@ -83,7 +83,7 @@ fn joined(solved: Puzzle, saved: Attempt, unsaved: Attempt) -> Attempt {
   var hints = saved.hints
   for word, letters in unsaved.hints { hints[word] = max(letters, hints.get(word) else 0) }
   is_ours = medal.rank(solved, unsaved) > medal.rank(solved, saved)
-  better = (if is_ours { unsaved } else { saved }).with_best_noted(solved.recipe.solution.cake)
+  better = (if is_ours { unsaved } else { saved }).with_best_noted(solved.cake())
 
   Attempt {
     ..saved,

@@ -7,12 +7,12 @@ import ./notebook { Attempt, Move, Notebook }
 import ./puzzle { Puzzle }
 
 pub proof fn no_finish_beats_the_fewest(solved: Puzzle, finished: Game) {
-  require finished.cake == solved.recipe.solution.cake and finished.is_finished()
+  require finished.cake == solved.cake() and finished.is_finished()
   claim finished.pours.size >= solved.fewest
 
   a_covering_is_a_finish(finished.cake, finished.words(), 0)
   prove glaze_of(finished.cake, finished.words()[..0]) == []
-  prove can_finish(solved.recipe.solution.cake, [], finished.pours.size)
+  prove can_finish(solved.cake(), [], finished.pours.size)
 }
 
 // `finished` is any way of going on from the glaze as it stands.
@@ -22,7 +22,7 @@ pub fn no_finish_beats_the_hint(
   given: Map<Text, u8>,
   finished: Game,
 ) -> Bool {
-  require played.cake == solved.recipe.solution.cake and finished.cake == played.cake
+  require played.cake == solved.cake() and finished.cake == played.cake
   require finished.is_finished() and played.pours.size <= finished.pours.size
   require finished.words()[..played.pours.size] == played.words()
   claim result
@@ -40,7 +40,7 @@ pub fn a_hint_keeps_its_number(
   given: Map<Text, u8>,
   given_later: Map<Text, u8>,
 ) -> Bool {
-  require played.cake == solved.recipe.solution.cake
+  require played.cake == solved.cake()
   claim result
 
   hint = solved.hint(played, given) else return played.is_finished()
@@ -58,7 +58,7 @@ pub fn no_move_takes_a_medal(solved: Puzzle, before: Notebook, order: Order, mov
 
   if not best_has_medal(solved, before.attempt(order)) { return true }
   var after = copy before
-  after.play(order, solved.recipe.solution.cake, move)
+  after.play(order, solved.cake(), move)
   best_has_medal(solved, after.attempt(order))
 }
 
@@ -66,7 +66,7 @@ pub fn no_move_takes_a_medal(solved: Puzzle, before: Notebook, order: Order, mov
 pub fn only_a_medal_keeps_a_best(solved: Puzzle, before: Notebook, order: Order) -> Bool {
   claim result
 
-  cake = solved.recipe.solution.cake
+  cake = solved.cake()
   if before.attempt(order).best_game(cake) is none { return true }
   var after = copy before
   after.remove(order, solved)
@@ -81,7 +81,7 @@ pub fn only_a_medal_keeps_a_best(solved: Puzzle, before: Notebook, order: Order)
 pub fn an_unfinished_cake_can_go(solved: Puzzle, before: Notebook, order: Order) -> Bool {
   claim result
 
-  (cake, attempt) = (solved.recipe.solution.cake, before.attempt(order))
+  (cake, attempt) = (solved.cake(), before.attempt(order))
   if attempt.best_game(cake) is not none or attempt.game(cake).is_finished() { return true }
   var after = copy before
   after.remove(order, solved)
@@ -89,7 +89,7 @@ pub fn an_unfinished_cake_can_go(solved: Puzzle, before: Notebook, order: Order)
 }
 
 fn best_has_medal(solved: Puzzle, attempt: Attempt) -> Bool {
-  best = attempt.best_game(solved.recipe.solution.cake) else return false
+  best = attempt.best_game(solved.cake()) else return false
   proof no_finish_beats_the_fewest(solved, best)
   medal.is_earned(solved, best, attempt.best_help())
 }

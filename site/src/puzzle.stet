@@ -1,4 +1,5 @@
 // How few pours a cake can be done in, and which word leads there.
+import ./baker { Order }
 import ./choices { Choice, are_all_choices, searches_agree }
 import ./finishing { a_covering_is_a_finish, can_finish, glaze_after, takes }
 import ./game { Game, counts }
@@ -16,27 +17,32 @@ pub type Puzzle {
   // The smallest number of pours that covers the cake from bare.
   pub readonly fewest: Size,
 }
-  claim is_search_of(@recipe.solution.cake, @choices, @search)
-  claim takes(@recipe.solution.cake, [], @fewest) and @fewest <= @recipe.par()
+  claim is_search_of(@cake(), @choices, @search)
+  claim takes(@cake(), [], @fewest) and @fewest <= @recipe.par()
 
 pub fn Puzzle.of(recipe: Recipe) -> Puzzle {
-  require mask.fits(recipe.solution.cake)
+  require mask.fits(recipe.cake())
   claim result.recipe == recipe
 
-  cake = recipe.solution.cake
+  cake = recipe.cake()
   usable = choices.on(cake)
   var search = Search(mask.of(cake, cake), usable.map(choice => choice.spelling))
   fewest = pours_left(recipe, usable, edit search, [])
   Puzzle { recipe, choices: usable, search, fewest }
 }
 
+// Bakes the cake that the order names, and finds its fewest.
+pub fn Puzzle.named(order: Order) -> Puzzle { Puzzle.of(baker.bake(order)) }
+
+pub fn Puzzle.cake(self) -> [Tile] { @recipe.cake() }
+
 fn pours_left(recipe: Recipe, usable: [Choice], edit search: Search, glazed: [Tile]) -> Size {
-  proved require is_search_of(recipe.solution.cake, usable, search)
-  proved require every wet in glazed { recipe.solution.cake.has(wet) }
-  claim takes(recipe.solution.cake, glazed, result) and result <= recipe.par()
+  proved require is_search_of(recipe.cake(), usable, search)
+  proved require every wet in glazed { recipe.cake().has(wet) }
+  claim takes(recipe.cake(), glazed, result) and result <= recipe.par()
   claim search.cake == old search.cake and search.words == old search.words
 
-  cake = recipe.solution.cake
+  cake = recipe.cake()
   glaze = mask.of(cake, glazed)
   found = search.fewest(glaze, recipe.par())
 
@@ -56,7 +62,7 @@ fn pours_left(recipe: Recipe, usable: [Choice], edit search: Search, glazed: [Ti
 
 // The same puzzle, but it remembers the dead ends from this glaze, so its hints come sooner.
 pub fn Puzzle.explored_from(self, played: Game) -> Puzzle {
-  require played.cake == @recipe.solution.cake
+  require played.cake == @cake()
   claim result.recipe == @recipe and result.fewest == @fewest
 
   var search = copy @search
@@ -66,7 +72,7 @@ pub fn Puzzle.explored_from(self, played: Game) -> Puzzle {
 
 // `given` says how many letters of each word hints have given.
 pub fn Puzzle.hint(self, played: Game, given: Map<Text, u8>) -> Hint? {
-  require played.cake == @recipe.solution.cake
+  require played.cake == @cake()
   claim (result is none) == played.is_finished()
   claim if result is some(hint) {
     begins_shortest(played.cake, played.glazed, hint.word, hint.pours_in_all - played.pours.size)
@@ -123,7 +129,7 @@ fn Puzzle.by_preference(self, glaze: Mask, given: Map<Text, u8>) -> List<Choice>
 
 // The smallest number of Undos that brings the fewest back within reach.
 pub fn Puzzle.undos_needed(self, played: Game) -> Size {
-  require played.cake == @recipe.solution.cake
+  require played.cake == @cake()
   claim result <= played.pours.size and is_in_reach(played, played.pours.size - result, @fewest)
   claim every undos in 0..result { not is_in_reach(played, played.pours.size - undos, @fewest) }
 
@@ -147,10 +153,10 @@ pub fn Puzzle.undos_needed(self, played: Game) -> Size {
 
 // The game that hints lead to from bare, with no letters given.
 pub fn Puzzle.shortest_way(self) -> Game {
-  claim result.cake == @recipe.solution.cake and result.is_finished()
+  claim result.cake == @cake() and result.is_finished()
   claim result.pours.size == @fewest
 
-  var played = Game(@recipe.solution.cake)
+  var played = Game(@cake())
   while @hint(played, Map()) is some(next) {
     invariant takes(played.cake, played.glazed, @fewest - played.pours.size)
 
@@ -186,11 +192,11 @@ proof fn the_baker_finishes_any_glaze(
   search: Search,
   glaze: Mask,
 ) {
-  require is_search_of(recipe.solution.cake, usable, search)
+  require is_search_of(recipe.cake(), usable, search)
   claim finishes(search.cake, search.words, glaze, recipe.par())
 
-  a_covering_is_a_finish(recipe.solution.cake, recipe.solution.words(), 0)
-  searches_agree(recipe.solution.cake, usable, search.cake, [], 0, recipe.par())
+  a_covering_is_a_finish(recipe.cake(), recipe.solution.words(), 0)
+  searches_agree(recipe.cake(), usable, search.cake, [], 0, recipe.par())
   more_only_helps(search.cake, search.words, 0, glaze, recipe.par(), recipe.par())
 }
 

@@ -2,14 +2,14 @@ import random { Rng }
 import ./baker { Order, Tin }
 import ./model
 
-fn puzzle_of(tin: Tin, number: Int) -> Puzzle { Puzzle.of(baker.bake(Order { tin, number })) }
+fn puzzle_of(tin: Tin, number: Int) -> Puzzle { Puzzle.named(Order { tin, number }) }
 
 fn known_fewest(tin: Tin, number: Int) -> Int {
   match (tin, number) {
     (:classic, 34) => 3
     (:classic, 10 | 24 | 26 | 33) => 4
     (:grand, 1 | 5 | 7 | 8 | 11 | 19 | 21 | 24 | 25 | 29 | 31 | 33 | 34) => 6
-    else => tin.words
+    else => tin.par
   }
 }
 
@@ -23,14 +23,14 @@ test "the first forty cakes in each size have the fewest that's known for them" 
 
 test "the choices are just the words that could be poured on a cake" (order: Order) {
   set_time_limit(120s)
-  puzzle = Puzzle.of(baker.bake(order))
-  expect puzzle.choices.map(choice => choice.word) == model.words_on(puzzle.recipe.solution.cake)
+  puzzle = Puzzle.named(order)
+  expect puzzle.choices.map(choice => choice.word) == model.words_on(puzzle.cake())
 }
 
 // Tries this many of the cake's words, and pours those that count.
 fn part_played(puzzle: Puzzle, tries: Int, edit rng: Rng) -> Game {
   words = List.filled_by(tries, _ => puzzle.choices[rng.below(puzzle.choices.size)].word)
-  game.replay(puzzle.recipe.solution.cake, words)
+  game.replay(puzzle.cake(), words)
 }
 
 fn some_letters(puzzle: Puzzle, edit rng: Rng) -> Map<Text, u8> {
@@ -62,7 +62,7 @@ test "the hints on a larger cake agree with a plain search, once nine tiles are 
   (tin, number) = (each(Tin.classic, Tin.grand), each(1..=4))
   var rng = random.new(number)
   puzzle = puzzle_of(tin, number)
-  var played = Game(puzzle.recipe.solution.cake)
+  var played = Game(puzzle.cake())
   while played.bare_count() > 9 {
     _ = played.pour(puzzle.choices[rng.below(puzzle.choices.size)].word)
   }
@@ -73,7 +73,7 @@ test "the hints on a larger cake agree with a plain search, once nine tiles are 
 test "from any glaze, the hints finish the cake in just the number that they gave" (order: Order) {
   set_time_limit(120s)
   var rng = random.new(order.number)
-  puzzle = Puzzle.of(baker.bake(order))
+  puzzle = Puzzle.named(order)
   var played = part_played(puzzle, rng.below(30), edit rng)
   before = played.pours.size
   promised = puzzle.hint(played, Map())?.pours_in_all else before

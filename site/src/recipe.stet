@@ -10,7 +10,7 @@ pub type Recipe { pub readonly solution: Game }
 pub fn Recipe.of(cake: [Tile], words: [Text]) -> Recipe? {
   claim (result is not none) == is_covering(cake, words)
   claim if result is some(recipe) {
-    recipe.solution.cake == cake and recipe.solution.words() == words_that_count(cake, words)
+    recipe.cake() == cake and recipe.solution.words() == words_that_count(cake, words)
   }
 
   solution = game.replay(cake, words)
@@ -20,6 +20,8 @@ pub fn Recipe.of(cake: [Tile], words: [Text]) -> Recipe? {
 pub spec fn is_covering(cake: [Tile], words: [Text]) -> Bool {
   every tile in cake { glaze_of(cake, words).has(tile) }
 }
+
+pub fn Recipe.cake(self) -> [Tile] { @solution.cake }
 
 // The number of pours that the baker needs.
 pub fn Recipe.par(self) -> Size { @solution.pours.size }

@@ -28,7 +28,7 @@ pub fn merged(known: Notebook, text: Str) -> Notebook {
 
   // Whatever else is in the text, a cake that can be read with a medal is played with a medal.
   claim every cake in cakes_in(text) {
-    if puzzle_for(cake.order) returns solved {
+    if Puzzle.named(cake.order) returns solved {
       keeps_medal(solved, cake, result.attempt(cake.order))
     }
   }
@@ -45,7 +45,7 @@ fn one_of_each(cakes: [Attempt]) -> List<Attempt> {
   claim every kept in result { cakes.has(kept) }
   claim every cake in cakes { result.any(kept => kept.order == cake.order) }
   claim every cake in cakes {
-    if puzzle_for(cake.order) returns solved {
+    if Puzzle.named(cake.order) returns solved {
       every kept in result { kept.order != cake.order or keeps_medal(solved, cake, kept) }
     }
   }
@@ -55,7 +55,7 @@ fn one_of_each(cakes: [Attempt]) -> List<Attempt> {
     invariant every order, place in chosen { 0 <= place < at and cakes[place].order == order }
     invariant every entry in cakes[..at] { chosen.has(entry.order) }
     invariant every entry in cakes[..at] {
-      if puzzle_for(entry.order) returns solved and chosen.get(entry.order) is some(place) {
+      if Puzzle.named(entry.order) returns solved and chosen.get(entry.order) is some(place) {
         keeps_medal(solved, entry, cakes[place])
       }
     }
@@ -81,13 +81,13 @@ fn one_of_each(cakes: [Attempt]) -> List<Attempt> {
 // The better best finish wins, and then the more glaze.
 fn outranks(earlier: Attempt, later: Attempt) -> Bool {
   require earlier.order == later.order
-  claim if puzzle_for(later.order) returns solved {
+  claim if Puzzle.named(later.order) returns solved {
     if result { keeps_medal(solved, later, earlier) } else { keeps_medal(solved, earlier, later) }
   }
 
   // Text that has been doubled would otherwise have all its cakes baked.
   if games_of(earlier) == games_of(later) { return false }
-  solved = puzzle_for(later.order)
+  solved = Puzzle.named(later.order)
   rank(solved, earlier) > rank(solved, later)
 }
 
@@ -95,10 +95,8 @@ fn games_of(entry: Attempt) -> (List<Text>, Help, List<Text>, Help) {
   (entry.words, entry.help(), entry.best, entry.best_help())
 }
 
-fn puzzle_for(order: Order) -> Puzzle { Puzzle.of(baker.bake(order)) }
-
 fn rank(solved: Puzzle, entry: Attempt) -> ((Bool, Bool, Int), Size) {
-  (medal.rank(solved, entry), entry.game(solved.recipe.solution.cake).glazed.size)
+  (medal.rank(solved, entry), entry.game(solved.cake()).glazed.size)
 }
 
 spec fn names_each_once(cakes: [Attempt]) -> Bool {

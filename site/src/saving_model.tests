@@ -8,7 +8,6 @@ import ./helpers { not_saved, open_first_cake, pour_words, pours, recipe_link, s
 import ./medal
 import ./notebook { Attempt, Move, Notebook }
 import ./puzzle { Puzzle }
-import ./tiles
 
 with test_tabs
 
@@ -17,10 +16,8 @@ data Cake { order: Order, solved: Puzzle, waste: Text }
 
 fn Cake.new(tin: Tin, waste: Str) -> Cake {
   order = Order { tin, number: 1 }
-  Cake { order, solved: Puzzle.of(baker.bake(order)), waste }
+  Cake { order, solved: Puzzle.named(order), waste }
 }
-
-fn Cake.tiles(self) -> List<tiles.Tile> { @solved.recipe.solution.cake }
 
 // The notes on each cake: those that are saved, and those that each tab has.
 data Model { cakes: List<Cake>, saved: List<Attempt>, tabs: List<List<Attempt>>, clashes: Int = 0 }
@@ -28,7 +25,7 @@ data Model { cakes: List<Cake>, saved: List<Attempt>, tabs: List<List<Attempt>>,
 fn Model.play(edit self, tab: Int, at: Int, move: Move, has_room: Bool) {
   cake = @cakes[at]
   var notebook = Notebook { attempts: [@tabs[tab][at]] }
-  notebook.play(cake.order, cake.tiles(), move)
+  notebook.play(cake.order, cake.solved.cake(), move)
   @tabs[tab][at] = notebook.attempt(cake.order)
   if not has_room { return }
   for i in 0..@cakes.size {
@@ -63,7 +60,7 @@ fn both(solved: Puzzle, saved: Attempt, unsaved: Attempt) -> Attempt {
 
 // Makes a move in the tab, and returns it.
 fn make_move(tab: BrowserTab, cake: Cake, notes: Attempt, edit rng: random.Rng) -> Move {
-  played = notes.game(cake.tiles())
+  played = notes.game(cake.solved.cake())
   hint = cake.solved.hint(played, notes.hints) else {
     if rng.chance(0.3) {
       tab.click(recipe_link)
@@ -111,7 +108,7 @@ test "each move is saved with all of its tab's unsaved work, or the page says th
     }
 
     for i, either in tabs {
-      shown = model.tabs[i][at].game(cake.tiles()).pours
+      shown = model.tabs[i][at].game(cake.solved.cake()).pours
       expect pours(either) == shown.map(pour => "{pour.word} +{pour.fresh.size}").join(", ")
     }
   }

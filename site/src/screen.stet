@@ -9,8 +9,8 @@ const offensive = [
 
 // Whether no row has one of those words, read left to right, even inside a longer word.
 pub fn passes(cake: [Tile]) -> Bool {
-  cake.filter(tile => tile.column == 0).all(first => {
-    row = cake.filter(tile => tile.row == first.row).map(tile => tile.letter)
-    not offensive.any(word => row.contains(word))
+  tiles.to_rows(cake).all(row => {
+    letters = row.map(tile => tile.letter)
+    not offensive.any(word => letters.contains(word))
   })
 }

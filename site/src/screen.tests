@@ -35,7 +35,7 @@ test "the cakes that had a listed word have none, and their theme's words cover 
   order = each(replaced_in_first_year + replaced_later)
   solution = baker.bake(order).solution
   expect listed_in(rows_of(solution.cake)) == []
-  expect solution.is_finished() and solution.pours.size == order.tin.words
+  expect solution.is_finished() and solution.pours.size == order.tin.par
   expect solution.words().all(word => order.theme().words().has(word))
 }
 
@@ -43,7 +43,7 @@ test "Grand 72 keeps its theme, its par and its size" {
   order = Order { tin: :grand, number: 72 }
   recipe = baker.bake(order)
   expect order.theme().clue == "Once upon a time"
-  expect recipe.par() == 7 and recipe.solution.cake.size == 45
+  expect recipe.par() == 7 and recipe.cake().size == 45
 }
 
 test "the screen finds each word in any row and at any place, but not backward or across rows" {

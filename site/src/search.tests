@@ -33,7 +33,7 @@ test "a cake that can't be finished has no fewest, and nor has one that's over t
 }
 
 test "glaze doesn't run from the end of a row into the start of the next" {
-  cake = baker.bake(Order { tin: :grand, number: 1 }).solution.cake
+  cake = baker.bake(Order { tin: :grand, number: 1 }).cake()
   for wet in cake {
     for tile in cake {
       expect (mask.flow(mask.of(cake, [wet]), [mask.of(cake, [tile])]) != 0)

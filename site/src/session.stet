@@ -13,9 +13,10 @@ import ./tiles { Tile }
 pub live attempt = saving.kept.attempt(address.order)
 
 pub live recipe = baker.bake(address.order)
+pub live cake: List<Tile> = @recipe.cake()
 pub live solved = Puzzle.of(@recipe)
-pub live played = @attempt.game(@recipe.solution.cake)
-pub live best = @attempt.best_game(@recipe.solution.cake)
+pub live played = @attempt.game(@cake)
+pub live best = @attempt.best_game(@cake)
 pub live has_medal = medal.is_earned(@solved, @played, @attempt.help())
 
 pub live can_show_best =
@@ -123,7 +124,7 @@ pub fn remove(order: Order) {
   now = saving.kept.attempt(order)
   if now.words != seen.words or now.best != seen.best { return saving.save_unsaved() }
 
-  its_puzzle = Puzzle.of(baker.bake(order))
+  its_puzzle = Puzzle.named(order)
   saving.change(order, it => it.remove(order, its_puzzle))
   if order == address.order and not @attempt.is_started() {
     flowing.settle()
@@ -142,6 +143,6 @@ fn catch_up() -> Bool {
 }
 
 fn play(move: Move) {
-  (order, cake) = (address.order, @recipe.solution.cake)
-  saving.change(order, it => it.play(order, cake, move))
+  (order, tiles) = (address.order, @cake)
+  saving.change(order, it => it.play(order, tiles, move))
 }

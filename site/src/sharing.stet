@@ -68,14 +68,12 @@ pub fn copy_result() {
 
 // The cake in emoji, with a line for each row.
 fn mosaic(game: Game) -> Text {
-  var text = ""
-  for tile in game.cake {
-    if tile.column == 0 and tile.row > 0 { text.add("\n") }
-    number = game.pours.find_where(pour => pour.fresh.has(tile))
-    text.add(if number is some(pour) { swatches[pour % swatches.size] } else { "⚪" })
-  }
+  tiles.to_rows(game.cake).map(row => row.map(tile => swatch(game, tile)).join("")).join("\n")
+}
 
-  text
+fn swatch(game: Game, tile: Tile) -> Text {
+  number = game.pours.find_where(pour => pour.fresh.has(tile)) else return "⚪"
+  swatches[number % swatches.size]
 }
 
 pub fn save_picture() {

@@ -66,7 +66,7 @@ pub view Shelf(on.close) {
 // A cake that has ever been finished is shown at its best.
 view ShelfCake(attempt: Attempt, on.pick, on.remove) {
   live baked = baker.bake(attempt.order)
-  live shown = attempt.best_game(@baked.solution.cake) else attempt.game(@baked.solution.cake)
+  live shown = attempt.best_game(@baked.cake()) else attempt.game(@baked.cake())
   live solved = Puzzle.of(@baked)
 
   // Only a finished cake is worth the search.

@@ -74,16 +74,13 @@ pub view Stage() {
 
 fn tile_under(event: PointerEvent, scale: F64) -> Tile? {
   at = Point { x: event.x, y: event.y } * (dome.width / event.width)
-  pointing.tile_at(session.played.cake, at, scale)
+  pointing.tile_at(session.cake, at, scale)
 }
 
 // The cake in words, for someone who can't see it.
 view Rows() {
-  played = session.played
-
   <ol id="rows" class="sr-only">
-    for first in played.cake if first.column == 0 key first.row {
-      row = played.cake.filter(tile => tile.row == first.row)
+    for number, row in tiles.to_rows(session.cake) key number {
       <li>{row.map(tile => describe(tile) + hint_note(tile)).join(", ")}</li>
     }
   </ol>

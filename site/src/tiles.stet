@@ -20,6 +20,11 @@ pub fn from_rows(rows: [Str]) -> List<Tile> {
   cake
 }
 
+// The tiles of each row, from the top row down.
+pub fn to_rows(cake: [Tile]) -> List<List<Tile>> {
+  cake.filter(tile => tile.column == 0).map(first => cake.filter(tile => tile.row == first.row))
+}
+
 pub fn Tile.capital(self) -> Text { "{Char(@letter)}".upper_ascii() }
 
 // Whether glaze on this tile can run straight into the other one.
