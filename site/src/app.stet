@@ -17,8 +17,8 @@ const config = site.Config { base: "./" }
 
 with Outbox = BrowserOutbox {}
 
-// A saved game only changes by a move or a removal, so the claims in notebook.stet hold for the
-// whole page. A move that stops at catching up still saves the earlier ones.
+// A saved game only changes by a move or a removal, so the claims in moves.stet and
+// notebook.stet hold for the whole page. A move that stops at catching up still saves earlier ones.
 claim never uses Storage.set except [session.play, session.remove, session.catch_up, sound.toggle]
 
 // Undo can't bring back glaze that has been scraped off or replaced, so the player has to agree to

@@ -18,7 +18,7 @@ pub view Introduction() {
   </p>
 }
 
-pub view Help(on.close) {
+pub view HowToPlay(on.close) {
   <Dialog class="help" aria-label="How to play" on.close={on.close()}>
     // With the focus on its button, it would open at its end on a phone.
     <h2 tabindex="-1" autofocus>"How to play"</h2>

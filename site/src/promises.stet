@@ -3,8 +3,10 @@ import ./baker { Order }
 import ./finishing { a_covering_is_a_finish, can_finish }
 import ./game { Game, glaze_of }
 import ./medal
-import ./notebook { Attempt, Move, Notebook }
+import ./moves { Move }
+import ./notebook { Attempt, Notebook }
 import ./puzzle { Puzzle }
+import ./tiles { Tile }
 
 pub proof fn no_finish_beats_the_fewest(solved: Puzzle, finished: Game) {
   require finished.cake == solved.cake() and finished.is_finished()
@@ -50,6 +52,12 @@ pub fn a_hint_keeps_its_number(
   match solved.hint(poured, given_later) {
     some(next) => next.pours_in_all == hint.pours_in_all
     none => poured.is_finished() and poured.pours.size == hint.pours_in_all
+  }
+}
+
+pub proof fn no_move_takes_back_a_hint(notes: Attempt, cake: [Tile], move: Move) {
+  claim if moves.after(notes, cake, move) returns now {
+    every word, shown in notes.hints { (now.hints.get(word) else 0) >= shown }
   }
 }
 

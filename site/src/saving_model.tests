@@ -6,7 +6,8 @@ import test_tabs { BrowserTab, wait }
 import ./baker { Order, Tin }
 import ./helpers { not_saved, open_first_cake, pour_words, pours, recipe_link, start_over }
 import ./medal
-import ./notebook { Attempt, Move, Notebook }
+import ./moves { Move }
+import ./notebook { Attempt, Notebook }
 import ./puzzle { Puzzle }
 
 with test_tabs

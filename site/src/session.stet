@@ -4,7 +4,7 @@ import ./advice
 import ./baker { Order }
 import ./flowing
 import ./medal
-import ./notebook { Move }
+import ./moves { Move }
 import ./puzzle { Puzzle }
 import ./saving
 import ./sound
@@ -89,7 +89,6 @@ pub fn undo() {
   enter(last)
 }
 
-// The hints are kept, since the player has seen them.
 pub fn start_over() {
   if not catch_up() { return }
   flowing.settle()

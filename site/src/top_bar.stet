@@ -5,7 +5,7 @@ import widgets/tabs { Tabs }
 import ./address
 import ./baker { Order, Tin }
 import ./calendar
-import ./help { Help }
+import ./help { HowToPlay }
 import ./shelf { Shelf }
 import ./sound
 
@@ -34,7 +34,7 @@ pub view TopBar() {
     >
       <Icon name={icons.circle_question_mark}/>
     </button>
-    if @is_helping { <Help on.close={@is_helping = false}/> }
+    if @is_helping { <HowToPlay on.close={@is_helping = false}/> }
   </header>
 }
 
