@@ -133,7 +133,7 @@ test "a field whose name is damaged is skipped, with no message and nothing set 
   expect score(tab) == "2 5 16" and set_aside(tab) is none
 }
 
-test "a cake can be removed from an older save or a damaged one, and the others are kept" {
+test "a cake can be removed from an earlier build's save or a damaged one, and the others are kept" {
   set_time_limit(120s)
   cakes = each([classic, grand, petite][..], [classic, "7", grand, petite][..])
   tab = open_first_cake(saved: saved_text(cakes))

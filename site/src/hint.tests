@@ -80,7 +80,7 @@ test "letters that were given stay given, and their word comes first" {
   expect hint_line(tab) == line
 }
 
-test "an older save's letters show only while their word begins a shortest finish" {
+test "saved letters show only while their word begins a shortest finish" {
   tab = open_first_cake()
   store(tab, saved_text([saved_cake(:classic, 1, words: "template", more: `"hints":{"stem":2}`)]))
   expect pours(tab) == "template +11" and hint_line(tab) == ""

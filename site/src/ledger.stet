@@ -68,29 +68,29 @@ fn joined(solved: Puzzle, saved: Attempt, unsaved: Attempt) -> Attempt {
     == (medal.is_held(solved, saved) or medal.is_held(solved, unsaved))
 
   claim every either in [saved, unsaved] {
-    if either.best_game(cake) is some(finish) {
-      result.best_game(cake) is some(best) and best.pours.size <= finish.pours.size
+    if either.noted_best(cake) is some(finish) {
+      result.noted_best(cake) is some(best) and best.pours.size <= finish.pours.size
     }
   }
 
   // A medal never wins over a shorter finish, since there is none.
   prove every either in [saved, unsaved] {
-    if either.best_game(cake) is some(finish) { finish.pours.size >= solved.fewest }
+    if either.noted_best(cake) is some(finish) { finish.pours.size >= solved.fewest }
   } by {
-    if either.best_game(cake) is some(finish) { no_finish_beats_the_fewest(solved, finish) }
+    if either.noted_best(cake) is some(finish) { no_finish_beats_the_fewest(solved, finish) }
   }
 
   var hints = saved.hints
   for word, letters in unsaved.hints { hints[word] = max(letters, hints.get(word) else 0) }
-  is_ours = medal.rank(solved, unsaved) > medal.rank(solved, saved)
-  better = (if is_ours { unsaved } else { saved }).with_best_noted(solved.cake())
+  better = if medal.has_better_finish(solved, unsaved, saved) { unsaved } else { saved }
+  kept = better.best_finish(solved.cake())
 
   Attempt {
     ..saved,
     hints,
     has_seen_recipe: saved.has_seen_recipe or unsaved.has_seen_recipe,
     words_made_with: saved.help(),
-    best: better.best,
-    best_made_with: better.best_help(),
+    best: kept?.words else saved.best,
+    best_made_with: kept?.help else saved.best_help(),
   }
 }

@@ -45,10 +45,10 @@ test "both tabs' hints and recipe marks are kept, and a letter that both gave co
   expect both.has_seen_recipe and after_both(ours, theirs).has_seen_recipe
 }
 
-test "a medal in the oldest saves outlasts the other tab's hints and longer finish" {
-  oldest = Attempt { order, words: short_words }
+test "a medal that was saved with no best outlasts the other tab's hints and longer finish" {
+  no_best = Attempt { order, words: short_words }
   helped = Attempt { ..finished(long_words, 1), hints: hinted([("stem", 1)]).hints }
-  both = each(after_both(oldest, helped), after_both(helped, oldest))
+  both = each(after_both(no_best, helped), after_both(helped, no_best))
   expect both.best == short_words and both.best_help() == Help { hints: 0 }
 }
 

@@ -18,20 +18,18 @@ pub fn is_earned(solved: Puzzle, played: Game, help: Help) -> Bool {
   is_unaided and played.is_finished() and played.pours.size == solved.fewest
 }
 
-// Whether My cakes shows this cake with a medal. A finish in the oldest saves isn't noted as a
-// best.
+// Whether My cakes shows this cake with a medal.
 pub fn is_held(solved: Puzzle, attempt: Attempt) -> Bool {
-  cake = solved.cake()
-  match attempt.best_game(cake) {
-    some(best) => is_earned(solved, best, attempt.best_help())
-    none => is_earned(solved, attempt.game(cake), attempt.help())
-  }
+  best = attempt.best_finish(solved.cake()) else return false
+  is_earned(solved, best.game, best.help)
 }
 
-// Orders the notes on one cake by their best finish: a medal first, then fewer pours, and no finish
-// last.
-pub fn rank(solved: Puzzle, attempt: Attempt) -> (Bool, Bool, Int) {
-  cake = solved.cake()
-  best = attempt.with_best_noted(cake).best_game(cake) else return (false, false, 0)
-  (is_held(solved, attempt), true, -best.pours.size)
+// Whether these notes have a better best finish than some others on the same cake. Any finish beats
+// none, then a medal wins, and then fewer pours.
+pub fn has_better_finish(solved: Puzzle, attempt: Attempt, other: Attempt) -> Bool {
+  best = attempt.best_finish(solved.cake()) else return false
+  rival = other.best_finish(solved.cake()) else return true
+  has_medal = is_earned(solved, best.game, best.help)
+  if has_medal != is_earned(solved, rival.game, rival.help) { return has_medal }
+  best.game.pours.size < rival.game.pours.size
 }

@@ -52,7 +52,7 @@ test "the recipe keeps a medal from later finishes, and leaves one that has been
   expect verdict(tab).starts_with("★★★ Perfectly") and shelved(tab) == [best]
 }
 
-test "an older finish earns a medal by its saved help, which a later hint doesn't change" {
+test "a saved finish earns a medal by its saved help, which a later hint doesn't change" {
   set_time_limit(120s)
   (help, prize) = each(
     (`"best_made_with":{"hints":0,"has_seen_recipe":false}`, "🥇"),

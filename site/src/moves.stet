@@ -81,7 +81,7 @@ fn pour(notes: Attempt, cake: [Tile], word: Str) -> Attempt {
 
   var played = notes.game(cake)
   if not played.pour(word) { return notes }
-  is_shorter = notes.best_game(cake).map(best => played.pours.size < best.pours.size) else true
+  is_shorter = notes.noted_best(cake).map(best => played.pours.size < best.pours.size) else true
   words = played.words()
   proof same_words_same_game(replay(cake, words), played)
   poured = Attempt { ..notes, words, words_made_with: notes.help_so_far() }
@@ -116,7 +116,7 @@ fn show_best(notes: Attempt, cake: [Tile]) -> Attempt {
     identical(result, notes)
   }
 
-  if notes.best_game(cake) is none { return notes }
+  if notes.noted_best(cake) is none { return notes }
   Attempt { ..notes, words: notes.best, words_made_with: notes.best_help() }
 }
 

@@ -11,6 +11,12 @@ import ./tiles { Tile }
 // What a result owns up to.
 pub data Help { hints: Int, has_seen_recipe: Bool = false }
 
+// The notes on one cake. Two earlier forms of them may still be in a player's browser:
+//
+// - The first has only `order` and `words`. So a finished game may be *saved with no best*, which
+//   `best_finish` allows for.
+// - The second adds `best` and `hints`, but has no recipe mark and neither `made_with` field. So
+//   in both forms a finish is *saved without its help*, which `help` and `best_help` allow for.
 pub data Attempt {
   order: Order,
   words: List<Text> = [],
@@ -19,7 +25,7 @@ pub data Attempt {
   // How many letters hints have given away, of each word that has been hinted.
   hints: Map<Text, u8> = Map(),
   has_seen_recipe: Bool = false,
-  // The help that had been taken when `words` and `best` were poured. Older saves have neither.
+  // The help that had been taken when `words` and `best` were poured.
   words_made_with: Help? = none,
   best_made_with: Help? = none,
 }
@@ -32,7 +38,8 @@ pub fn Attempt.help_so_far(self) -> Help {
   Help { hints: @hint_count(), has_seen_recipe: @has_seen_recipe }
 }
 
-// The help in the result, if the game is finished, and in that of the best finish.
+// The help in the result, if the game is finished, and in that of the noted best. A finish that was
+// saved without its help has its cake's hints, and no recipe mark.
 pub fn Attempt.help(self) -> Help { @words_made_with else Help { hints: @hint_count() } }
 pub fn Attempt.best_help(self) -> Help { @best_made_with else Help { hints: @hint_count() } }
 
@@ -46,17 +53,23 @@ pub fn Attempt.game(self, cake: [Tile]) -> Game {
   replay(cake, @words)
 }
 
-pub fn Attempt.best_game(self, cake: [Tile]) -> Game? {
+// The game in `best`, which is all that the score and Show best go by.
+pub fn Attempt.noted_best(self, cake: [Tile]) -> Game? {
   claim (result is not none) == is_covering(cake, @best)
   claim if result is some(best) { best.words() == words_that_count(cake, @best) }
 
   Recipe.of(cake, @best)?.solution
 }
 
-// A finish in the oldest saves isn't noted as a best, and this notes it.
-pub fn Attempt.with_best_noted(self, cake: [Tile]) -> Attempt {
-  if @best_game(cake) is not none or not @game(cake).is_finished() { return self }
-  Attempt { ..copy self, best: copy @words, best_made_with: @help() }
+// A game that covers its cake. `words` is as it was saved, with any that no longer count.
+pub data Finish { game: Game, words: List<Text>, help: Help }
+
+// The noted best, or else a finished game that was saved with no best. My cakes shows this, and
+// it's what earns a cake its medal there.
+pub fn Attempt.best_finish(self, cake: [Tile]) -> Finish? {
+  if @noted_best(cake) is some(game) { return Finish { game, words: @best, help: @best_help() } }
+  game = @game(cake)
+  if game.is_finished() { Finish { game, words: @words, help: @help() } } else { none }
 }
 
 // The cake that was played last is at the end.

@@ -75,7 +75,7 @@ pub fn only_a_medal_keeps_a_best(solved: Puzzle, before: Notebook, order: Order)
   claim result
 
   cake = solved.cake()
-  if before.attempt(order).best_game(cake) is none { return true }
+  if before.attempt(order).noted_best(cake) is none { return true }
   var after = copy before
   after.remove(order, solved)
   if best_has_medal(solved, before.attempt(order)) {
@@ -90,14 +90,14 @@ pub fn an_unfinished_cake_can_go(solved: Puzzle, before: Notebook, order: Order)
   claim result
 
   (cake, attempt) = (solved.cake(), before.attempt(order))
-  if attempt.best_game(cake) is not none or attempt.game(cake).is_finished() { return true }
+  if attempt.noted_best(cake) is not none or attempt.game(cake).is_finished() { return true }
   var after = copy before
   after.remove(order, solved)
   not after.attempt(order).is_started()
 }
 
 fn best_has_medal(solved: Puzzle, attempt: Attempt) -> Bool {
-  best = attempt.best_game(solved.cake()) else return false
+  best = attempt.noted_best(solved.cake()) else return false
   proof no_finish_beats_the_fewest(solved, best)
   medal.is_earned(solved, best, attempt.best_help())
 }

@@ -2,7 +2,7 @@
 import json
 import ./baker { Order }
 import ./medal
-import ./notebook { Attempt, Help, Notebook }
+import ./notebook { Attempt, Notebook }
 import ./puzzle { Puzzle }
 
 // Returns none if the text is damaged, as it is if it names a cake twice.
@@ -86,17 +86,16 @@ fn outranks(earlier: Attempt, later: Attempt) -> Bool {
   }
 
   // Text that has been doubled would otherwise have all its cakes baked.
-  if games_of(earlier) == games_of(later) { return false }
+  if have_same_games(earlier, later) { return false }
   solved = Puzzle.named(later.order)
-  rank(solved, earlier) > rank(solved, later)
+  if medal.has_better_finish(solved, earlier, later) { return true }
+  if medal.has_better_finish(solved, later, earlier) { return false }
+  earlier.game(solved.cake()).glazed.size > later.game(solved.cake()).glazed.size
 }
 
-fn games_of(entry: Attempt) -> (List<Text>, Help, List<Text>, Help) {
-  (entry.words, entry.help(), entry.best, entry.best_help())
-}
-
-fn rank(solved: Puzzle, entry: Attempt) -> ((Bool, Bool, Int), Size) {
-  (medal.rank(solved, entry), entry.game(solved.cake()).glazed.size)
+fn have_same_games(a: Attempt, b: Attempt) -> Bool {
+  is_same_game = a.words == b.words and a.help() == b.help()
+  is_same_game and a.best == b.best and a.best_help() == b.best_help()
 }
 
 spec fn names_each_once(cakes: [Attempt]) -> Bool {

@@ -1,5 +1,6 @@
 import ./baker { Tin }
 import ./helpers { long_words, saved_text, short_words }
+import ./notebook { Help }
 
 // ORDER is also the name of a field, and the last word has all that could confuse a search.
 const cakes: List<Attempt> = [

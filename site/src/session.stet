@@ -16,7 +16,7 @@ pub live recipe = baker.bake(address.order)
 pub live cake: List<Tile> = @recipe.cake()
 pub live solved = Puzzle.of(@recipe)
 pub live played = @attempt.game(@cake)
-pub live best = @attempt.best_game(@cake)
+pub live best = @attempt.noted_best(@cake)
 pub live has_medal = medal.is_earned(@solved, @played, @attempt.help())
 
 pub live can_show_best =

@@ -66,11 +66,12 @@ pub view Shelf(on.close) {
 // A cake that has ever been finished is shown at its best.
 view ShelfCake(attempt: Attempt, on.pick, on.remove) {
   live baked = baker.bake(attempt.order)
-  live shown = attempt.best_game(@baked.cake()) else attempt.game(@baked.cake())
+  live best = attempt.best_finish(@baked.cake())
+  live shown = @best?.game else attempt.game(@baked.cake())
   live solved = Puzzle.of(@baked)
 
   // Only a finished cake is worth the search.
-  live has_medal = @shown.is_finished() and medal.is_held(@solved, attempt)
+  live has_medal = @best is not none and medal.is_held(@solved, attempt)
 
   <a href={address.link(attempt.order)} on.click={on.pick()}>
     <CakeCanvas shown={Scene { game: @shown }} aria-label={attempt.order.theme().clue}/>
