@@ -4,8 +4,6 @@ import ./game { Game }
 import ./notebook { Attempt, Help }
 import ./puzzle { Puzzle }
 
-pub const emoji = "🥇"
-
 // `help` is what the game was made with.
 pub fn is_earned(solved: Puzzle, played: Game, help: Help) -> Bool {
   require played.cake == solved.cake()

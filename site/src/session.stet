@@ -3,9 +3,9 @@ import ./address
 import ./advice
 import ./baker { Order }
 import ./flowing
-import ./medal
 import ./moves { Move }
 import ./puzzle { Puzzle }
+import ./rating { Outcome }
 import ./saving
 import ./sound
 import ./tiles { Tile }
@@ -17,7 +17,9 @@ pub live cake: List<Tile> = @recipe.cake()
 pub live solved = Puzzle.of(@recipe)
 pub live played = @attempt.game(@cake)
 pub live best = @attempt.noted_best(@cake)
-pub live has_medal = medal.is_earned(@solved, @played, @attempt.help())
+
+// Only a finished cake has a use for this, and it takes a search.
+pub live outcome = Outcome.of(@solved, @played, @attempt.help())
 
 pub live can_show_best =
   @best is some(game) and (game != @played or @attempt.best_help() != @attempt.help())

@@ -3,9 +3,7 @@ import browser
 import widgets/toasts
 import ./address
 import ./game { Game }
-import ./medal
 import ./picture/postcard
-import ./rating { Rating }
 import ./session
 import ./tiles { Tile }
 
@@ -47,14 +45,10 @@ fn heading() -> Text { "Pour a Word of Glaze: {address.order.name()}" }
 
 // The result gives away none of the words.
 pub fn copy_result() {
-  (pours, par) = (session.played.pours.size, session.recipe.par())
-  help = session.attempt.help()
-  (effort, mark) = (rating.effort(pours, help.hints), rating.recipe_mark(help.has_seen_recipe))
-  prize = if session.has_medal { medal.emoji } else { "" }
   page = window.location.origin + window.location.pathname
   lines = [
     heading(),
-    "{Rating.of(pours, par).star_text()}{prize} {effort}, par {par}{mark}",
+    session.outcome.shared_line(),
     mosaic(session.played),
     "{page}{address.link(address.order)}",
   ]

@@ -3,14 +3,13 @@ import widgets/dialog { Dialog }
 import ./address
 import ./baker { Order }
 import ./cake_canvas { CakeCanvas }
-import ./medal
+import ./medal_badge { MedalBadge }
 import ./notebook { Attempt }
 import ./picture/scene { Scene }
 import ./puzzle { Puzzle }
-import ./rating { Rating }
+import ./rating { Outcome }
 import ./saving
 import ./session
-import ./verdict { Medal }
 
 const shelf_size = 12
 
@@ -71,23 +70,26 @@ view ShelfCake(attempt: Attempt, on.pick, on.remove) {
   live solved = Puzzle.of(@baked)
 
   // Only a finished cake is worth the search.
-  live has_medal = @best is not none and medal.is_held(@solved, attempt)
+  live outcome = if @best is some(best) {
+    some(Outcome.of(@solved, best.game, best.help))
+  } else {
+    none
+  }
 
   <a href={address.link(attempt.order)} on.click={on.pick()}>
     <CakeCanvas shown={Scene { game: @shown }} aria-label={attempt.order.theme().clue}/>
     <b>{attempt.order.name()}</b>
     <small>
-      if @shown.is_finished() {
-        pours = @shown.pours.size
-        {Rating.of(pours, @baked.par()).star_text()}
-        if @has_medal { <Medal/> }
-        " {pours.with_noun("pour", "pours")}"
+      if @outcome is some(outcome) {
+        {outcome.stars()}
+        if outcome.has_medal { <MedalBadge/> }
+        " {outcome.count()}"
       } else {
         "{@shown.bare_count().with_noun("tile", "tiles")} to go"
       }
     </small>
   </a>
-  if @has_medal {
+  if @outcome?.has_medal else false {
     <p class="kept">"Kept for its medal"</p>
   } else {
     <button class="small" aria-label="Remove {attempt.order.name()}" on.click={on.remove()}>

@@ -3,27 +3,20 @@ import icons { Icon }
 import ./address
 import ./calendar
 import ./controls { PourList }
-import ./medal
-import ./notebook { Help }
-import ./rating { Rating }
+import ./medal_badge { MedalBadge }
 import ./session
 import ./sharing
 
 pub view Verdict() {
-  pours = session.played.pours.size
-  par = session.recipe.par()
-  fewest = session.solved.fewest
-  grade = Rating.of(pours, par)
+  outcome = session.outcome
 
   <section id="result" class="verdict" aria-label="Result" tabindex="-1" autofocus>
     <p class="stars">
-      <span role="img" aria-label="{grade.stars} of 3 stars">{grade.star_text()}</span>
-      if session.has_medal { <Medal/> }
+      <span role="img" aria-label={outcome.stars_label()}>{outcome.stars()}</span>
+      if outcome.has_medal { <MedalBadge/> }
     </p>
-    <h3>
-      {if pours == par and fewest < par { "Level with the baker!" } else { grade.title }}
-    </h3>
-    <p class="summary">{summary(grade, pours, par, fewest, session.attempt.help())}</p>
+    <h3>{outcome.title()}</h3>
+    <p class="summary">{outcome.summary()}</p>
     <div class="row">
       <button on.click={await sharing.copy_result()}><Icon name={icons.share_2}/>"Share"</button>
       <button on.click={await sharing.save_picture()}>
@@ -43,7 +36,7 @@ pub view Verdict() {
         <PourList pours={session.recipe.solution.pours} aria-label="The baker's pours"/>
       }
     </details>
-    if fewest < par { <ShortestWay key={address.order.name()}/> }
+    if session.solved.fewest < session.recipe.par() { <ShortestWay key={address.order.name()}/> }
   </section>
 }
 
@@ -63,19 +56,4 @@ view ShortestWay() {
       <PourList pours={@way.pours} aria-label="The shortest way"/>
     }
   </details>
-}
-
-pub view Medal() {
-  <span role="img" aria-label="Medal for the fewest pours with no help">{medal.emoji}</span>
-}
-
-fn summary(grade: Rating, pours: Size, par: Size, fewest: Size, help: Help) -> Text {
-  goal = match grade {
-    :under_par | :at_par if pours == fewest => " No one can do it in fewer."
-    :under_par | :at_par => " It can be done in {fewest}."
-    :near_par => " Do it in {par} for three stars."
-    :finished => " Do it in {rating.two_star_limit(par)} for two stars."
-  }
-
-  "It took {rating.effort(pours, help.hints)}{rating.recipe_mark(help.has_seen_recipe)}.{goal}"
 }
