@@ -40,7 +40,7 @@ pub view WordForm() {
     class="word-form {session.remark.tone.name}"
     style.--glaze="hsl({color.hue} {color.saturation}% {color.lightness}%)"
     on.submit={
-      session.pour()
+      session.carry_out(:pour)
       focus_field()
     }
   >
@@ -81,7 +81,7 @@ pub view Tools() {
     <button
       disabled={is_bare}
       on.click={
-        session.undo()
+        session.carry_out(:undo)
         focus_field()
       }
     >
@@ -93,7 +93,7 @@ pub view Tools() {
     <button
       disabled={session.played.is_finished() or (session.hint?.is_complete() else false)}
       on.click={
-        session.take_hint()
+        session.carry_out(:hint)
         focus_field()
       }
     >
@@ -119,14 +119,14 @@ pub view Tools() {
 
 fn start_over() {
   is_sure = await dialog.confirm("Scrape off all the glaze?", accept: "Scrape it off")
-  if is_sure { session.start_over() }
+  if is_sure { session.carry_out(:start_over) }
   focus_field()
 }
 
 fn show_best() {
   question = "Replace this glaze with your best finish?"
   if session.is_bare() or await dialog.confirm(question, accept: "Replace it") {
-    session.show_best()
+    session.carry_out(:show_best)
   }
 
   if session.played.is_finished() { Window.focus("result") } else { focus_field() }

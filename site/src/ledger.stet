@@ -13,7 +13,7 @@ pub data Ledger {
 }
 
 // What the tab shows, and what its next move tries to save.
-pub fn Ledger.kept(self) -> Notebook {
+pub fn Ledger.notes(self) -> Notebook {
   claim every order: Order {
     result.attempt(order)
       == (if @unsaved.has(order) { @unsaved.attempt(order) } else { @saved.attempt(order) })

@@ -12,7 +12,7 @@ fn after_both(theirs: Attempt, ours: Attempt) -> Attempt {
   }
 
   ledger.take_in(Notebook { attempts: [theirs] })
-  ledger.kept().attempt(order)
+  ledger.notes().attempt(order)
 }
 
 fn finished(best: [Text], hints: Int) -> Attempt {

@@ -1,68 +1,50 @@
-// Keeps the notes in the browser's storage, which other tabs share, and which may be full.
-import storage
-import widgets/toasts
+// This tab's notes. A change goes into the ledger as unsaved work, and stays there until a save
+// works.
 import ./baker { Order }
-import ./flowing
 import ./ledger { Ledger }
+import ./moves { Move }
 import ./notebook { Notebook }
-import ./rescue
+import ./puzzle { Puzzle }
+import ./stored
+import ./tiles { Tile }
 import ./warning
 
-const key = "glaze"
+var ledger = Ledger { saved: stored.first_notes() }
 
-// It sets damaged text aside, under "glaze.unread", before it saves.
-live slot = storage.slot(key, Notebook {}, from_text: rescue.read_whole, shows_notice: false)
-live other_tabs = storage.watch(key, on.outside_change: read_again())
+// What the page shows: the saved notes, with this tab's unsaved work on top.
+pub live notes = @ledger.notes()
 
-// The saved text that `notes` has taken in.
-var last_text = Storage.get(:local, key)
-var notes = Ledger { saved: whole() else rescue.merged(Notebook {}, @last_text else "") }
-
-pub live kept = @notes.kept()
-
-task check_the_first_text {
-  if @slot.is_unreadable { report_damage() }
+// Takes in what other tabs have saved. Returns false if there was nothing new.
+pub fn read_again() -> Bool {
+  newer = stored.newer_notes(@ledger.saved) else return false
+  @ledger.take_in(newer)
+  true
 }
 
-fn report_damage() {
-  toasts.show("Some saved cakes couldn't be read.", kind: :warning, duration: 0s)
+// `cake` is the one that the order names.
+pub fn play(order: Order, cake: [Tile], move: Move) {
+  var changed = copy @notes
+  changed.play(order, cake, move)
+  save_change(order, changed)
 }
 
-// A tab that was asleep can miss what another one saved, so each move begins with this.
-pub fn read_again() {
-  newest = Storage.get(:local, key)
-  if newest == @last_text { return }
-  @last_text = newest
-  @slot.read_again()
-  flowing.settle()
-  found = whole()
-  if found is none { report_damage() }
-  @notes.take_in(found else rescue.merged(@notes.saved, newest else ""))
+pub fn remove(order: Order) {
+  var changed = copy @notes
+  changed.remove(order, Puzzle.named(order))
+  save_change(order, changed)
 }
 
-// The notes in `last_text`, or none if it's damaged.
-fn whole() -> Notebook? {
-  written = @last_text else return Notebook {}
-
-  // After a failed save, the slot keeps the value that it was given, whatever other tabs save.
-  if @slot.has_failed { return rescue.read_whole(written) }
-  if @slot.is_unreadable { none } else { @slot.value }
-}
-
-// `make_change` only changes this order's notes.
-pub fn change(order: Order, make_change: fn(edit Notebook)) {
-  var changed = copy @kept
-  make_change(edit changed)
-  if changed != @kept { @notes.unsaved.put(changed.attempt(order)) }
+// A move and a removal are both proved to change just one cake. The whole notebooks are compared,
+// since bringing that cake to the front of My cakes is a change too.
+fn save_change(order: Order, changed: Notebook) {
+  if changed != @notes { @ledger.unsaved.put(changed.attempt(order)) }
   save_unsaved()
 }
 
 // Tries to save all of this tab's unsaved work.
 pub fn save_unsaved() {
-  if @notes.unsaved.attempts.is_empty() { return }
-  @slot.set(@kept)
-  warning.after_saving(:cakes, @slot.has_failed)
-  if @slot.has_failed { return }
-  @last_text = Storage.get(:local, key)
-  @notes = Ledger { saved: @kept }
+  if @ledger.unsaved.attempts.is_empty() { return }
+  is_saved = stored.write(@notes)
+  warning.after_saving(:cakes, not is_saved)
+  if is_saved { @ledger = Ledger { saved: @notes } }
 }

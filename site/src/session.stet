@@ -1,16 +1,19 @@
-// The cake that's being played, and the word that's being entered.
+// The cake that's being played, the word that's being entered, and what the player asks for.
+import storage
 import ./address
 import ./advice
 import ./baker { Order }
 import ./flowing
 import ./moves { Move }
+import ./notebook { Attempt }
 import ./puzzle { Puzzle }
 import ./rating { Outcome }
 import ./saving
 import ./sound
+import ./stored
 import ./tiles { Tile }
 
-pub live attempt = saving.kept.attempt(address.order)
+pub live attempt = saving.notes.attempt(address.order)
 
 pub live recipe = baker.bake(address.order)
 pub live cake: List<Tile> = @recipe.cake()
@@ -51,8 +54,7 @@ pub live undos_needed = @explored.undos_needed(@played)
 task leave_the_last_cake {
   restart on address.order
 
-  flowing.settle()
-  enter("")
+  reset_stage("")
 }
 
 pub fn enter(typed: Str) {
@@ -69,8 +71,54 @@ pub fn tap(tile: Tile) {
 
 pub fn erase_letter() { enter(@entry[..max(@entry.size - 1, 0)]) }
 
-pub fn pour() {
-  if not catch_up() { return }
+pub fn is_bare() -> Bool { @played.pours.is_empty() }
+
+// All that a player can ask for that changes the notes.
+pub type Request = pour | undo | start_over | show_best | hint | see_recipe | remove(Order)
+
+pub fn carry_out(request: Request) {
+  if not catch_up(request) { return }
+  match request {
+    :pour => pour()
+    // The word goes back in the field, so that it can be changed or poured again.
+    :undo => if @played.words().last() is some(word) { replace_glaze(:undo, word) }
+    :start_over => replace_glaze(:start_over, "")
+    :show_best => replace_glaze(:show_best, "")
+    :hint => if @next_hint is some(next) and not next.is_complete() { play(:hint(next.word)) }
+    :see_recipe => play(:see_recipe)
+    :remove(order) => remove(order)
+  }
+}
+
+// A tab that was asleep can miss what another one saved, so this looks first. It returns false if
+// the request has to wait until the player has seen that, and then only earlier work is saved.
+fn catch_up(request: Request) -> Bool {
+  order = if request is :remove(named) { named } else { address.order }
+  seen = saving.notes.attempt(order)
+  follow_other_tabs()
+  if not has_to_wait(request, seen, saving.notes.attempt(order)) { return true }
+  saving.save_unsaved()
+  false
+}
+
+// Nobody moves on glaze that they haven't seen, or removes a best finish that they haven't.
+fn has_to_wait(request: Request, seen: Attempt, now: Attempt) -> Bool {
+  match request {
+    // The recipe has been opened already, so it counts whatever has changed.
+    :see_recipe => false
+    :remove(_) => now.words != seen.words or now.best != seen.best
+    :pour | :undo | :start_over | :show_best | :hint => now.words != seen.words
+  }
+}
+
+live other_tabs = storage.watch(stored.key, on.outside_change: follow_other_tabs())
+
+// The pour that's running may no longer be the newest.
+fn follow_other_tabs() {
+  if saving.read_again() { flowing.settle() }
+}
+
+fn pour() {
   if @preview.refusal() is not none {
     @was_tried = true
     return
@@ -82,68 +130,20 @@ pub fn pour() {
   enter("")
 }
 
-// Puts the word back in the field, so that it can be changed or poured again.
-pub fn undo() {
-  if not catch_up() { return }
+fn replace_glaze(move: Move, word: Str) {
+  play(move)
+  reset_stage(word)
+}
+
+fn play(move: Move) { saving.play(address.order, @cake, move) }
+
+fn remove(order: Order) {
+  saving.remove(order)
+  if order == address.order and not @attempt.is_started() { reset_stage("") }
+}
+
+// When the glaze on show is replaced, its running pour and the word that was being entered go too.
+fn reset_stage(word: Str) {
   flowing.settle()
-  last = @played.words().last() else return
-  play(:undo)
-  enter(last)
-}
-
-pub fn start_over() {
-  if not catch_up() { return }
-  flowing.settle()
-  play(:start_over)
-  enter("")
-}
-
-pub fn show_best() {
-  if not catch_up() { return }
-  flowing.settle()
-  play(:show_best)
-  enter("")
-}
-
-pub fn is_bare() -> Bool { @played.pours.is_empty() }
-
-pub fn take_hint() {
-  if not catch_up() { return }
-  if @next_hint is some(next) and not next.is_complete() { play(:hint(next.word)) }
-}
-
-// The player has seen it, so this counts even if another tab has changed the glaze.
-pub fn see_recipe() {
-  saving.read_again()
-  play(:see_recipe)
-}
-
-// As with any move, a tab that has missed pours on this cake only shows them.
-pub fn remove(order: Order) {
-  seen = saving.kept.attempt(order)
-  saving.read_again()
-  now = saving.kept.attempt(order)
-  if now.words != seen.words or now.best != seen.best { return saving.save_unsaved() }
-
-  its_puzzle = Puzzle.named(order)
-  saving.change(order, it => it.remove(order, its_puzzle))
-  if order == address.order and not @attempt.is_started() {
-    flowing.settle()
-    enter("")
-  }
-}
-
-// Returns false if another tab turns out to have changed the glaze, so that nobody moves on a cake
-// that they haven't seen. The move then goes no further than saving earlier work.
-fn catch_up() -> Bool {
-  seen = @attempt.words
-  saving.read_again()
-  if @attempt.words == seen { return true }
-  saving.save_unsaved()
-  false
-}
-
-fn play(move: Move) {
-  (order, tiles) = (address.order, @cake)
-  saving.change(order, it => it.play(order, tiles, move))
+  enter(word)
 }

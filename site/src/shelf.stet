@@ -14,7 +14,7 @@ import ./session
 const shelf_size = 12
 
 pub view Shelf(on.close) {
-  live attempts = saving.kept.started()
+  live attempts = saving.notes.started()
   var wanted = shelf_size
   var shown = 1
 
@@ -34,7 +34,7 @@ pub view Shelf(on.close) {
 
     question = "Remove {order.name()} from My cakes?"
     if await dialog.confirm(question, accept: "Remove it", is_destructive: true) {
-      session.remove(order)
+      session.carry_out(:remove(order))
     }
   }
 

@@ -30,7 +30,7 @@ pub view Verdict() {
       </button>
     </div>
     // The key closes it for the next cake. Its words aren't drawn until it's been noted as seen.
-    <details key={address.order.name()} on.toggle={session.see_recipe()}>
+    <details key={address.order.name()} on.toggle={session.carry_out(:see_recipe)}>
       <summary>"See the baker's recipe"</summary>
       if session.attempt.has_seen_recipe {
         <PourList pours={session.recipe.solution.pours} aria-label="The baker's pours"/>
@@ -47,7 +47,7 @@ view ShortestWay() {
 
   <details
     on.toggle={
-      session.see_recipe()
+      session.carry_out(:see_recipe)
       @was_opened = true
     }
   >

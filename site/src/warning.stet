@@ -4,15 +4,16 @@ import widgets/toasts
 
 pub type Subject = cakes | sound
 
-var unsaved = Set<Subject>()
+// The subjects whose last save failed. The warning stays up while there are any.
+var failing = Set<Subject>()
 
 pub fn after_saving(subject: Subject, has_failed: Bool) {
   if has_failed {
-    @unsaved.add(subject)
+    @failing.add(subject)
     show()
   } else {
-    _ = @unsaved.swap_remove(subject)
-    if @unsaved.is_empty() { show.stop() }
+    _ = @failing.swap_remove(subject)
+    if @failing.is_empty() { show.stop() }
   }
 }
 
