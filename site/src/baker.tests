@@ -63,7 +63,7 @@ fn fingerprint_of_cakes(tin: Tin, numbers: [CakeNumber]) -> Text {
 }
 
 // The same goes for these, which have the baker's words too, since par and hints go by them.
-// They're as they were before rows were screened, so screen.tests has those that were replaced.
+// Those that the screen replaces are pinned in screen.tests.
 test "the first year's cakes and a spread of surprises stay as they are" {
   set_time_limit(120s)
   (tin, pinned) = each(
