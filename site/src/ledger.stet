@@ -82,15 +82,17 @@ fn joined(solved: Puzzle, saved: Attempt, unsaved: Attempt) -> Attempt {
 
   var hints = saved.hints
   for word, letters in unsaved.hints { hints[word] = max(letters, hints.get(word) else 0) }
+
+  // If neither has a finish, `best` stays as it was saved.
   better = if medal.has_better_finish(solved, unsaved, saved) { unsaved } else { saved }
-  kept = better.best_finish(solved.cake())
+  winner = better.best_finish(solved.cake())
 
   Attempt {
     ..saved,
     hints,
     has_seen_recipe: saved.has_seen_recipe or unsaved.has_seen_recipe,
     words_made_with: saved.help(),
-    best: kept?.words else saved.best,
-    best_made_with: kept?.help else saved.best_help(),
+    best: winner?.words else saved.best,
+    best_made_with: winner?.help else saved.best_help(),
   }
 }
